@@ -1,0 +1,227 @@
+// Turns a program's text into its tree. README.md has the grammar.
+import ./syntax { Branch, Call, Expression, Function, Global, Name, Program, Statement, Term }
+import ./tokens { Mistake, Token }
+
+// Every later pass recurses as deeply as the parser did, so this keeps them all on the stack.
+const max_nesting = 1000
+
+const operators: List<Text> = ["==", "!=", "<=", ">=", "<", ">", "+", "-", "*", "/", "%"]
+
+type Parser { tokens: List<Token>, next: Size = 0 }
+
+pub fn parse(source: Str) -> Program {
+  var parser = Parser { tokens: tokens.split(source) }
+  var program = Program { globals: [], functions: [] }
+  while parser.peek().kind != :end {
+    parser.declaration(edit program) catch TooDeep(_) {
+      fail Mistake { at: parser.peek().at, message: "this is nested over {max_nesting} deep" }
+    }
+  }
+
+  program
+}
+
+fn Parser.peek(self) -> Token { @tokens[@next] }
+
+fn Parser.eat(edit self, text: Str) -> Bool {
+  if @peek().text != text { return false }
+  @next += 1
+  true
+}
+
+fn Parser.eat_literal(edit self) -> Bool {
+  if @peek().kind is not (:number | :string) { return @eat("true") or @eat("false") }
+  @next += 1
+  true
+}
+
+fn Parser.expected(self, wanted: Str) -> Mistake {
+  token = @peek()
+  found = match token.kind {
+    :end => "the end of the file"
+    :string => "a string"
+    else => "`{token.text}`"
+  }
+
+  Mistake { at: token.at, message: "expected {wanted}, but found {found}" }
+}
+
+fn Parser.need(edit self, text: Str) {
+  if not @eat(text) { fail @expected("`{text}`") }
+}
+
+fn Parser.name(edit self, wanted: Str = "a name") -> Name {
+  token = @peek()
+  if token.kind != :name { fail @expected(wanted) }
+  @next += 1
+  Name { text: token.text, at: token.at }
+}
+
+fn Parser.names(edit self) -> List<Name> {
+  var names: List<Name> = [@name()]
+  while @eat(",") { names.push(@name()) }
+  names
+}
+
+fn Parser.declaration(edit self, edit program: Program) {
+  match @peek().text {
+    "fn" | "mask" => program.functions.push(@function())
+    "private" | "public" => {
+      kind = @input_or_output()
+      for name in @names() { program.globals.push(Global { name, kind }) }
+      @need(";")
+    }
+    "var" => {
+      @need("var")
+      program.globals.push(Global { name: @name(), kind: :variable })
+      @need("=")
+      _ = @eat("-")
+      if not @eat_literal() { fail @expected("a constant") }
+      @need(";")
+    }
+    else => fail @expected("`private`, `public`, `var`, `mask` or `fn`")
+  }
+}
+
+fn Parser.input_or_output(edit self) -> syntax.Kind {
+  visibility: syntax.Visibility = if @eat("public") {
+    :public
+  } else {
+    @need("private")
+    :private
+  }
+
+  if @eat("input") { return :input(visibility) }
+  if @eat("output") { return :output(visibility) }
+  fail @expected("`input` or `output`")
+}
+
+fn Parser.function(edit self) -> Function {
+  is_mask = @eat("mask")
+  @need("fn")
+  name = @name()
+  @need("(")
+  parameters = if @peek().text == ")" { List<Name>() } else { @names() }
+  @need(")")
+  Function { name, is_mask, parameters, body: @block(is_in_loop: false) }
+}
+
+fn Parser.block(edit self, is_in_loop: Bool) -> List<Statement> {
+  max_depth max_nesting
+
+  @need("\{")
+  var statements = List<Statement>()
+  while not @eat("}") { statements.push(@statement(is_in_loop)) }
+  statements
+}
+
+fn Parser.statement(edit self, is_in_loop: Bool) -> Statement {
+  line = @peek().at.line
+  if @eat("if") { return @choice(line, is_in_loop) }
+  if @eat("while") {
+    if @peek().text == "true" and @tokens[@next + 1].text == "\{" {
+      @need("true")
+      return :repeat_forever(@block(is_in_loop: true))
+    }
+
+    return :repeat_while(@branch(line, is_in_loop: true))
+  }
+
+  statement = @simple_statement(is_in_loop)
+  @need(";")
+  statement
+}
+
+fn Parser.branch(edit self, line: Int, is_in_loop: Bool) -> Branch {
+  condition = @expression()
+  Branch { line, condition, body: @block(is_in_loop) }
+}
+
+fn Parser.choice(edit self, line: Int, is_in_loop: Bool) -> Statement {
+  var branches: List<Branch> = [@branch(line, is_in_loop)]
+  while @eat("else") {
+    next_line = @peek().at.line
+    if not @eat("if") { return :choose(branches, @block(is_in_loop)) }
+    branches.push(@branch(next_line, is_in_loop))
+  }
+
+  :choose(branches, [])
+}
+
+fn Parser.simple_statement(edit self, is_in_loop: Bool) -> Statement {
+  first = @peek()
+  if first.text is "break" | "continue" and not is_in_loop {
+    fail Mistake { at: first.at, message: "`{first.text}` isn't inside a loop" }
+  }
+
+  if @eat("break") { return :break_loop }
+  if @eat("continue") { return :continue_loop }
+  if @eat("return") {
+    return :return_from(first.at.line, if @peek().text == ";" { none } else { @expression() })
+  }
+
+  if @eat("let") {
+    name = @name()
+    @need("=")
+    return :declare(name, @expression())
+  }
+
+  name = @name("a statement")
+  if @eat("=") { return :assign(name, @expression()) }
+  if not @eat("(") { fail @expected("`=` or `(`") }
+  :call(Call { callee: name, arguments: @arguments() })
+}
+
+// Starts after the opening parenthesis.
+fn Parser.arguments(edit self) -> List<Expression> {
+  if @eat(")") { return [] }
+  var arguments: List<Expression> = [@expression()]
+  while @eat(",") { arguments.push(@expression()) }
+  @need(")")
+  arguments
+}
+
+fn Parser.expression(edit self) -> Expression {
+  max_depth max_nesting
+
+  line = @peek().at.line
+  var operands: List<Expression> = [@conjunction()]
+  while @eat("or") { operands.push(@conjunction()) }
+  short_circuit(line, operands)
+}
+
+fn Parser.conjunction(edit self) -> Expression {
+  line = @peek().at.line
+  var operands: List<Expression> = [@arithmetic()]
+  while @eat("and") { operands.push(@arithmetic()) }
+  short_circuit(line, operands)
+}
+
+fn short_circuit(line: Int, take operands: List<Expression>) -> Expression {
+  if operands.size == 1 { return operands.remove(0) }
+  Expression { terms: [:short_circuit(line, operands)] }
+}
+
+// These operators all evaluate both sides, from left to right, so their precedence doesn't matter.
+fn Parser.arithmetic(edit self) -> Expression {
+  var terms = List<Term>()
+  loop {
+    while @eat("not") or @eat("-") {}
+    if @eat("(") {
+      terms.append(@expression().terms)
+      @need(")")
+    } else if not @eat_literal() {
+      name = @name("a value")
+      terms.push(
+        if @eat("(") {
+          :call(Call { callee: name, arguments: @arguments() })
+        } else {
+          :variable(name)
+        }
+      )
+    }
+
+    if not operators.any(operator => operator == @peek().text) { return Expression { terms } }
+    @next += 1
+  }
+}

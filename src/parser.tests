@@ -1,0 +1,68 @@
+fn outline(expression: Expression) -> Text {
+  expression.terms
+    .map(term => match term {
+      :variable(name) => "{name.text}"
+      :call(call) => "{call.callee.text}({call.arguments.map(each => outline(each)).join(", ")})"
+      :short_circuit(_, operands) => "[{operands.map(each => outline(each)).join(" | ")}]"
+    })
+    .join(" ")
+}
+
+fn terms_of(expression: Str) -> Text {
+  source = "fn f() \{ x = {expression}; }"
+  program = parse(source)
+  [:assign(_, value)] = program.functions[0].body else panic("it's one assignment")
+  outline(value)
+}
+
+expect terms_of(`-a * (b + 2) <= f(c, "d", true)`) == "a b f(c, , )"
+expect terms_of("a or not b and c + d or e") == "[a | [b | c d] | e]"
+expect terms_of("(a or b) and c") == "[[a | b] | c]"
+
+test "every kind of declaration" {
+  program = parse("private input a.b, c; public output log; var n = -1; mask fn m(x, y) \{}")
+  expect program.globals.map(global => global.kind)
+    == [:input(:private), :input(:private), :output(:public), :variable]
+  expect program.functions[0].is_mask and program.functions[0].parameters.size == 2
+}
+
+test "every kind of statement" {
+  source = `
+    fn f() {
+      let x = 1;
+      if x { g(); } else if y { return; } else { return x; }
+      while true { break; }
+      while true and x { continue; }
+    }
+    `
+  program = parse(source)
+  expect program.functions[0].body is [
+    :declare(_, _),
+    :choose([Branch { line: 3, body: [:call(_)], .. }, _], [:return_from(3, some(_))]),
+    :repeat_forever([:break_loop]),
+    :repeat_while(Branch { line: 5, body: [:continue_loop], .. }),
+  ]
+}
+
+fn mistake_in(source: Str) -> Text {
+  _ = parse(source) catch e { return "{e.at.line}:{e.at.column}: {e.message}" }
+  "none"
+}
+
+expect mistake_in("input a;")
+  == "1:1: expected `private`, `public`, `var`, `mask` or `fn`, but found `input`"
+
+expect mistake_in("private a;") == "1:9: expected `input` or `output`, but found `a`"
+expect mistake_in("var a = b;") == "1:9: expected a constant, but found `b`"
+expect mistake_in(`fn f() { a = 1 }`) == "1:16: expected `;`, but found `}`"
+expect mistake_in(`fn f() { a = 1 +; }`) == "1:17: expected a value, but found `;`"
+expect mistake_in(`fn f() { a "b"; }`) == "1:12: expected `=` or `(`, but found a string"
+expect mistake_in(`fn f() { if a { break; } }`) == "1:17: `break` isn't inside a loop"
+expect mistake_in(`fn f() {`) == "1:9: expected a statement, but found the end of the file"
+
+test "deep nesting is refused, but a long chain isn't nesting" {
+  expect mistake_in("fn f() \{ a = {"(".repeat(5000)}").ends_with("nested over 1000 deep")
+  expect mistake_in("fn f() \{ {"if a \{".repeat(5000)}").ends_with("nested over 1000 deep")
+  expect mistake_in("fn f() \{ a = {"b + b or ".repeat(2000)} b; }") == "none"
+  expect mistake_in("fn f() \{ {"if a \{} else ".repeat(2000)} \{} }") == "none"
+}

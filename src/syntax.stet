@@ -1,0 +1,39 @@
+// A parsed program. The checker never works out a value, so the tree keeps only what can carry a
+// dependency, and leaves out constants and arithmetic.
+import ./tokens { Position }
+
+pub data Name { text: Str, at: Position }
+
+// The terms are in the order in which they're evaluated. A constant has none.
+pub data Expression { terms: List<Term> }
+
+pub type Term =
+  | variable(Name)
+  | call(Call)
+  | short_circuit(line: Int, operands: List<Expression>)  // `a and b`, or `a or b`
+
+// A write to an output is spelled as a call of it.
+pub data Call { callee: Name, arguments: List<Expression> }
+
+pub data Branch { line: Int, condition: Expression, body: List<Statement> }
+
+pub type Statement =
+  | declare(Name, Expression)
+  | assign(Name, Expression)
+  | call(Call)
+  | choose(branches: List<Branch>, otherwise: List<Statement>)
+  | repeat_while(Branch)
+  | repeat_forever(List<Statement>)  // `while true`
+  | break_loop
+  | continue_loop
+  | return_from(line: Int, value: Expression?)
+
+pub type Visibility = private | public
+pub type Kind = input(Visibility) | output(Visibility) | variable
+
+// A name that's declared outside any function, other than a function's own.
+pub data Global { name: Name, kind: Kind }
+
+pub data Function { name: Name, is_mask: Bool, parameters: List<Name>, body: List<Statement> }
+
+pub data Program { globals: List<Global>, functions: List<Function> }
