@@ -1,0 +1,102 @@
+// Finds the dependencies that come from the order in which one function's code can run: which
+// assignments each read can see, and which conditions decide whether a piece of code runs.
+import graph as graphs
+import ./dependencies { Graph }
+import ./flows { NodeId }
+
+pub type Access = get(variable: Size, reader: NodeId) | set(variable: Size, value: NodeId)
+
+// A run of code with no branch in it.
+pub data Block {
+  guard: NodeId,  // A junction that comes to depend on whatever decides whether this block runs.
+  accesses: List<Access> = [],
+  condition: NodeId? = none,  // What chooses among the successors.
+  successors: List<Int> = [],
+}
+
+// Every block has to be reachable from the first, and has to lead to the last.
+pub fn link(edit graph: Graph, blocks: [Block], variable_count: Size) {
+  order = graphs.Graph.of(blocks, (edges, block) => edges.add_all(block.successors))
+  link_decisions(edit graph, blocks, order)
+  link_values(edit graph, blocks, order, variable_count)
+}
+
+// A branch decides whether a block runs if one of its ways must lead there and another needn't.
+// Those branches are the block's dominance frontier in the reversed graph (Cytron et al., 1991).
+fn link_decisions(edit graph: Graph, blocks: [Block], order: graphs.Graph) {
+  for index, deciders in order.reversed().dominators(blocks.size - 1).frontiers() {
+    guard = blocks[index].guard
+    for decider in deciders {
+      if blocks[decider].condition is some(condition) { graph.link(condition, guard, :decided) }
+      graph.link(blocks[decider].guard, guard, :decided)
+    }
+  }
+}
+
+// Stands for a variable at the start of a block that different values of it can reach.
+data Merge { variable: Size, node: NodeId }
+
+// Returns each block's merges, which are the phi functions of static single assignment form.
+fn place_merges(
+  edit graph: Graph,
+  blocks: [Block],
+  frontiers: [List<u32>],
+  variable_count: Size,
+) -> List<List<Merge>> {
+  var setters = List.filled(variable_count, List<Int>())
+  for index, block in blocks {
+    for access in block.accesses {
+      if access is :set(variable, _) { setters[variable].push(index) }
+    }
+  }
+
+  var merges = List.filled(blocks.size, List<Merge>())
+  for variable in 0..variable_count {
+    edit pending = setters[variable]
+    while pending.pop() is some(setter) {
+      for join in frontiers[setter] {
+        if merges[join].last()?.variable == variable { continue }
+        merges[join].push(Merge { variable, node: graph.add_junction() })
+        pending.push(join)
+      }
+    }
+  }
+
+  merges
+}
+
+type Visit = enter(block: Size) | restore(variable: Size, value: NodeId?)
+
+// Walks down the dominator tree, keeping the node that stands for each variable's current value.
+fn link_values(edit graph: Graph, blocks: [Block], order: graphs.Graph, variable_count: Size) {
+  dominators = order.dominators(0)
+  merges = place_merges(edit graph, blocks, dominators.frontiers(), variable_count)
+  var values: List<NodeId?> = List.filled(variable_count, none), pending: List<Visit> = [:enter(0)]
+  while pending.pop() is some(visit) {
+    match visit {
+      :restore(variable, value) => values[variable] = value
+      :enter(index) => {
+        starts = merges[index].map(merge => Access.set(merge.variable, merge.node))
+        for access in starts + blocks[index].accesses {
+          match access {
+            :get(variable, reader) => link_value(edit graph, values[variable], reader)
+            :set(variable, value) => {
+              pending.push(:restore(variable, replace(edit values[variable], value)))
+            }
+          }
+        }
+
+        for next in blocks[index].successors {
+          for merge in merges[next] { link_value(edit graph, values[merge.variable], merge.node) }
+        }
+
+        for child in reverse dominators.tree.successors(index) { pending.push(:enter(child)) }
+      }
+    }
+  }
+}
+
+// A variable has no value outside its scope, and nor has a result that was never returned.
+fn link_value(edit graph: Graph, value: NodeId?, reader: NodeId) {
+  if value is some(node) { graph.link(node, reader, :copied) }
+}

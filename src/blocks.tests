@@ -1,0 +1,48 @@
+// In these tests, block n's guard is node n, its condition is node 10 + n, and nodes from 20 on
+// are free for values.
+fn linked(shape: [(List<Int>, List<Access>)]) -> Graph {
+  var graph = Graph {}, blocks = List<Block>()
+  for _ in 0..30 { _ = graph.add(:condition, 0) }
+  for guard, (successors, accesses) in shape {
+    condition: NodeId? = if successors.size > 1 { 10 + guard } else { none }
+    blocks.push(Block { guard, accesses, condition, successors })
+  }
+
+  link(edit graph, blocks, 1)
+  graph
+}
+
+// The nodes in `low..high` that depend on this one.
+fn dependents(graph: Graph, node: NodeId, low: Int, high: Int) -> List<Int> {
+  edges = graphs.Graph.of(graph.nodes, (out, each) => out.add_all(each.edges.map(e => Int(e.to))))
+  is_reached = edges.reached([node])
+  List.filled_by(high - low, i => low + i).filter(each => each != node and is_reached[each])
+}
+
+test "a read sees the latest assignment on each path, and no earlier one" {
+  graph = linked([
+    ([1, 2], [:set(0, 20), :set(0, 21)]),
+    ([3], [:set(0, 22), :get(0, 25)]),
+    ([3], [:get(0, 26)]),
+    ([], [:get(0, 27)]),
+  ])
+  expect dependents(graph, 20, 20, 30) == []
+  expect dependents(graph, 21, 20, 30) == [26, 27]
+  expect dependents(graph, 22, 20, 30) == [25, 27]
+}
+
+test "a read in a loop sees the last iteration's assignment" {
+  graph = linked([([1], [:set(0, 20)]), ([2, 3], []), ([1], [:get(0, 25), :set(0, 21)]), ([], [])])
+  expect dependents(graph, 21, 20, 30) == [25]
+}
+
+test "a condition decides its branches, but not what follows them" {
+  graph = linked([([1, 4], []), ([2, 3], []), ([3], []), ([4], []), ([], [])])
+  expect dependents(graph, 10, 0, 10) == [1, 2, 3]
+  expect dependents(graph, 11, 0, 10) == [2]
+}
+
+test "a condition that leaves a loop decides the code above it in the loop" {
+  graph = linked([([1], []), ([2], []), ([1, 3], []), ([], [])])
+  expect dependents(graph, 12, 0, 10) == [1, 2]
+}

@@ -1,0 +1,57 @@
+// The dependency graph: a node for each place where a program makes or uses a value, and an edge
+// for each direct dependency. Edges stay inside one function. A call is crossed by way of its
+// `argument` and `returned` nodes, so that a path can be made to leave by the call that it entered.
+import ./flows { Flow, NodeId }
+import ./syntax { Visibility }
+
+// Something that goes into a function or comes out of it.
+pub type Slot =
+  | call  // The fact that the function is called at all.
+  | parameter(Str)
+  | input(Str, Visibility)
+  | variable(Str)  // A global one.
+  | value          // What it returns.
+
+pub type Role =
+  | junction  // Joins other nodes, and is no step of its own in the source.
+  | entry(function: Size, Slot)
+  | exit(function: Size, Slot, index: Size)
+  // What a call passes to an entry. What it gets from an exit is at `first_returned + index`.
+  | argument(entry: NodeId, first_returned: NodeId)
+  | returned(exit: NodeId)
+  | input_read(Str)
+  | assignment(Str)
+  | return_value
+  | condition
+  | write(output: Str, Visibility)
+  | release(mask: Size)  // The result of one call of a mask.
+
+pub data Edge { to: NodeId, flow: Flow }
+pub data Node { role: Role, line: Int, edges: List<Edge> = [] }
+pub data Signature { entries: List<NodeId>, exits: List<NodeId> }
+
+// `signatures` has one for each of the program's functions.
+pub data Graph { nodes: List<Node> = [], signatures: List<Signature> = [] }
+
+pub fn Graph.add(edit self, role: Role, line: Int) -> NodeId {
+  from role
+
+  @nodes.push(Node { role, line })
+  @nodes.size - 1
+}
+
+pub fn Graph.add_junction(edit self) -> NodeId { @add(:junction, 0) }
+
+pub fn Graph.link(edit self, from: NodeId, to: NodeId, flow: Flow) {
+  edge = Edge { to, flow }
+  edit edges = @nodes[from].edges
+  if edges.last() != edge { edges.push(edge) }  // A repeat would be harmless, but they're common.
+}
+
+// The function and the slot of an entry or an exit.
+pub fn Graph.slot(self, node: NodeId) -> (Size, Slot) {
+  match @nodes[node].role {
+    :entry(function, slot) | :exit(function, slot, _) => (function, slot)
+    else => panic("only an entry or an exit has a slot")
+  }
+}
