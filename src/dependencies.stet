@@ -7,9 +7,9 @@ import ./syntax { Visibility }
 // Something that goes into a function or comes out of it.
 pub type Slot =
   | call  // The fact that the function is called at all.
-  | parameter(Str)
-  | input(Str, Visibility)
-  | variable(Str)  // A global one.
+  | parameter(Text)
+  | input(Text, Visibility)
+  | variable(Text)  // A global one.
   | value          // What it returns.
 
 pub type Role =
@@ -19,11 +19,11 @@ pub type Role =
   // What a call passes to an entry. What it gets from an exit is at `first_returned + index`.
   | argument(entry: NodeId, first_returned: NodeId)
   | returned(exit: NodeId)
-  | input_read(Str)
-  | assignment(Str)
+  | input_read(Text)
+  | assignment(Text)
   | return_value
   | condition
-  | write(output: Str, Visibility)
+  | write(output: Text, Visibility)
   | release(mask: Size)  // The result of one call of a mask.
 
 pub data Edge { to: NodeId, flow: Flow }
@@ -33,9 +33,7 @@ pub data Signature { entries: List<NodeId>, exits: List<NodeId> }
 // `signatures` has one for each of the program's functions.
 pub data Graph { nodes: List<Node> = [], signatures: List<Signature> = [] }
 
-pub fn Graph.add(edit self, role: Role, line: Int) -> NodeId {
-  from role
-
+pub fn Graph.add(edit self, take role: Role, line: Int) -> NodeId {
   @nodes.push(Node { role, line })
   @nodes.size - 1
 }
@@ -48,10 +46,9 @@ pub fn Graph.link(edit self, from: NodeId, to: NodeId, flow: Flow) {
   if edges.last() != edge { edges.push(edge) }  // A repeat would be harmless, but they're common.
 }
 
-// The function and the slot of an entry or an exit.
-pub fn Graph.slot(self, node: NodeId) -> (Size, Slot) {
+pub fn Graph.slot(self, node: NodeId) -> read Slot {
   match @nodes[node].role {
-    :entry(function, slot) | :exit(function, slot, _) => (function, slot)
+    :entry(_, slot) | :exit(_, slot, _) => slot
     else => panic("only an entry or an exit has a slot")
   }
 }

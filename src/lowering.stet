@@ -1,0 +1,302 @@
+// Builds a program's dependency graph from its tree.
+import ./blocks { Block }
+import ./dependencies { Graph, Role, Signature, Slot }
+import ./flows { NodeId }
+import ./names { Names }
+import ./syntax { Branch, Call, Expression, Global, Name, Program, Statement }
+
+// The variable that holds a function's result. It's a keyword, so no other has this name.
+const result_variable = "return"
+
+pub fn lower(program: Program, names: Names) -> Graph {
+  var graph = Graph {}
+  for index in 0..program.functions.size { add_signature(edit graph, program, names, index) }
+  for index, function in program.functions {
+    var builder = Builder { program, names, graph, function: index }
+    builder.function_body(function.body)
+    graph = take builder.graph
+  }
+
+  graph
+}
+
+fn global_slot(global: Global) -> Slot {
+  match global.kind {
+    :input(visibility) => :input(global.name.text, visibility)
+    :variable => :variable(global.name.text)
+    :output(_) => panic("an output is never read or assigned")
+  }
+}
+
+// The first entry is the call itself, and the parameters follow it.
+fn add_signature(edit graph: Graph, program: Program, names: Names, index: Size) {
+  function = program.functions[index]
+  usage = names.usages[index]
+  var inward: List<Slot> = [:call], outward = List<Slot>()
+  for parameter in function.parameters { inward.push(:parameter(parameter.text)) }
+  for global in usage.touched.iter() { inward.push(global_slot(program.globals[global])) }
+  if usage.returns_value { outward.push(:value) }
+  for global in usage.assigned.iter() { outward.push(global_slot(program.globals[global])) }
+
+  line = function.name.at.line
+  var signature = Signature { entries: [], exits: [] }
+  for slot in inward { signature.entries.push(graph.add(:entry(index, slot), line)) }
+  for at, slot in outward {
+    signature.exits.push(graph.add(:exit(index, slot, at), line))
+  }
+
+  graph.signatures.push(signature)
+}
+
+// The blocks that end in a `break` or a `continue` of one loop.
+data Jumps { breaks: List<Size> = [], continues: List<Size> = [] }
+
+// Lays one function out in blocks, and adds its nodes to the graph.
+type Builder {
+  program: read Program,
+  names: read Names,
+  graph: Graph,
+  function: Size,
+  blocks: List<Block> = [],
+  current: Size? = none,  // None after a jump, where code can never run.
+  variables: Map<Text, Size> = Map(),
+  loops: List<Jumps> = [],
+  returns: List<Size> = [],
+  endless_loops: List<Size> = [],
+}
+
+fn Builder.function_body(edit self, body: [Statement]) {
+  signature = copy @graph.signatures[@function]
+  _ = @start_block([])
+  for entry in signature.entries[1..] { @set(@variable_in(entry), entry) }
+  @statements(body)
+  @join(@end_block() + @returns)
+  if @current is not none {
+    for exit in signature.exits { @get(@variable_in(exit), exit) }
+  }
+
+  // Every block has to lead to the last. No value is read there, so an endless loop passes none on.
+  _ = @start_block(@end_block() + @endless_loops)
+  blocks.link(edit @graph, @blocks, @variables.size)
+}
+
+fn Builder.variable_in(self, entry_or_exit: NodeId) -> Text {
+  match @graph.slot(entry_or_exit) {
+    :parameter(name) | :input(name, _) | :variable(name) => name
+    :value => result_variable
+    :call => panic("no variable holds a call")
+  }
+}
+
+fn Builder.start_block(edit self, predecessors: [Size]) -> Size {
+  index = @blocks.size
+  @blocks.push(Block { guard: @graph.add_junction() })
+  for predecessor in predecessors { @blocks[predecessor].successors.push(index) }
+  @current = index
+  index
+}
+
+// Returns the block that was current, if there was one.
+fn Builder.end_block(edit self) -> List<Size> {
+  if @current.take() is some(block) { [block] } else { [] }
+}
+
+fn Builder.join(edit self, ends: [Size]) {
+  if not ends.is_empty() { _ = @start_block(ends) }
+}
+
+fn Builder.here(self) -> Size { @current else panic("code that can never run is skipped") }
+
+// Ends the current block with a choice, and starts the first of its two ways. Returns the block
+// that chose, for the second way to start from.
+fn Builder.fork(edit self, condition: NodeId) -> Size {
+  chooser = @here()
+  @blocks[chooser].condition = condition
+  _ = @start_block([chooser])
+  chooser
+}
+
+fn Builder.variable(edit self, name: Str) -> Size {
+  @variables.get_or_insert(name, @variables.size)
+}
+
+fn Builder.get(edit self, name: Str, reader: NodeId) {
+  variable = @variable(name)
+  @blocks[@here()].accesses.push(:get(variable, reader))
+}
+
+fn Builder.set(edit self, name: Str, value: NodeId) {
+  variable = @variable(name)
+  @blocks[@here()].accesses.push(:set(variable, value))
+}
+
+// Makes a node depend on the conditions in this function that decide whether it's reached.
+fn Builder.guard(edit self, node: NodeId) { @graph.link(@blocks[@here()].guard, node, :decided) }
+
+// What can be seen outside the function also depends on whether the function is called.
+fn Builder.guard_effect(edit self, node: NodeId) {
+  @guard(node)
+  @graph.link(@graph.signatures[@function].entries[0], node, :decided)
+}
+
+// Returns none for a local variable or a function.
+fn Builder.kind_of(self, name: Name) -> syntax.Kind? {
+  some(:global(index)) = @names.declared.get(name.text) else return none
+  @program.globals[index].kind
+}
+
+fn Builder.statements(edit self, statements: [Statement]) {
+  for statement in statements {
+    if @current is none { return }
+    @statement(statement)
+  }
+}
+
+fn Builder.statement(edit self, statement: Statement) {
+  match statement {
+    // A `let` needs no guard, since whatever can read it is under all the same conditions.
+    :declare(name, value) => @set(name.text, @evaluate(value, :assignment(name.text), name.at.line))
+    :assign(name, value) => {
+      node = @evaluate(value, :assignment(name.text), name.at.line)
+      if @kind_of(name) is none { @guard(node) } else { @guard_effect(node) }
+      @set(name.text, node)
+    }
+    :call(call) => if @kind_of(call.callee) is some(:output(visibility)) {
+      write = @graph.add(:write(call.callee.text, visibility), call.callee.at.line)
+      for argument in call.arguments { @expression(argument, write) }
+      @guard_effect(write)
+    } else {
+      _ = @call(call)
+    }
+    :choose(branches, otherwise) => {
+      var ends = List<Size>()
+      for branch in branches {
+        chooser = @test(branch)
+        @statements(branch.body)
+        ends.append(@end_block())
+        _ = @start_block([chooser])
+      }
+
+      @statements(otherwise)
+      @join(ends + @end_block())
+    }
+    :repeat_while(branch) => {
+      head = @start_block(@end_block())
+      chooser = @test(branch)
+      @join(@loop_body(head, branch.body) + [chooser])
+    }
+    :repeat_forever(body) => {
+      head = @start_block(@end_block())
+      _ = @start_block([head])
+      returns_before = @returns.size
+      breaks = @loop_body(head, body)
+      if breaks.is_empty() and @returns.size == returns_before { @endless_loops.push(head) }
+      @join(breaks)
+    }
+    :break_loop | :continue_loop => {
+      ends = @end_block()
+      edit jumps = @loops[@loops.size - 1]
+      if statement is :break_loop {
+        jumps.breaks.append(ends)
+      } else {
+        jumps.continues.append(ends)
+      }
+    }
+    :return_from(line, value) => {
+      if value is some(expression) {
+        node = @evaluate(expression, :return_value, line)
+        @guard(node)
+        @set(result_variable, node)
+      }
+
+      @returns.append(@end_block())
+    }
+  }
+}
+
+fn Builder.test(edit self, branch: Branch) -> Size {
+  @fork(@evaluate(branch.condition, :condition, branch.line))
+}
+
+// Returns the blocks that break out of the loop.
+fn Builder.loop_body(edit self, head: Size, body: [Statement]) -> List<Size> {
+  @loops.push(Jumps {})
+  @statements(body)
+  jumps = @loops.pop() else panic("it was pushed above")
+  for end in jumps.continues + @end_block() { @blocks[end].successors.push(head) }
+  jumps.breaks
+}
+
+// Returns a new node that depends on the expression.
+fn Builder.evaluate(edit self, expression: Expression, take role: Role, line: Int) -> NodeId {
+  node = @graph.add(role, line)
+  @expression(expression, node)
+  node
+}
+
+fn Builder.expression(edit self, expression: Expression, user: NodeId) {
+  for term in expression.terms {
+    match term {
+      :variable(name) => if @kind_of(name) is some(:input(_)) {
+        reader = @graph.add(:input_read(name.text), name.at.line)
+        @get(name.text, reader)
+        @graph.link(reader, user, :copied)
+      } else {
+        @get(name.text, user)
+      }
+      :call(call) => if @call(call) is some(value) { @graph.link(value, user, :copied) }
+      :short_circuit(line, operands) => @short_circuit(line, operands, user)
+    }
+  }
+}
+
+// Each operand but the last is also a condition, which decides whether the next is evaluated.
+fn Builder.short_circuit(edit self, line: Int, operands: [Expression], user: NodeId) {
+  var choosers = List<Size>()
+  for operand in operands[..operands.size - 1] {
+    value = @evaluate(operand, :junction, line)
+    condition = @graph.add(:condition, line)
+    @graph.link(value, user, :copied)
+    @graph.link(value, condition, :copied)
+    choosers.push(@fork(condition))
+  }
+
+  @expression(operands[operands.size - 1], user)
+  @join(choosers + @end_block())
+}
+
+// Returns the node for the call's value, unless the callee returns none.
+fn Builder.call(edit self, call: Call) -> NodeId? {
+  some(:function(callee)) = @names.declared.get(call.callee.text) else panic("names were checked")
+  signature = copy @graph.signatures[callee]
+  line = call.callee.at.line
+  first_returned = @graph.nodes.size
+  for exit in signature.exits { _ = @graph.add(:returned(exit), line) }
+
+  // The parameters come before the globals, which an argument's own calls may change.
+  for index, entry in signature.entries {
+    argument = @graph.add(:argument(entry, first_returned), line)
+    match @graph.slot(entry) {
+      :call => @guard_effect(argument)
+      :parameter(_) => @expression(call.arguments[index - 1], argument)
+      else => @get(@variable_in(entry), argument)
+    }
+  }
+
+  var value: NodeId? = none
+  for index, exit in signature.exits {
+    returned = first_returned + index
+    if @graph.slot(exit) is :variable(name) { @set(name, returned) } else { value = returned }
+  }
+
+  if not @program.functions[callee].is_mask { return value }
+
+  // These are the only edges that clear a value, and only the mask's result passes along them.
+  release = @graph.add(:release(callee), line)
+  if value is some(returned) {
+    @graph.link(returned, release, :masked)
+    @graph.link(returned, release, :released(release))
+  }
+
+  release
+}
