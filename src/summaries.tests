@@ -1,0 +1,42 @@
+import ./lowering
+import ./names
+import ./parser
+
+// For each parameter of the first function, the ways in which its value affects the result.
+fn result_flows(functions: Str) -> List<Text> {
+  source = "{functions} fn main() \{}"
+  program = parser.parse(source)
+  graph = lowering.lower(program, names.resolve(program))
+  table = summarize(graph)
+  graph.signatures[0].entries[1..].map(entry => {
+    flows = table.exits_from(entry).map(id => match table.facts[id].flow {
+      :released(_) => "released"
+      :masked => "masked"
+      :decided => "decided"
+      :copied => "copied"
+    })
+
+    flows.sorted().join(" ")
+  })
+}
+
+expect result_flows(`fn f(a, b, c) { if a { return b; } return 0; }`) == ["decided", "copied", ""]
+expect result_flows(`fn f(a) { if a < 0 { return -a; } return a; }`) == ["copied decided"]
+
+test "two calls of one function aren't mixed up" {
+  source = `fn f(a, b) { let x = same(a); return same(b); } fn same(x) { return x; }`
+  expect result_flows(source) == ["", "copied"]
+}
+
+test "recursion is followed until nothing new is found" {
+  source = `
+    fn f(a, b, c, n, unused) { if n { return g(b, c, 0, n - 1, unused); } return a; }
+    fn g(a, b, c, n, unused) { return f(a, b, c, n, unused); }
+    `
+  expect result_flows(source) == ["copied", "copied", "copied", "decided", ""]
+}
+
+test "a mask clears its result, and not what's beside it" {
+  source = `fn f(a, b) { return m(a + b) + b; } mask fn m(x) { return x; }`
+  expect result_flows(source) == ["masked released", "copied masked released"]
+}
