@@ -10,7 +10,7 @@ pub type Slot =
   | parameter(Text)
   | input(Text, Visibility)
   | variable(Text)  // A global one.
-  | value          // What it returns.
+  | value           // What it returns.
 
 pub type Role =
   | junction  // Joins other nodes, and is no step of its own in the source.
