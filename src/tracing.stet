@@ -1,0 +1,139 @@
+// Follows each private input from main down into the functions that it's passed to. Calls that
+// return have been crossed already, by the summaries, so this search only ever goes into calls.
+import ./analysis { Analysis }
+import ./flows { Flow, NodeId }
+import ./summaries { FactId }
+
+// A path from one of main's entries. Each fact but the last ends at an argument, and the next
+// starts at the entry that it's passed to.
+pub type Route = List<FactId>
+
+// A write to a public output that a private input reaches with no mask on the way.
+pub data Leak {
+  input: Text,
+  write: NodeId,
+  is_copied: Bool,  // Otherwise every path passes through a condition.
+  route: Route,
+  other_calls: List<Int>,  // The lines of the calls off this route that also pass it on to there.
+}
+
+pub data Findings { leaks: List<Leak> = [] }
+
+// The leaks are in the order of their writes.
+pub fn find(analysis: Analysis) -> Findings {
+  graph = analysis.graph
+  stops = stops_by_entry(analysis)
+  var findings = Findings {}
+  for entry in graph.signatures[analysis.names.main].entries {
+    :input(input, :private) = graph.slot(entry) else continue
+    findings.leaks.append(search(analysis, stops, entry).leaks(analysis, input))
+  }
+
+  findings.leaks.sort_by(leak => (graph.nodes[leak.write].line, leak.write))
+  findings
+}
+
+// The facts that matter to the search, which are few of them.
+fn stops_by_entry(analysis: Analysis) -> Map<NodeId, List<FactId>> {
+  var stops = Map<NodeId, List<FactId>>()
+  for id, fact in analysis.summaries.facts {
+    if analysis.graph.nodes[fact.node].role is :argument(_, _) | :write(_, :public) {
+      stops.get_or_insert(fact.entry, []).push(id)
+    }
+  }
+
+  stops
+}
+
+// A function's entry or a write, and how the input flows to it from main.
+data Place { node: NodeId, flow: Flow }
+
+// A way to reach a place from an earlier one, by a fact that starts there.
+data Way { origin: Size, fact: FactId }
+
+// All the places that one input reaches, nearest first. The first is main's entry for the input.
+type Search { places: Map<Place, List<Way>> = Map() }
+
+fn search(analysis: Analysis, stops: Map<NodeId, List<FactId>>, start: NodeId) -> Search {
+  var found = Search {}, origin = 0
+  found.places[Place { node: start, flow: :copied }] = []
+  while origin < found.places.size {
+    here = found.places.key_at(origin)
+    for id in stops.get(here.node) else [] {
+      fact = analysis.summaries.facts[id]
+      node = if analysis.graph.nodes[fact.node].role is :argument(entry, _) {
+        entry
+      } else {
+        fact.node
+      }
+
+      place = Place { node, flow: here.flow.then(fact.flow) }
+      found.places.get_or_insert(place, []).push(Way { origin, fact: id })
+    }
+
+    origin += 1
+  }
+
+  found
+}
+
+fn Search.route_to(self, place: Place) -> Route {
+  var route = List<FactId>(), at = @places.position(place) else panic("the place was reached")
+  while at != 0 {
+    way = @places.value_at(at)[0]
+    route.push(way.fact)
+    at = way.origin
+  }
+
+  route.reversed()
+}
+
+fn Search.leaks(self, analysis: Analysis, input: Str) -> List<Leak> {
+  var leaks = List<Leak>()
+  for place, _ in @places {
+    if not place.flow.is_exposed() or analysis.graph.nodes[place.node].role is not :write(_, _) {
+      continue
+    }
+
+    // If it gets there both ways, the copy is the one to show.
+    is_copied = place.flow == :copied
+    if not is_copied and @places.has(Place { ..place, flow: :copied }) { continue }
+    route = @route_to(place)
+    var calls = @calls_toward(analysis, place.node)
+    calls.remove_all(Set.of(route.filter_map(id => call_line(analysis, id))))
+    leaks.push(Leak {
+      input,
+      write: place.node,
+      is_copied,
+      route,
+      other_calls: calls.keys().sorted(),
+    })
+  }
+
+  leaks
+}
+
+// The lines of all the calls that pass the input on toward this write, with no mask on the way.
+fn Search.calls_toward(self, analysis: Analysis, write: NodeId) -> Set<Int> {
+  exposed: List<Flow> = [:copied, :decided]
+  var seen = Set.of(exposed.filter_map(flow => @places.position(Place { node: write, flow })))
+  var lines = Set<Int>(), next = 0
+  while next < seen.size {
+    for way in @places.value_at(seen.key_at(next)) {
+      seen.add(way.origin)
+      if call_line(analysis, way.fact) is some(line) { lines.add(line) }
+    }
+
+    next += 1
+  }
+
+  lines
+}
+
+// Returns none unless the fact ends at a call that passes something on. A callee reads an input
+// for itself, so in the source no call passes one.
+fn call_line(analysis: Analysis, id: FactId) -> Int? {
+  node = analysis.graph.nodes[analysis.summaries.facts[id].node]
+  :argument(entry, _) = node.role else return none
+  if analysis.graph.slot(entry) is :input(_, _) { none } else { node.line }
+}

@@ -1,0 +1,70 @@
+const header =
+  `private input s, t; public input p; public output log; private output vault; var g = 0; `
+
+fn findings_in<R: Owned>(lines: [Str], describe: fn(Analysis, Findings) -> R) -> R {
+  source = header + lines.join("\n")
+  checked = analysis.analyze(source)
+  describe(checked, find(checked))
+}
+
+// Each leak's input, how it flows, and the line of its write.
+fn leaks_in(lines: [Str]) -> List<Text> {
+  findings_in(lines, (checked, findings) => findings.leaks.map(leak => {
+    how = if leak.is_copied { "data" } else { "decision" }
+    "{leak.input} {how} {checked.graph.nodes[leak.write].line}"
+  }))
+}
+
+expect leaks_in([`fn main() { log(p); vault(s); if s { vault(1); } }`]) == []
+expect leaks_in([`fn main() { log(t, s);`, `log(s); }`]) == ["s data 1", "t data 1", "s data 2"]
+expect leaks_in([`fn main() { if s { log(s); } }`]) == ["s data 1"]
+expect leaks_in([`fn main() {}`, `fn unused() { log(s); }`]) == []
+
+test "a constant that's written under a private condition is a leak" {
+  expect leaks_in([`fn main() { if s { log(1); } }`]) == ["s decision 1"]
+  expect leaks_in([`fn main() { while s { log(); } }`]) == ["s decision 1"]
+  expect leaks_in([`fn main() { if s { a(); } }`, `fn a() { b(); }`, `fn b() { log(1); }`])
+    == ["s decision 3"]
+  expect leaks_in([`fn main() { let x = s or a(); }`, `fn a() { log(1); }`]) == ["s decision 2"]
+}
+
+test "an assignment that was skipped gives the condition away too" {
+  expect leaks_in([`fn main() { let x = 0; if s { x = 1; } log(x); }`]) == ["s decision 1"]
+  expect leaks_in([`fn main() { if s { a(); } log(g); }`, `fn a() { g = 1; }`]) == ["s decision 1"]
+}
+
+test "a global is followed through calls, in order" {
+  functions = `fn fill() { g = s; } fn clear() { g = 0; } fn show() { log(g); }`
+  expect leaks_in([`fn main() { fill(); show(); }`, functions]) == ["s data 2"]
+  expect leaks_in([`fn main() { show(); fill(); }`, functions]) == []
+  expect leaks_in([`fn main() { fill(); clear(); show(); }`, functions]) == []
+  expect leaks_in([`fn main() { fill(); if p { clear(); } show(); }`, functions]) == ["s data 2"]
+  expect leaks_in([`fn main() { log(g + fill()); }`, functions]) == []
+  expect leaks_in([`fn main() { log(fill() + g); }`, functions]) == ["s data 1"]
+  expect leaks_in([`fn main() { a(fill()); } fn a(x) { show(); }`, functions]) == ["s data 2"]
+}
+
+test "a mask clears only its own result" {
+  mask = `mask fn m(x) { g = x; return x + t; }`
+  expect leaks_in([`fn main() { log(m(s)); if m(s) { log(1); } }`, mask]) == []
+  expect leaks_in([`fn main() { let x = s; m(x); log(x); }`, mask]) == ["s data 1"]
+  expect leaks_in([`fn main() { log(m(s) + s); }`, mask]) == ["s data 1"]
+  expect leaks_in([`fn main() { m(s); log(g); }`, mask]) == ["s data 1"]
+  expect leaks_in([`fn main() { if s { log(m(1)); } }`, mask]) == ["s decision 1"]
+  expect leaks_in([`fn main() { let x = 0; if s { x = m(1); } log(x); }`, mask]) == ["s decision 1"]
+  expect leaks_in([`fn main() { m(s); }`, `mask fn m(x) { log(x); return 0; }`]) == ["s data 2"]
+}
+
+test "a leak names every call that feeds it, and no other" {
+  lines = [
+    `fn info(x) { emit(x); } fn emit(x) { log(x); } mask fn m(x) { return x; }`,
+    `fn main() { info(s);`,
+    `info(p); info(m(s));`,
+    `info(s + 1);`,
+    `if s { info(0); }`,
+    `later(); }`,
+    `fn later() { info(s); }`,
+  ]
+  expect findings_in(lines, (_, findings) => findings.leaks.map(leak => leak.other_calls))
+    == [[4, 5, 7]]
+}
