@@ -1,18 +1,22 @@
-// flowcheck FILE
+// flowcheck [--summaries] FILE
 //
 // Reads a program, and reports where its private inputs can flow.
 import cli
 import io
 import system
 import ./analysis
+import ./report
 import ./summary_report
+import ./tracing
 
+const exit_leaks = 1
 const exit_unchecked = 2
 const exit_output_lost = 3
 
-// Traces a program's private inputs to its public outputs.
+// Traces a program's private inputs to its public outputs. Exits with 1 if any leaks.
 data Options {
   file: cli.FileOrDash,  // the program to check, or - for standard input
+  summaries: Bool,       // also print which inputs affect which results in each function
 }
 
 Options is cli.Cli { file as "FILE" }
@@ -34,9 +38,17 @@ fn main() -> u8 {
     return complain(exit_unchecked, "{name}:{e.at.line}:{e.at.column}: {e.message}")
   }
 
-  io.with_stdout(add => summary_report.write(checked, line => add("{line}\n"))) catch e {
+  findings = tracing.find(checked)
+  io.with_stdout(add => {
+    if options.summaries {
+      summary_report.write(checked, line => add("{line}\n"))
+      add("\n")
+    }
+
+    report.write(checked, findings, source, line => add("{line}\n"))
+  }) catch e {
     return complain(exit_output_lost, "the report is incomplete: {e}")
   }
 
-  0
+  if findings.leaks.is_empty() { 0 } else { exit_leaks }
 }

@@ -14,9 +14,24 @@ fn refusal(message: Str) -> CommandResult {
 test "a program is read from a file or from standard input" with scenarios {
   with_tool(() => {
     from_file = run_command("clean.flow")
-    expect from_file.exit_code == 0 and from_file.stdout.contains("fn main(), line 1")
+    expect from_file == CommandResult { stdout: "No leaks.\n" }
     expect run_command("-", input: clean) == from_file
     expect run_command("-", input: "\u{feff}{clean}") == from_file
+  })
+}
+
+test "a leak makes the exit code 1" with scenarios {
+  with_tool(() => {
+    leaky = run_command("-", input: clean.replace("log(1)", "log(s)"))
+    expect leaky.exit_code == 1 and leaky.stdout.ends_with("\n1 leak.\n") and leaky.stderr == ""
+  })
+}
+
+test "--summaries adds the summaries above the report" with scenarios {
+  with_tool(() => {
+    summaries = "SUMMARIES\n\nfn main(), line 1\n  log <- being called (decision)\n\n"
+    expect run_command("--summaries clean.flow")
+      == CommandResult { stdout: summaries + run_command("clean.flow").stdout }
   })
 }
 

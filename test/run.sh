@@ -20,7 +20,11 @@ expect_text() {
 
 echo 'private input s; public output log; fn main() { log(1); }' > clean.flow
 expect_exit 0 "$PROGRAM" clean.flow
-expect_text out 'fn main(), line 1'
+expect_text out 'No leaks'
+
+echo 'private input s; public output log; fn main() { if s { log(1); } }' > leaky.flow
+expect_exit 1 "$PROGRAM" leaky.flow
+expect_text out 'leak 1: s reaches log on line 1, through a decision'
 
 expect_exit 2 "$PROGRAM" missing
 expect_text err 'no such file or folder'

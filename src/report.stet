@@ -1,0 +1,94 @@
+// Prints the findings for a reviewer.
+import printf
+import unicode
+import ./analysis { Analysis }
+import ./chains { Chains }
+import ./flows { NodeId }
+import ./tracing { Findings, Leak, Route }
+
+// A longer line of source is cut where it's quoted, and one over `aligned_width` pushes its own
+// note to the right, but no other.
+const quoted_width = 100
+const aligned_width = 60
+
+type Report { analysis: read Analysis, chains: Chains, quotes: List<Text> }
+
+pub fn write<E>(analysis: Analysis, findings: Findings, source: Str, print: fn(Str) fails E) {
+  report = Report {
+    analysis,
+    chains: Chains(analysis),
+    quotes: source.split('\n').map(line => quote(line)),
+  }
+
+  if not findings.leaks.is_empty() { print("LEAKS\n") }
+  for index, leak in findings.leaks { print(report.leak(index + 1, leak)) }
+
+  var unused = List<Str>()
+  for index, function in analysis.program.functions {
+    if not analysis.names.is_used[index] { unused.push(function.name.text) }
+  }
+
+  if not unused.is_empty() {
+    print("Never called from main, so not traced: {unused.join(", ")}.")
+  }
+
+  print("{count(findings.leaks.size, "leak", "leaks")}.")
+}
+
+fn count(number: Int, one: Str, many: Str) -> Text {
+  if number == 0 { "No {many}" } else { number.with_noun(one, many) }
+}
+
+// The source may be hostile, so it mustn't be able to rewrite the reviewer's terminal.
+fn quote(line: Str) -> Text {
+  unicode.truncate(
+    printf.replace_control_chars(line.trim().replace("\t", " ")),
+    quoted_width,
+    "...",
+  )
+}
+
+fn Report.destination(self, write: NodeId) -> Text {
+  node = @analysis.graph.nodes[write]
+  :write(output, _) = node.role else panic("it's a write")
+  "{output} on line {node.line}"
+}
+
+fn Report.leak(self, number: Int, leak: Leak) -> Text {
+  how = if leak.is_copied { "as data" } else { "through a decision" }
+  var text = "leak {number}: {leak.input} reaches {@destination(leak.write)}, {how}\n"
+  text.add(@chain(leak.route))
+  if not leak.other_calls.is_empty() {
+    calls = if leak.other_calls.size == 1 { "call on line" } else { "calls on lines" }
+    lines = leak.other_calls.map(line => "{line}").join(", ")
+    text.add("  It also gets there through the {calls} {lines}.\n")
+  }
+
+  text
+}
+
+// Steps that follow each other on one line of source share a row.
+data Row { line: Int, notes: List<Text> }
+
+fn Report.chain(self, route: Route) -> Text {
+  steps = @chains.steps(@analysis, route)
+  var rows = List<Row>(), width = 0
+  for index, step in steps {
+    if rows.last()?.line != step.line {
+      rows.push(Row { line: step.line, notes: [] })
+      quote_width = unicode.display_width(@quotes[step.line - 1])
+      if quote_width <= aligned_width { width = max(width, quote_width) }
+    }
+
+    rows[rows.size - 1].notes.push(chains.describe(@analysis, steps, index))
+  }
+
+  number_width = "{@quotes.size}".size
+  var text = ""
+  for row in rows {
+    code = unicode.pad_end(@quotes[row.line - 1], width)
+    text.add("  {"{row.line}".pad_start(number_width)} | {code}  # {row.notes.join(", ")}\n")
+  }
+
+  text
+}
