@@ -13,7 +13,7 @@ pub type Action =
   | enters(function: Size, Slot)
   | leaves(function: Size, Slot)
   | repeats(function: Size)  // Goes through a function by steps that the chain has already shown.
-  | masks(function: Size)
+  | masks                    // The result of the call that the step before left is cleared.
   | writes(output: Text)
 
 pub data Step { line: Int, action: Action }
@@ -52,7 +52,7 @@ fn action_at(analysis: Analysis, id: FactId) -> Action? {
     :assignment(name) => :assigns(name)
     :return_value => :returns
     :condition => :tests
-    :release(mask) => :masks(mask)
+    :release(_) => :masks
     :write(output, _) => :writes(output)
     :junction | :entry(_, _) | :exit(_, _, _) | :argument(_, _) | :returned(_) => none
   }
@@ -130,7 +130,7 @@ pub fn describe(analysis: Analysis, steps: [Step], index: Size) -> Text {
     :leaves(function, :value) => "comes back from {analysis.function_name(function)}"
     :enters(_, _) | :leaves(_, _) => panic("nothing else goes that way")
     :repeats(function) => "goes through {analysis.function_name(function)} again, as above"
-    :masks(function) => "MASKED by {analysis.function_name(function)}"
+    :masks => "MASKED"
     :writes(name) => if is_decided {
       "decides whether {name} is written"
     } else {

@@ -14,7 +14,7 @@ fn refusal(message: Str) -> CommandResult {
 test "a program is read from a file or from standard input" with scenarios {
   with_tool(() => {
     from_file = run_command("clean.flow")
-    expect from_file == CommandResult { stdout: "No leaks.\n" }
+    expect from_file == CommandResult { stdout: "Found no leaks and no approved releases.\n" }
     expect run_command("-", input: clean) == from_file
     expect run_command("-", input: "\u{feff}{clean}") == from_file
   })
@@ -23,7 +23,15 @@ test "a program is read from a file or from standard input" with scenarios {
 test "a leak makes the exit code 1" with scenarios {
   with_tool(() => {
     leaky = run_command("-", input: clean.replace("log(1)", "log(s)"))
-    expect leaky.exit_code == 1 and leaky.stdout.ends_with("\n1 leak.\n") and leaky.stderr == ""
+    expect leaky.exit_code == 1 and leaky.stdout.contains("Found 1 leak and") and leaky.stderr == ""
+  })
+}
+
+test "an approved release leaves the exit code 0" with scenarios {
+  with_tool(() => {
+    masked =
+      run_command("-", input: clean.replace("log(1)", "log(m(s))") + `mask fn m(x) { return x; }`)
+    expect masked.exit_code == 0 and masked.stdout.contains("no leaks and 1 approved release.")
   })
 }
 

@@ -4,7 +4,7 @@ import unicode
 import ./analysis { Analysis }
 import ./chains { Chains }
 import ./flows { NodeId }
-import ./tracing { Findings, Leak, Route }
+import ./tracing { Findings, Leak, Release, Route }
 
 // A longer line of source is cut where it's quoted, and one over `aligned_width` pushes its own
 // note to the right, but no other.
@@ -22,21 +22,18 @@ pub fn write<E>(analysis: Analysis, findings: Findings, source: Str, print: fn(S
 
   if not findings.leaks.is_empty() { print("LEAKS\n") }
   for index, leak in findings.leaks { print(report.leak(index + 1, leak)) }
+  if not findings.releases.is_empty() { print("APPROVED RELEASES\n") }
+  for index, release in findings.releases { print(report.release(index + 1, release)) }
+  for remark in report.remarks(findings) { print(remark) }
 
-  var unused = List<Str>()
-  for index, function in analysis.program.functions {
-    if not analysis.names.is_used[index] { unused.push(function.name.text) }
-  }
-
-  if not unused.is_empty() {
-    print("Never called from main, so not traced: {unused.join(", ")}.")
-  }
-
-  print("{count(findings.leaks.size, "leak", "leaks")}.")
+  leaks = count(findings.leaks.size, "leak", "leaks")
+  print(
+    "Found {leaks} and {count(findings.releases.size, "approved release", "approved releases")}."
+  )
 }
 
 fn count(number: Int, one: Str, many: Str) -> Text {
-  if number == 0 { "No {many}" } else { number.with_noun(one, many) }
+  if number == 0 { "no {many}" } else { number.with_noun(one, many) }
 }
 
 // The source may be hostile, so it mustn't be able to rewrite the reviewer's terminal.
@@ -65,6 +62,46 @@ fn Report.leak(self, number: Int, leak: Leak) -> Text {
   }
 
   text
+}
+
+fn Report.mask_call(self, call: NodeId) -> Text {
+  node = @analysis.graph.nodes[call]
+  :release(mask) = node.role else panic("it's a call of a mask")
+  "{@analysis.function_name(mask)} on line {node.line}"
+}
+
+fn Report.release(self, number: Int, release: Release) -> Text {
+  destinations = if release.writes.is_empty() {
+    "no public output"
+  } else {
+    release.writes.map(write => @destination(write)).join(", ")
+  }
+
+  heading = "{@mask_call(release.call)} releases {release.input} to {destinations}"
+  "release {number}: {heading}\n{@chain(release.route)}"
+}
+
+// Accounts for the calls of masks and the functions that a reviewer won't find in any chain.
+fn Report.remarks(self, findings: Findings) -> List<Text> {
+  releasing = Set.of(findings.releases.map(release => release.call))
+  var idle = List<Text>(), unused = List<Str>(), remarks = List<Text>()
+  for id, node in @analysis.graph.nodes {
+    if node.role is :release(_) and not releasing.has(id) { idle.push(@mask_call(id)) }
+  }
+
+  for index, function in @analysis.program.functions {
+    if not @analysis.names.is_used[index] { unused.push(function.name.text) }
+  }
+
+  if not idle.is_empty() {
+    remarks.push("Masks that release nothing private: {idle.join(", ")}.")
+  }
+
+  if not unused.is_empty() {
+    remarks.push("Never called from main, so not traced: {unused.join(", ")}.")
+  }
+
+  remarks
 }
 
 // Steps that follow each other on one line of source share a row.

@@ -17,19 +17,30 @@ pub data Leak {
   other_calls: List<Int>,  // The lines of the calls off this route that also pass it on to there.
 }
 
-pub data Findings { leaks: List<Leak> = [] }
+// A call of a mask whose result a private input affects, even if it's been masked before.
+pub data Release {
+  input: Text,
+  call: NodeId,
+  writes: List<NodeId>,  // The public writes that the input reaches by way of this call.
+  route: Route,  // Through the call to the first of those, or just to the call if there are none.
+}
 
-// The leaks are in the order of their writes.
+pub data Findings { leaks: List<Leak> = [], releases: List<Release> = [] }
+
+// The leaks are in the order of their writes, and the releases in the order of their calls.
 pub fn find(analysis: Analysis) -> Findings {
   graph = analysis.graph
   stops = stops_by_entry(analysis)
   var findings = Findings {}
   for entry in graph.signatures[analysis.names.main].entries {
     :input(input, :private) = graph.slot(entry) else continue
-    findings.leaks.append(search(analysis, stops, entry).leaks(analysis, input))
+    found = search(analysis, stops, entry)
+    findings.leaks.append(found.leaks(analysis, input))
+    findings.releases.append(found.releases(analysis, input))
   }
 
   findings.leaks.sort_by(leak => (graph.nodes[leak.write].line, leak.write))
+  findings.releases.sort_by(release => (graph.nodes[release.call].line, release.call))
   findings
 }
 
@@ -37,7 +48,8 @@ pub fn find(analysis: Analysis) -> Findings {
 fn stops_by_entry(analysis: Analysis) -> Map<NodeId, List<FactId>> {
   var stops = Map<NodeId, List<FactId>>()
   for id, fact in analysis.summaries.facts {
-    if analysis.graph.nodes[fact.node].role is :argument(_, _) | :write(_, :public) {
+    role = analysis.graph.nodes[fact.node].role
+    if role is :argument(_, _) | :write(_, :public) or fact.flow == :released(fact.node) {
       stops.get_or_insert(fact.entry, []).push(id)
     }
   }
@@ -45,7 +57,7 @@ fn stops_by_entry(analysis: Analysis) -> Map<NodeId, List<FactId>> {
   stops
 }
 
-// A function's entry or a write, and how the input flows to it from main.
+// A function's entry, a write or a call of a mask, and how the input flows to it from main.
 data Place { node: NodeId, flow: Flow }
 
 // A way to reach a place from an earlier one, by a fact that starts there.
@@ -111,6 +123,22 @@ fn Search.leaks(self, analysis: Analysis, input: Str) -> List<Leak> {
   }
 
   leaks
+}
+
+fn Search.releases(self, analysis: Analysis, input: Str) -> List<Release> {
+  nodes = analysis.graph.nodes
+  var writes_by_call = Map<NodeId, List<NodeId>>()
+  for place, _ in @places {
+    :released(call) = place.flow else continue
+    edit writes = writes_by_call.get_or_insert(call, [])
+    if nodes[place.node].role is :write(_, _) { writes.push(place.node) }
+  }
+
+  writes_by_call.map((call, unsorted) => {
+    writes = unsorted.sorted_by(write => (nodes[write].line, write))
+    route = @route_to(Place { node: writes.first() else call, flow: :released(call) })
+    Release { input, call, writes, route }
+  })
 }
 
 // The lines of all the calls that pass the input on toward this write, with no mask on the way.

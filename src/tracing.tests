@@ -68,3 +68,35 @@ test "a leak names every call that feeds it, and no other" {
   expect findings_in(lines, (_, findings) => findings.leaks.map(leak => leak.other_calls))
     == [[4, 5, 7]]
 }
+
+// Each release's input, the line of its call, and the lines of its writes.
+fn releases_in(lines: [Str]) -> List<Text> {
+  findings_in(lines + [`mask fn m(x) { return x; }`], (checked, findings) => {
+    nodes = checked.graph.nodes
+    findings.releases.map(release => {
+      "{release.input} {nodes[release.call].line} {release.writes.map(write => nodes[write].line)}"
+    })
+  })
+}
+
+expect releases_in([`fn main() { log(m(p)); }`, `fn unused() { log(m(s)); }`]) == []
+expect releases_in([`fn main() { vault(m(s + t)); }`]) == ["s 1 []", "t 1 []"]
+expect releases_in([`fn main() { g = m(s);`, `log(g);`, `if g { log(1); } }`]) == ["s 1 [2, 3]"]
+
+test "every mask on the way is a release" {
+  expect releases_in([`fn main() { let x = m(s);`, `let y = m(x);`, `log(y); }`])
+    == ["s 1 [3]", "s 2 [3]"]
+  expect releases_in([`fn main() { log(outer(s)); }`, `mask fn outer(x) { return m(x); }`])
+    == ["s 1 [1]", "s 2 [1]"]
+}
+
+test "a mask releases what it reads for itself, but not the condition that it's called under" {
+  expect releases_in([`fn main() { log(adult()); }`, `mask fn adult() { return s > 17; }`])
+    == ["s 1 [1]"]
+  expect releases_in([`fn main() { if t { let x = s; log(m(x)); } }`]) == ["s 1 [1]"]
+}
+
+test "a mask in a shared helper releases each input only to where that call's result goes" {
+  lines = [`fn hide(x) { return m(x); }`, `fn main() { vault(hide(s));`, `log(hide(t)); }`]
+  expect releases_in(lines) == ["s 1 []", "t 1 [3]"]
+}

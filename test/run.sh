@@ -20,7 +20,7 @@ expect_text() {
 
 echo 'private input s; public output log; fn main() { log(1); }' > clean.flow
 expect_exit 0 "$PROGRAM" clean.flow
-expect_text out 'No leaks'
+expect_text out 'Found no leaks'
 
 echo 'private input s; public output log; fn main() { if s { log(1); } }' > leaky.flow
 expect_exit 1 "$PROGRAM" leaky.flow
