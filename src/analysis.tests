@@ -1,0 +1,138 @@
+// Runs random programs with different secrets, to see that whatever differs in their logs was
+// reported. This knows nothing of how dependencies are found.
+import ./samples { Line, Sample, Value }
+import ./tracing
+
+data Entry { line: Int, value: Int }
+data OutOfTime {}
+type Ending = normal | stopped | skipped | left(Int)
+
+type Machine {
+  sample: read Sample,
+  masks_give_nothing: Bool,  // Each mask runs as usual, but its result is replaced with 1.
+  shared: Map<Text, Int>,
+  log: List<Entry> = [],
+  time_left: Int = 150,
+}
+
+fn Machine.tick(edit self) {
+  if @time_left == 0 { fail OutOfTime {} }
+  @time_left -= 1
+}
+
+// Sums wrap at 3, so that conditions come out both ways.
+fn Machine.value(edit self, locals: Map<Text, Int>, value: Value) -> Int {
+  match value {
+    :number(number) => number
+    :name(name) => locals.get(name) else @shared[name]
+    :sum(left, right) => (@value(locals, left) + @value(locals, right)) % 3
+    :both(left, right) => if @value(locals, left) == 0 { 0 } else { @value(locals, right) }
+    :either(left, right) => if @value(locals, left) != 0 { 1 } else { @value(locals, right) }
+    :call(function, a, b) => {
+      var inner = Map<Text, Int>.of_pairs([("a", @value(locals, a)), ("b", @value(locals, b))])
+      routine = @sample.routines[function]
+      ending = @block(edit inner, routine.body)
+      if routine.is_mask and @masks_give_nothing { return 1 }
+      if ending is :left(returned) { returned } else { 0 }
+    }
+  }
+}
+
+fn Machine.block(edit self, edit locals: Map<Text, Int>, lines: [Line]) -> Ending {
+  @tick()
+  for line in lines {
+    ending = @line(edit locals, line)
+    if ending != :normal { return ending }
+  }
+
+  :normal
+}
+
+fn Machine.line(edit self, edit locals: Map<Text, Int>, line: Line) -> Ending {
+  match line.command {
+    :declare(name, value) | :assign(name, value) => {
+      number = @value(locals, value)
+      if @shared.has(name) { @shared[name] = number } else { locals[name] = number }
+    }
+    :log(value) => {
+      number = @value(locals, value)
+      @log.push(Entry { line: line.number, value: number })
+    }
+    :run(call) => _ = @value(locals, call)
+    :choose(condition, taken, otherwise) => {
+      if @value(locals, condition) != 0 { return @block(edit locals, taken) }
+      return @block(edit locals, otherwise)
+    }
+    :repeat(condition, body) => while @value(locals, condition else :number(1)) != 0 {
+      ending = @block(edit locals, body)
+      if ending is :stopped { break }
+      if ending is :left(_) { return ending }
+    }
+    :stop => return :stopped
+    :skip => return :skipped
+    :leave(value) => return :left(@value(locals, value else :number(0)))
+  }
+
+  :normal
+}
+
+data Run { log: List<Entry>, has_ended: Bool }
+
+fn run(sample: Sample, masks_give_nothing: Bool, s: Int, others: Int) -> Run {
+  shared = Map<Text, Int>.of_pairs([("s", s), ("t", others), ("p", others), ("g", 0), ("h", 0)])
+  var machine = Machine { sample, masks_give_nothing, shared }, locals = Map<Text, Int>()
+  _ = machine.block(edit locals, sample.routines[0].body) catch _ {
+    return Run { log: machine.log, has_ended: false }
+  }
+
+  Run { log: machine.log, has_ended: true }
+}
+
+// Whether two runs can be told apart by the writes that aren't on the `reported` lines. A run that
+// was cut off may have written less.
+fn look_different(first: Run, second: Run, reported: [Int]) -> Bool {
+  a = first.log.filter(entry => not reported.has(entry.line))
+  b = second.log.filter(entry => not reported.has(entry.line))
+  common = min(a.size, b.size)
+  a[..common] != b[..common]
+    or (first.has_ended and a.size < b.size)
+    or (second.has_ended and b.size < a.size)
+}
+
+// Returns whether the secret did change the log.
+fn check_runs(seed: u64) -> Bool {
+  sample = samples.generate(seed, may_recurse: true)
+  checked = analyze(sample.source)
+  findings = tracing.find(checked)
+  nodes = checked.graph.nodes
+  leaks = findings.leaks.filter(leak => leak.input == "s").map(leak => nodes[leak.write].line)
+  releases = findings.releases
+    .filter(release => release.input == "s")
+    .flat_map(release => release.writes.map(write => nodes[write].line))
+
+  var did_change = false
+  for masks_give_nothing in [true, false] {
+    reported = if masks_give_nothing { leaks } else { leaks + releases }
+    for others in 0..3 {
+      first = run(sample, masks_give_nothing, 0, others)
+      for s in 1..3 {
+        second = run(sample, masks_give_nothing, s, others)
+        if look_different(first, second, reported) { panic("unreported, in:\n{sample.source}") }
+        if look_different(first, second, []) { did_change = true }
+      }
+    }
+  }
+
+  did_change
+}
+
+test "whatever a secret changes in the log is a reported leak or release" (seed: u64) {
+  _ = check_runs(seed)
+}
+
+test "the same, for a fixed series of programs, in many of which the secret shows" {
+  set_time_limit(120s)
+  var shown = 0
+  for seed in 0..1500 { shown += Int(check_runs(u64(seed))) }
+  expect shown > 300
+}
