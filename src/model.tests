@@ -1,0 +1,248 @@
+// A slow, plain way to find a sample's dependencies, which shares no code with the checker. It has
+// no summaries: every call is replaced with a copy of its callee, so it can't take recursion.
+import bitset { BitSet }
+import ./samples { Line, Sample, Value }
+
+pub type Kind = hidden | reads(Text) | assigns | returns | tests | calls | passes | gets | masks | logs
+
+// Which conditions count for an instruction: NOTES.md says why not always all of them.
+type Sway = nothing | own_function | everything
+
+pub data Instruction {
+  kind: Kind = :hidden,
+  line: Int = 0,
+  calls: List<Int> = [],  // The lines of the calls that it's inside.
+  frame: Int = 0,
+  sway: Sway = :nothing,
+  reads: List<Text> = [],
+  sets: Text = "",
+  next: List<Int> = [],
+}
+
+pub data Link { to: Int, is_decision: Bool }
+
+// `links` has the direct dependents of each instruction that can run.
+pub data Model { code: List<Instruction>, links: Map<Int, List<Link>> }
+
+// Where an instruction stands, and where the jumps from there go.
+data Site { line: Int, calls: List<Int>, frame: Int, stop: Int = 0, skip: Int = 0, leave: Int = 0 }
+
+// Code is laid out from its end. Each method is told what runs next, and returns what runs first.
+type Layout { sample: read Sample, code: List<Instruction> = [Instruction {}], names: Int = 0 }
+
+fn Layout.add(edit self, site: Site, instruction: Instruction, next: [Int]) -> Int {
+  @code.push(Instruction { ..instruction, line: site.line, calls: site.calls, frame: site.frame, next })
+  @code.size - 1
+}
+
+fn Layout.fresh(edit self) -> Int {
+  @names += 1
+  @names
+}
+
+fn variable(site: Site, name: Str) -> Text {
+  if samples.globals.has(name) { name } else { "{site.frame}.{name}" }
+}
+
+// Evaluates a value and then runs an instruction that reads it.
+fn Layout.use(edit self, site: Site, value: Value, user: Instruction, next: [Int]) -> Int {
+  temporary = "{@fresh()}"
+  @value(site, value, temporary, @add(site, Instruction { ..user, reads: [temporary] }, next))
+}
+
+fn Layout.value(edit self, site: Site, value: Value, sets: Str, next: Int) -> Int {
+  match value {
+    :number(_) => @add(site, Instruction { sets }, [next])
+    :name(name) if samples.secrets.has(name) => @add(site, Instruction { kind: :reads(name), sets }, [next])
+    :name(name) => @add(site, Instruction { sets, reads: [variable(site, name)] }, [next])
+    :sum(left, right) | :both(left, right) | :either(left, right) => {
+      (a, b) = ("{@fresh()}", "{@fresh()}")
+      end = @add(site, Instruction { sets, reads: [a, b] }, [next])
+      var second = @value(site, right, b, end)
+      if value is not :sum(_, _) {
+        skipped = @value(site, :number(0), b, end)
+        second = @add(site, Instruction { kind: :tests, reads: [a] }, [second, skipped])
+      }
+
+      @value(site, left, a, second)
+    }
+    :call(function, a, b) => {
+      routine = @sample.routines[function]
+      calling = Site { ..site, calls: site.calls + [site.line] }
+      var inner = Site { ..calling, frame: @fresh() }
+      result = variable(inner, "return")
+      kind: Kind = if routine.is_mask { :masks } else { :hidden }
+      inner.leave = @add(site, Instruction { kind, sets, reads: [result] }, [next])
+      inner.leave = @add(calling, Instruction { kind: :gets, sets: result, reads: [result] }, [inner.leave])
+      var first = @block(inner, routine.body, inner.leave)
+      first = @add(calling, Instruction { kind: :calls, sway: :everything, sets: result }, [first])
+      for (name, argument) in [("b", b), ("a", a)] {
+        temporary = "{@fresh()}"
+        passing = Instruction { kind: :passes, sets: variable(inner, name), reads: [temporary] }
+        first = @value(site, argument, temporary, @add(calling, passing, [first]))
+      }
+
+      first
+    }
+  }
+}
+
+fn Layout.block(edit self, site: Site, lines: [Line], next: Int) -> Int {
+  var first = next
+  for line in reverse lines { first = @line(Site { ..site, line: line.number }, line, first) }
+  first
+}
+
+fn Layout.line(edit self, site: Site, line: Line, next: Int) -> Int {
+  match line.command {
+    :declare(name, value) => {
+      @use(site, value, Instruction { kind: :assigns, sets: variable(site, name) }, [next])
+    }
+    :assign(name, value) => {
+      sway: Sway = if samples.globals.has(name) { :everything } else { :own_function }
+      @use(site, value, Instruction { kind: :assigns, sway, sets: variable(site, name) }, [next])
+    }
+    :log(value) => @use(site, value, Instruction { kind: :logs, sway: :everything }, [next])
+    :run(call) => @use(site, call, Instruction {}, [next])
+    :choose(condition, taken, otherwise) => {
+      ways = [@block(site, taken, next), @block(site, otherwise, next)]
+      @use(site, condition, Instruction { kind: :tests }, ways)
+    }
+    :repeat(condition, body) => {
+      head = @add(site, Instruction {}, [])
+      var first = @block(Site { ..site, stop: next, skip: head }, body, head)
+      if condition is some(value) {
+        first = @use(site, value, Instruction { kind: :tests }, [first, next])
+      }
+
+      @code[head].next = [first]
+      head
+    }
+    :stop => site.stop
+    :skip => site.skip
+    :leave(none) => site.leave
+    :leave(some(value)) => {
+      sets = variable(site, "return")
+      @use(site, value, Instruction { kind: :returns, sway: :own_function, sets }, [site.leave])
+    }
+  }
+}
+
+// The instructions that can run from `starts` on. The walk doesn't go beyond one that `is_last`.
+fn walk(code: [Instruction], starts: [Int], is_last: fn(Int) -> Bool) -> List<Int> {
+  var seen = BitSet.new(), pending = copy starts
+  while pending.pop() is some(at) {
+    if seen.add(at) and not is_last(at) { pending.extend(code[at].next) }
+  }
+
+  seen.list().map(at => Int(at))
+}
+
+// For each instruction, those that are on every path from it to the end, or none if it has no path.
+fn unavoidable(code: [Instruction]) -> List<BitSet?> {
+  var sets: List<BitSet?> = List.filled(code.size, none), has_changed = true
+  sets[0] = BitSet.of([0])
+  while replace(edit has_changed, false) {
+    for at in 1..code.size {
+      ways = code[at].next.filter_map(next => sets[next])
+      var common = copy (ways.first() else continue)
+      for way in ways { common.retain_all(way) }
+      common.add(at)
+      if sets[at]?.count() != common.count() { has_changed = true }
+      sets[at] = common
+    }
+  }
+
+  sets
+}
+
+// Returns none if the sample has a loop with no way out, where "every path to the end" says nothing.
+pub fn build(sample: Sample) -> Model? {
+  var layout = Layout { sample }
+  start = layout.block(Site { line: 0, calls: [], frame: 0 }, sample.routines[0].body, 0)
+  code = layout.code
+  ahead = unavoidable(code)
+  var links = Map<Int, List<Link>>()
+  for at in walk(code, [start], _ => false) {
+    here = code[at]
+    certain = try ahead[at]
+    edit out = links.get_or_insert(at, [])
+
+    // A value goes to whatever reads it before it's overwritten.
+    if not here.sets.is_empty() and here.kind != :calls {
+      for to in walk(code, here.next, other => code[other].sets == here.sets) {
+        if code[to].reads.has(here.sets) { out.push(Link { to, is_decision: false }) }
+      }
+    }
+
+    // A condition decides all that can run before its two ways are sure to have met.
+    if here.kind == :tests {
+      for to in walk(code, here.next, other => other != at and certain.has(other)) {
+        is_swayed = match code[to].sway {
+          :nothing => false
+          :own_function => code[to].frame == here.frame
+          :everything => true
+        }
+
+        if is_swayed and not certain.has(to) {
+          out.push(Link { to, is_decision: true })
+        }
+      }
+    }
+
+    // A call decides the effects of its callee.
+    if here.kind == :calls {
+      for to in walk(code, here.next, other => code[other].kind == :gets and code[other].frame == here.frame) {
+        if code[to].sway == :everything { out.push(Link { to, is_decision: true }) }
+      }
+    }
+  }
+
+  Model { code, links }
+}
+
+// `through` is the line of a call of a mask that the value has passed, if it's being followed there.
+data Trail { at: Int, is_copied: Bool = true, is_masked: Bool = false, through: Int? = none }
+
+// Everything that should be found about one secret, with a line of text for each thing.
+pub fn Model.findings(self, secret: Str) -> Set<Text> {
+  var trails = Set<Trail>(), next = 0, found = Set<Text>()
+  for at, _ in @links {
+    if @code[at].kind == :reads(secret) { trails.add(Trail { at }) }
+  }
+
+  while next < trails.size {
+    trail = trails.key_at(next)
+    next += 1
+    here = @code[trail.at]
+    if trail.through is some(mask) {
+      found.add("mask {mask}")
+      if here.kind == :logs { found.add("mask {mask} to {here.line}") }
+    } else if here.kind == :masks {
+      trails.add(Trail { ..trail, through: here.line })
+    } else if here.kind == :logs and not trail.is_masked {
+      found.add("leak {here.line}")
+      if trail.is_copied { found.add("copy {here.line}") }
+    }
+
+    for link in @links[trail.at] {
+      is_masked = trail.is_masked or @code[link.to].kind == :masks
+      is_copied = trail.is_copied and not is_masked and not link.is_decision
+      trails.add(Trail { ..trail, at: link.to, is_masked, is_copied })
+    }
+  }
+
+  found
+}
+
+// The instructions that depend on one of `starts`, directly or by way of those that `is_between`.
+pub fn Model.dependents(self, starts: [Int], is_between: fn(Instruction) -> Bool) -> List<Int> {
+  var seen = Set<Int>(), pending = copy starts
+  while pending.pop() is some(at) {
+    for link in @links[at] {
+      if seen.add(link.to) and is_between(@code[link.to]) { pending.push(link.to) }
+    }
+  }
+
+  seen.keys()
+}
