@@ -1,3 +1,6 @@
+import ./model { Model }
+import ./samples
+
 // The steps of the program's only leak.
 fn chain_in(lines: [Str]) -> List<Text> {
   source = "private input s; public input p; public output log; var g = 0; {lines.join("\n")}"
@@ -66,4 +69,80 @@ test "a chain doesn't double in length with each level of calls" {
 
   chain = chain_in(lines)
   expect chain.size == 405 and chain.has("3 goes through f1 again, as above")
+}
+
+// Whether the model has a path that takes exactly these steps.
+fn is_real(plain: Model, steps: [Step]) -> Bool {
+  [Step { line: first_line, action: :reads(input) }, ..] = steps else return false
+  code = plain.code
+  var ends = plain.links.keys().filter(at => {
+    code[at].kind == :reads(input) and code[at].line == first_line
+  })
+
+  for step in steps[1..] {
+    kind: model.Kind = match step.action {
+      :reads(_) => return false
+      :assigns(_) => :assigns
+      :returns => :returns
+      :tests => :tests
+      :enters(_, :call) => :calls
+      :enters(_, :parameter(_)) => :passes
+      :leaves(_, :value) => :gets
+      :enters(_, _) | :leaves(_, _) => continue  // With its calls inlined, a global just stays put.
+      :masks => :masks
+      :writes(_) => :logs
+      :repeats(_) => {
+        ends = plain
+          .dependents(ends, each => each.kind == :hidden or each.calls.has(step.line))
+          .filter(at => code[at].calls.has(step.line))
+        continue
+      }
+    }
+
+    ends = plain
+      .dependents(ends, each => each.kind == :hidden)
+      .filter(at => code[at].kind == kind and code[at].line == step.line)
+  }
+
+  not ends.is_empty()
+}
+
+// Returns how many steps were checked.
+fn check_chains(seed: u64) -> Int {
+  sample = samples.generate(seed, may_recurse: false)
+  plain = model.build(sample) else return 0
+  checked = analysis.analyze(sample.source)
+  findings = tracing.find(checked)
+  chains = Chains(checked)
+  nodes = checked.graph.nodes
+  var total = 0
+  for leak in findings.leaks {
+    steps = chains.steps(checked, leak.route)
+    if not is_real(plain, steps) { panic("{steps} isn't real, in:\n{sample.source}") }
+    expect steps[0].action == :reads(leak.input)
+    expect steps.last() == Step { line: nodes[leak.write].line, action: :writes("log") }
+    expect not steps.any(step => step.action is :masks)
+    expect not (leak.is_copied and steps.any(step => step.action is :tests))
+    total += steps.size
+  }
+
+  for release in findings.releases {
+    steps = chains.steps(checked, release.route)
+    if not is_real(plain, steps) { panic("{steps} isn't real, in:\n{sample.source}") }
+    expect steps[0].action == :reads(release.input)
+    expect steps.has(Step { line: nodes[release.call].line, action: :masks })
+    expect steps.last()?.line == nodes[release.writes.first() else release.call].line
+    total += steps.size
+  }
+
+  total
+}
+
+test "every chain is a path in the plain model" (seed: u64) { _ = check_chains(seed) }
+
+test "the same, for a fixed series of programs, which have plenty of steps" {
+  set_time_limit(120s)
+  var total = 0
+  for seed in 0..400 { total += check_chains(u64(seed)) }
+  expect total > 5000
 }
