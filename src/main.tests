@@ -2,6 +2,8 @@
 import server/scenarios { CommandResult, run_command, start_command, write_file }
 
 const clean = `private input s; public output log; fn main() { log(1); }`
+const clinic: [u8] = embed "../examples/clinic.flow"
+const clinic_report: [u8] = embed "../examples/clinic.report"
 
 fn with_tool(scene: fn()) {
   scenarios.run(main, autostart: false, files: [("clean.flow", clean)], scene)
@@ -17,6 +19,14 @@ test "a program is read from a file or from standard input" with scenarios {
     expect from_file == CommandResult { stdout: "Found no leaks and no approved releases.\n" }
     expect run_command("-", input: clean) == from_file
     expect run_command("-", input: "\u{feff}{clean}") == from_file
+  })
+}
+
+test "the clinic example gives the report that's kept beside it" with scenarios {
+  with_tool(() => {
+    write_file("clinic.flow", clinic)
+    expect run_command("clinic.flow")
+      == CommandResult { exit_code: 1, stdout: clinic_report.utf8_lossy() }
   })
 }
 

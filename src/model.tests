@@ -3,7 +3,17 @@
 import bitset { BitSet }
 import ./samples { Line, Sample, Value }
 
-pub type Kind = hidden | reads(Text) | assigns | returns | tests | calls | passes | gets | masks | logs
+pub type Kind =
+  | hidden
+  | reads(Text)
+  | assigns
+  | returns
+  | tests
+  | calls
+  | passes
+  | gets
+  | masks
+  | logs
 
 // Which conditions count for an instruction: NOTES.md says why not always all of them.
 type Sway = nothing | own_function | everything
@@ -31,7 +41,14 @@ data Site { line: Int, calls: List<Int>, frame: Int, stop: Int = 0, skip: Int = 
 type Layout { sample: read Sample, code: List<Instruction> = [Instruction {}], names: Int = 0 }
 
 fn Layout.add(edit self, site: Site, instruction: Instruction, next: [Int]) -> Int {
-  @code.push(Instruction { ..instruction, line: site.line, calls: site.calls, frame: site.frame, next })
+  @code.push(Instruction {
+    ..instruction,
+    line: site.line,
+    calls: site.calls,
+    frame: site.frame,
+    next,
+  })
+
   @code.size - 1
 }
 
@@ -53,7 +70,8 @@ fn Layout.use(edit self, site: Site, value: Value, user: Instruction, next: [Int
 fn Layout.value(edit self, site: Site, value: Value, sets: Str, next: Int) -> Int {
   match value {
     :number(_) => @add(site, Instruction { sets }, [next])
-    :name(name) if samples.secrets.has(name) => @add(site, Instruction { kind: :reads(name), sets }, [next])
+    :name(name) if samples.secrets.has(name) =>
+      @add(site, Instruction { kind: :reads(name), sets }, [next])
     :name(name) => @add(site, Instruction { sets, reads: [variable(site, name)] }, [next])
     :sum(left, right) | :both(left, right) | :either(left, right) => {
       (a, b) = ("{@fresh()}", "{@fresh()}")
@@ -73,7 +91,8 @@ fn Layout.value(edit self, site: Site, value: Value, sets: Str, next: Int) -> In
       result = variable(inner, "return")
       kind: Kind = if routine.is_mask { :masks } else { :hidden }
       inner.leave = @add(site, Instruction { kind, sets, reads: [result] }, [next])
-      inner.leave = @add(calling, Instruction { kind: :gets, sets: result, reads: [result] }, [inner.leave])
+      inner.leave =
+        @add(calling, Instruction { kind: :gets, sets: result, reads: [result] }, [inner.leave])
       var first = @block(inner, routine.body, inner.leave)
       first = @add(calling, Instruction { kind: :calls, sway: :everything, sets: result }, [first])
       for (name, argument) in [("b", b), ("a", a)] {
@@ -89,7 +108,10 @@ fn Layout.value(edit self, site: Site, value: Value, sets: Str, next: Int) -> In
 
 fn Layout.block(edit self, site: Site, lines: [Line], next: Int) -> Int {
   var first = next
-  for line in reverse lines { first = @line(Site { ..site, line: line.number }, line, first) }
+  for line in reverse lines {
+    first = @line(Site { ..site, line: line.number }, line, first)
+  }
+
   first
 }
 
@@ -156,7 +178,8 @@ fn unavoidable(code: [Instruction]) -> List<BitSet?> {
   sets
 }
 
-// Returns none if the sample has a loop with no way out, where "every path to the end" says nothing.
+// Returns none if the sample has a loop with no way out, where "every path to the end" says
+// nothing.
 pub fn build(sample: Sample) -> Model? {
   var layout = Layout { sample }
   start = layout.block(Site { line: 0, calls: [], frame: 0 }, sample.routines[0].body, 0)
@@ -184,15 +207,17 @@ pub fn build(sample: Sample) -> Model? {
           :everything => true
         }
 
-        if is_swayed and not certain.has(to) {
-          out.push(Link { to, is_decision: true })
-        }
+        if is_swayed and not certain.has(to) { out.push(Link { to, is_decision: true }) }
       }
     }
 
     // A call decides the effects of its callee.
     if here.kind == :calls {
-      for to in walk(code, here.next, other => code[other].kind == :gets and code[other].frame == here.frame) {
+      for to in walk(
+        code,
+        here.next,
+        other => code[other].kind == :gets and code[other].frame == here.frame,
+      ) {
         if code[to].sway == :everything { out.push(Link { to, is_decision: true }) }
       }
     }
@@ -201,7 +226,8 @@ pub fn build(sample: Sample) -> Model? {
   Model { code, links }
 }
 
-// `through` is the line of a call of a mask that the value has passed, if it's being followed there.
+// `through` is the line of a call of a mask that the value has passed, if it's being followed
+// there.
 data Trail { at: Int, is_copied: Bool = true, is_masked: Bool = false, through: Int? = none }
 
 // Everything that should be found about one secret, with a line of text for each thing.

@@ -138,7 +138,9 @@ fn Writer.command(edit self, depth: Int, is_in_loop: Bool) -> Command {
       _ = @emit("}")
       :repeat(if is_forever { none } else { value }, body)
     }
-    0..=6 if is_in_loop => if @rng.below(3) == 0 { @simple("continue", :skip) } else {
+    0..=6 if is_in_loop => if @rng.below(3) == 0 {
+      @simple("continue", :skip)
+    } else {
       @simple("break", :stop)
     }
     7 if depth > 0 => @simple("return {show(value)}", :leave(value))
