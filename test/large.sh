@@ -1,0 +1,60 @@
+#!/bin/sh
+# Runs the built program, $PROGRAM, on large programs of the shapes that could overflow its stack or
+# take quadratic time. Each takes about a second.
+set -eu
+
+# Prints a line so many times. In it, \1 stands for the line's index and \2 for the next.
+repeat() {
+  seq "$1" | awk '{ print $1 - 1, $1 }' | sed -E "s/(.*) (.*)/$2/"
+}
+
+# Checks the program on standard input, and compares the last line of the report.
+expect_found() {
+  echo 'private input s; public input p; public output log; mask fn m(x) { return x; }' > in.flow
+  cat >> in.flow
+  code=0
+  timeout 60 "$PROGRAM" --summaries in.flow > out || code=$?
+  if [ "$code" != 1 ] || [ "$(tail -n 1 out)" != "Found $2." ]; then
+    echo "$1: expected $2, but got exit code $code and: $(tail -n 1 out)"
+    exit 1
+  fi
+}
+
+{
+  echo 'fn main() { log(f0(s)); } fn f100000(x) { if p { return f0(x); } return x; }'
+  repeat 100000 'fn f\1(x) { return f\2(x); }'
+} | expect_found 'a long cycle of calls' '1 leak and no approved releases'
+
+{
+  echo 'fn main() { let v0 = s;'
+  repeat 100000 'let v\2 = 0; if p { v\2 = v\1; }'
+  echo 'log(v100000); }'
+} | expect_found 'a long function' '1 leak and no approved releases'
+
+{
+  echo 'fn main() { if s { return; }'
+  repeat 100000 'if p { return; } log(1);'
+  echo '}'
+} | expect_found 'many early returns' '100,000 leaks and no approved releases'
+
+{
+  echo 'fn info(x) { log(x); } fn main() {'
+  repeat 50000 'info(s); info(m(s));'
+  echo '}'
+} | expect_found 'many calls of one helper' '1 leak and 50,000 approved releases'
+
+{
+  echo 'fn main() { let x = 0;'
+  repeat 999 'while p { x = x + 1;'
+  echo 'x = s;'
+  repeat 999 '}'
+  echo 'log(x); }'
+} | expect_found 'the deepest nesting of blocks' '1 leak and no approved releases'
+
+{
+  echo 'fn same(x) { return x; } fn main() { log('
+  repeat 998 'same(p or p and'
+  echo 's'
+  repeat 998 ')'
+  echo '); }'
+} | expect_found 'the deepest nesting of calls' '1 leak and no approved releases'
