@@ -1,8 +1,11 @@
 // Follows each private input from main down into the functions that it's passed to. Calls that
 // return have been crossed already, by the summaries, so this search only ever goes into calls.
+part tracing_spec
+
 import ./analysis { Analysis }
+import ./dependencies { Role }
 import ./flows { Flow, NodeId }
-import ./summaries { FactId }
+import ./summaries { Fact, FactId }
 
 // A path from one of main's entries. Each fact but the last ends at an argument, and the next
 // starts at the entry that it's passed to.
@@ -44,10 +47,18 @@ pub fn find(analysis: Analysis) -> Findings {
   findings
 }
 
-// The facts that matter to the search, which are few of them.
-fn stops_by_entry(analysis: Analysis) -> Map<NodeId, List<FactId>> {
-  var stops = Map<NodeId, List<FactId>>()
+// The facts that matter to the search, which are few of them, by their entries.
+type Stops = Map<NodeId, List<FactId>>
+
+fn stops_from(stops: Stops, entry: NodeId) -> [FactId] { stops.get(entry) else [] }
+
+fn stops_by_entry(analysis: Analysis) -> Stops {
+  claim has_stops(analysis, result, analysis.summaries.facts.size)
+
+  var stops = Stops()
   for id, fact in analysis.summaries.facts {
+    invariant has_stops(analysis, stops, id)
+
     role = analysis.graph.nodes[fact.node].role
     if role is :argument(_, _) | :write(_, :public) or fact.flow == :released(fact.node) {
       stops.get_or_insert(fact.entry, []).push(id)
@@ -66,27 +77,55 @@ data Way { origin: Size, fact: FactId }
 // All the places that one input reaches, nearest first. The first is main's entry for the input.
 type Search { places: Map<Place, List<Way>> = Map() }
 
-fn search(analysis: Analysis, stops: Map<NodeId, List<FactId>>, start: NodeId) -> Search {
+fn search(analysis: Analysis, stops: Stops, start: NodeId) -> Search {
+  proved require has_stops(analysis, stops, analysis.summaries.facts.size)
+
+  // The input is followed into every call, and to every public write and release, that it reaches.
+  claim result.places.has(Place { node: start, flow: :copied })
+  claim every place, _ in result.places { is_followed(analysis, result, place) }
+
   var found = Search {}, origin = 0
   found.places[Place { node: start, flow: :copied }] = []
   while origin < found.places.size {
-    here = found.places.key_at(origin)
-    for id in stops.get(here.node) else [] {
-      fact = analysis.summaries.facts[id]
-      node = if analysis.graph.nodes[fact.node].role is :argument(entry, _) {
-        entry
-      } else {
-        fact.node
-      }
+    invariant 0 <= origin <= found.places.size
+    invariant found.places.has(Place { node: start, flow: :copied })
+    invariant every done in 0..origin { is_followed(analysis, found, found.places.key_at(done)) }
 
-      place = Place { node, flow: here.flow.then(fact.flow) }
-      found.places.get_or_insert(place, []).push(Way { origin, fact: id })
-    }
-
+    found.follow(analysis, stops, origin)
     origin += 1
   }
 
   found
+}
+
+fn Search.follow(edit self, analysis: Analysis, stops: Stops, origin: Size) {
+  proved require origin < @places.size and has_stops(analysis, stops, analysis.summaries.facts.size)
+  claim (old @places).keys().is_prefix_of(@places.keys())
+  claim every place: Place {
+    if (old @places).has(place) { @places.has(place) }
+  }
+
+  claim is_followed(analysis, self, (old @places).key_at(origin))
+
+  here = @places.key_at(origin)
+  ids = stops_from(stops, here.node)
+  for at, id in ids {
+    invariant (old @places).keys().is_prefix_of(@places.keys())
+    invariant every place: Place {
+      if (old @places).has(place) { @places.has(place) }
+    }
+
+    invariant every done in ids[..at] {
+      done < analysis.summaries.facts.size
+        and leads_on(analysis, self, here, analysis.summaries.facts[done])
+    }
+
+    fact = analysis.summaries.facts[id]
+    role = analysis.graph.nodes[fact.node].role
+    node = if role is :argument(entry, _) { entry } else { fact.node }
+    @places.get_or_insert(Place { node, flow: here.flow.then(fact.flow) }, [])
+      .push(Way { origin, fact: id })
+  }
 }
 
 fn Search.route_to(self, place: Place) -> Route {
@@ -101,8 +140,25 @@ fn Search.route_to(self, place: Place) -> Route {
 }
 
 fn Search.leaks(self, analysis: Analysis, input: Str) -> List<Leak> {
+  // A write is a leak if and only if the search reached it with no mask on the way.
+  claim every place, _ in @places {
+    if is_exposed_write(analysis, place) { result.any(leak => leak.write == place.node) }
+  }
+
+  claim every leak in result {
+    @places.has(Place { node: leak.write, flow: if leak.is_copied { :copied } else { :decided } })
+      and role_at(analysis, leak.write) is :write(_, _)
+  }
+
   var leaks = List<Leak>()
   for place, _ in @places {
+    invariant every done, _ in @places {
+      if not _rest.has(done) and is_exposed_write(analysis, done) {
+        leaks.any(leak => leak.write == done.node)
+          or (done.flow == :decided and _rest.has(Place { ..done, flow: :copied }))
+      }
+    }
+
     if not place.flow.is_exposed() or analysis.graph.nodes[place.node].role is not :write(_, _) {
       continue
     }
