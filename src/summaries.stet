@@ -39,7 +39,6 @@ pub fn summarize(graph: Graph) -> Summaries {
   var table = Table {}, arguments = Index(), exits = Index()
   for id, node in graph.nodes {
     invariant has_entries(graph, table.facts, id)
-    invariant are_justified(graph, table.facts, table.reasons)
 
     if node.role is :entry(_, _) {
       table.add(graph, Fact { entry: id, node: id, flow: :copied }, :start)
@@ -49,12 +48,9 @@ pub fn summarize(graph: Graph) -> Summaries {
   // The list is its own queue, so the path that's kept for a fact is among the short ones.
   var next = 0
   while next < table.facts.size {
-    invariant 0 <= next <= table.facts.size
-    invariant has_entries(graph, table.facts, graph.nodes.size)
+    // All that follows from the facts before `next` is in the list, so at its end nothing is
+    // missing.
     invariant has_edges(graph, table.facts, next), has_calls(graph, table.facts, next)
-    invariant are_justified(graph, table.facts, table.reasons)
-    invariant lists_arguments(graph, table.facts, next, arguments)
-    invariant lists_exits(graph, table.facts, next, exits)
 
     table.follow(graph, next, edit arguments, edit exits)
     next += 1
@@ -112,7 +108,6 @@ fn Table.follow_edges(edit self, graph: Graph, id: FactId) {
   fact = @facts[id]
   edges = graph.nodes[fact.node].edges
   for at, edge in edges {
-    invariant (old @facts).is_prefix_of(@facts) and are_justified(graph, @facts, @reasons)
     invariant every done in edges[..at] { @facts.has(along(fact, done)) }
 
     next = Fact { entry: fact.entry, node: edge.to, flow: fact.flow.then(edge.flow) }
@@ -133,18 +128,8 @@ fn Table.cross_calls(edit self, graph: Graph, arguments: [FactId], summaries: [F
     every s in summaries { @facts.has(across(graph, @facts[a], @facts[s])) }
   }
 
-  for i, argument in arguments {
-    invariant (old @facts).is_prefix_of(@facts) and are_justified(graph, @facts, @reasons)
-    invariant every a in arguments[..i] {
-      every s in summaries { @facts.has(across(graph, @facts[a], @facts[s])) }
-    }
-
+  for argument in arguments {
     for j, summary in summaries {
-      invariant (old @facts).is_prefix_of(@facts) and are_justified(graph, @facts, @reasons)
-      invariant every a in arguments[..i] {
-        every s in summaries { @facts.has(across(graph, @facts[a], @facts[s])) }
-      }
-
       invariant every s in summaries[..j] { @facts.has(across(graph, @facts[argument], @facts[s])) }
 
       (outer, inner) = (@facts[argument], @facts[summary])

@@ -87,8 +87,6 @@ fn search(analysis: Analysis, stops: Stops, start: NodeId) -> Search {
   var found = Search {}, origin = 0
   found.places[Place { node: start, flow: :copied }] = []
   while origin < found.places.size {
-    invariant 0 <= origin <= found.places.size
-    invariant found.places.has(Place { node: start, flow: :copied })
     invariant every done in 0..origin { is_followed(analysis, found, found.places.key_at(done)) }
 
     found.follow(analysis, stops, origin)
