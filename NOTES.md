@@ -18,3 +18,23 @@
    never goes into a function by one call and comes out of another.
 5. Every mask that a private input passes through is in the inventory, with where the result goes.
 6. A program that couldn't be read or understood is never called clean.
+
+## Other rules
+- Only code that main can reach is traced. The report names the functions that nothing leads to,
+  and the calls of masks that release nothing private. Code after a jump is checked for names only.
+- A leak is reported `as data` if any path to it has no condition on it, and then shows such a path.
+- `while true`, spelled just so, is the only condition whose value is used. If such a loop has no
+  `break` or `return`, a condition that leads into it decides all that the function does afterward.
+- A call is assumed to return, so the code after it is traced.
+- A write, a call and an assignment to a global depend on every condition that they run under,
+  including their callers'. A `return` and an assignment to a local depend only on those in their own
+  function, and a `let` or an argument on none, since whatever uses them is under the same ones. So
+  `if a { log(m(b)); }` leaks a, and releases only b.
+- The value of `a and b` or `a or b` counts as data from both sides. `a` also decides any call in `b`.
+- If a value passes through several masks, each is a release of it.
+- A chain that goes through a function in the same way twice says "again, as above" the second time.
+- Leaks are in the order of their writes, and releases in the order of their calls.
+- A quoted line is cut at 100 columns, and its control characters are replaced.
+- The source has to be UTF-8, and may begin with a byte-order mark. A comment ends at CR or LF.
+- Blocks may nest 1,000 deep, and so may expressions, which keeps the checker within its stack.
+- The first mistake in a program is the only one reported, and then nothing is checked.
