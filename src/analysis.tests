@@ -3,7 +3,7 @@
 import ./samples { Line, Sample, Value }
 import ./tracing
 
-data Entry { line: Int, value: Int }
+data Entry { line: Int, values: List<Int> }
 data OutOfTime {}
 type Ending = normal | stopped | skipped | left(Int)
 
@@ -28,9 +28,10 @@ fn Machine.value(edit self, locals: Map<Text, Int>, value: Value) -> Int {
     :sum(left, right) => (@value(locals, left) + @value(locals, right)) % 3
     :both(left, right) => if @value(locals, left) == 0 { 0 } else { @value(locals, right) }
     :either(left, right) => if @value(locals, left) != 0 { 1 } else { @value(locals, right) }
-    :call(function, a, b) => {
-      var inner = Map<Text, Int>.of_pairs([("a", @value(locals, a)), ("b", @value(locals, b))])
-      routine = @sample.routines[function]
+    :call(call) => {
+      routine = @sample.routines[call.function]
+      var inner = Map<Text, Int>()
+      for at, name in routine.parameters { inner[name] = @value(locals, call.arguments[at]) }
       ending = @block(edit inner, routine.body)
       if routine.is_mask and @masks_give_nothing { return 1 }
       if ending is :left(returned) { returned } else { 0 }
@@ -54,9 +55,10 @@ fn Machine.line(edit self, edit locals: Map<Text, Int>, line: Line) -> Ending {
       number = @value(locals, value)
       if @shared.has(name) { @shared[name] = number } else { locals[name] = number }
     }
-    :log(value) => {
-      number = @value(locals, value)
-      @log.push(Entry { line: line.number, value: number })
+    :write(output, arguments) => {
+      var values = List<Int>()
+      for argument in arguments { values.push(@value(locals, argument)) }
+      if output != samples.private_output { @log.push(Entry { line: line.number, values }) }
     }
     :run(call) => _ = @value(locals, call)
     :choose(condition, taken, otherwise) => {

@@ -90,7 +90,7 @@ fn is_real(plain: Model, steps: [Step]) -> Bool {
       :leaves(_, :value) => :gets
       :enters(_, _) | :leaves(_, _) => continue  // With its calls inlined, a global just stays put.
       :masks => :masks
-      :writes(_) => :logs
+      :writes(output) => :writes(output)
       :repeats(_) => {
         ends = plain
           .dependents(ends, each => each.kind == :hidden or each.calls.has(step.line))
@@ -120,7 +120,8 @@ fn check_chains(seed: u64) -> Int {
     steps = chains.steps(checked, leak.route)
     if not is_real(plain, steps) { panic("{steps} isn't real, in:\n{sample.source}") }
     expect steps[0].action == :reads(leak.input)
-    expect steps.last() == Step { line: nodes[leak.write].line, action: :writes("log") }
+    :write(output, :public) = nodes[leak.write].role else panic("a leak ends at a public write")
+    expect steps.last() == Step { line: nodes[leak.write].line, action: :writes(output) }
     expect not steps.any(step => step.action is :masks)
     expect not (leak.is_copied and steps.any(step => step.action is :tests))
     total += steps.size

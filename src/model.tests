@@ -13,7 +13,7 @@ pub type Kind =
   | passes
   | gets
   | masks
-  | logs
+  | writes(Text)
 
 // Which conditions count for an instruction: NOTES.md says why not always all of them.
 type Sway = nothing | own_function | everything
@@ -57,6 +57,11 @@ fn Layout.fresh(edit self) -> Int {
   @names
 }
 
+fn Layout.temporaries(edit self, count: Int) -> List<Text> {
+  group = @fresh()
+  List.filled_by(count, index => "{group}#{index}")
+}
+
 fn variable(site: Site, name: Str) -> Text {
   if samples.globals.has(name) { name } else { "{site.frame}.{name}" }
 }
@@ -65,6 +70,12 @@ fn variable(site: Site, name: Str) -> Text {
 fn Layout.use(edit self, site: Site, value: Value, user: Instruction, next: [Int]) -> Int {
   temporary = "{@fresh()}"
   @value(site, value, temporary, @add(site, Instruction { ..user, reads: [temporary] }, next))
+}
+
+fn Layout.values(edit self, site: Site, values: [Value], sets: [Text], next: Int) -> Int {
+  var first = next
+  for at, value in reverse values { first = @value(site, value, sets[at], first) }
+  first
 }
 
 fn Layout.value(edit self, site: Site, value: Value, sets: Str, next: Int) -> Int {
@@ -84,8 +95,8 @@ fn Layout.value(edit self, site: Site, value: Value, sets: Str, next: Int) -> In
 
       @value(site, left, a, second)
     }
-    :call(function, a, b) => {
-      routine = @sample.routines[function]
+    :call(call) => {
+      routine = @sample.routines[call.function]
       calling = Site { ..site, calls: site.calls + [site.line] }
       var inner = Site { ..calling, frame: @fresh() }
       result = variable(inner, "return")
@@ -95,10 +106,10 @@ fn Layout.value(edit self, site: Site, value: Value, sets: Str, next: Int) -> In
         @add(calling, Instruction { kind: :gets, sets: result, reads: [result] }, [inner.leave])
       var first = @block(inner, routine.body, inner.leave)
       first = @add(calling, Instruction { kind: :calls, sway: :everything, sets: result }, [first])
-      for (name, argument) in [("b", b), ("a", a)] {
+      for at, name in reverse routine.parameters {
         temporary = "{@fresh()}"
         passing = Instruction { kind: :passes, sets: variable(inner, name), reads: [temporary] }
-        first = @value(site, argument, temporary, @add(calling, passing, [first]))
+        first = @value(site, call.arguments[at], temporary, @add(calling, passing, [first]))
       }
 
       first
@@ -124,7 +135,11 @@ fn Layout.line(edit self, site: Site, line: Line, next: Int) -> Int {
       sway: Sway = if samples.globals.has(name) { :everything } else { :own_function }
       @use(site, value, Instruction { kind: :assigns, sway, sets: variable(site, name) }, [next])
     }
-    :log(value) => @use(site, value, Instruction { kind: :logs, sway: :everything }, [next])
+    :write(output, values) => {
+      reads = @temporaries(values.size)
+      write = @add(site, Instruction { kind: :writes(output), sway: :everything, reads }, [next])
+      @values(site, values, reads, write)
+    }
     :run(call) => @use(site, call, Instruction {}, [next])
     :choose(condition, taken, otherwise) => {
       ways = [@block(site, taken, next), @block(site, otherwise, next)]
@@ -241,12 +256,13 @@ pub fn Model.findings(self, secret: Str) -> Set<Text> {
     trail = trails.key_at(next)
     next += 1
     here = @code[trail.at]
+    is_public = here.kind is :writes(output) and output != samples.private_output
     if trail.through is some(mask) {
       found.add("mask {mask}")
-      if here.kind == :logs { found.add("mask {mask} to {here.line}") }
+      if is_public { found.add("mask {mask} to {here.line}") }
     } else if here.kind == :masks {
       trails.add(Trail { ..trail, through: here.line })
-    } else if here.kind == :logs and not trail.is_masked {
+    } else if is_public and not trail.is_masked {
       found.add("leak {here.line}")
       if trail.is_copied { found.add("copy {here.line}") }
     }

@@ -8,12 +8,14 @@ pub type Value =
   | sum(Value, Value)
   | both(Value, Value)
   | either(Value, Value)
-  | call(function: Int, Value, Value)
+  | call(Call)
+
+pub data Call { function: Int, arguments: List<Value> }
 
 pub type Command =
   | declare(Text, Value)
   | assign(Text, Value)
-  | log(Value)
+  | write(output: Text, List<Value>)
   | run(Value)  // A call whose result isn't used.
   | choose(Value, List<Line>, List<Line>)
   | repeat(Value?, List<Line>)  // `while true` has no value.
@@ -22,44 +24,62 @@ pub type Command =
   | leave(Value?)
 
 pub data Line { number: Int, command: Command }
-pub data Routine { is_mask: Bool, body: List<Line> }
+pub data Routine { is_mask: Bool, parameters: List<Text>, body: List<Line> = [] }
 
-// The first routine is main. The others are f1, f2 and so on, and have the parameters a and b.
+// The first routine is main. The others are f1, f2 and so on.
 pub data Sample { source: Text, routines: List<Routine> }
 
 pub const secrets: List<Text> = ["s", "t"]
 pub const globals: List<Text> = ["g", "h"]
+pub const private_output = "vault"
+const outputs: List<Text> = ["log", "log", "metrics", private_output]
+const parameters: List<Text> = ["a", "b", "c"]
 const routine_count = 4
+
+const header: List<Text> = [
+  "private input s; public input p; private input t;",
+  "public output log, metrics; private output vault;",
+  "var g = 0; var h = 0;",
+]
 
 type Writer {
   rng: random.Rng,
   may_recurse: Bool,
-  lines: List<Text>,
+  lines: List<Text> = header,
+  routines: List<Routine> = [Routine { is_mask: false, parameters: [] }],
   routine: Int = 0,
   locals: List<Text> = [],
 }
 
 pub fn generate(seed: u64, may_recurse: Bool) -> Sample {
-  header = "private input s, t; public input p; public output log; var g = 0; var h = 0;"
-  var writer = Writer { rng: random.new(seed), may_recurse, lines: [header] }
-  var routines = List<Routine>()
-  for routine in 0..routine_count {
-    is_mask = routine > 0 and writer.rng.below(3) == 0
-    keyword = if is_mask { "mask fn" } else { "fn" }
-    writer.routine = routine
-    writer.locals = if routine == 0 { [] } else { ["a", "b"] }
-    writer.lines.push(if routine == 0 { "fn main() \{" } else { "{keyword} f{routine}(a, b) \{" })
-    var body = writer.block(if routine == 0 { 7 } else { 3 }, depth: 0, is_in_loop: false)
-    if routine > 0 {
-      value = writer.value(1)
-      body.push(Line { number: writer.emit("return {show(value)};"), command: :leave(value) })
-    }
-
-    writer.lines.push("}")
-    routines.push(Routine { is_mask, body })
+  var writer = Writer { rng: random.new(seed), may_recurse }
+  for _ in 1..routine_count {
+    is_mask = writer.rng.below(3) == 0
+    count = writer.rng.between(0, parameters.size)
+    writer.routines.push(Routine { is_mask, parameters: parameters[..count] })
   }
 
-  Sample { source: writer.lines.join("\n"), routines }
+  for index in 0..routine_count { writer.define(index) }
+  Sample { source: writer.lines.join("\n"), routines: writer.routines }
+}
+
+pub fn name_of(routine: Int) -> Text {
+  if routine == 0 { "main" } else { "f{routine}" }
+}
+
+fn Writer.define(edit self, index: Int) {
+  @routine = index
+  @locals = @routines[index].parameters
+  keyword = if @routines[index].is_mask { "mask fn" } else { "fn" }
+  _ = @emit("{keyword} {name_of(index)}({@locals.join(", ")}) \{")
+  var body = @block(if index == 0 { 7 } else { 3 }, depth: 0, is_in_loop: false)
+  if index > 0 and @rng.below(8) > 0 {
+    value = @value(1)
+    body.push(Line { number: @emit("return {show(value)};"), command: :leave(value) })
+  }
+
+  _ = @emit("}")
+  @routines[index].body = body
 }
 
 fn show(value: Value) -> Text {
@@ -69,8 +89,12 @@ fn show(value: Value) -> Text {
     :sum(left, right) => "({show(left)} + {show(right)})"
     :both(left, right) => "({show(left)} and {show(right)})"
     :either(left, right) => "({show(left)} or {show(right)})"
-    :call(function, a, b) => "f{function}({show(a)}, {show(b)})"
+    :call(call) => show_call(name_of(call.function), call.arguments)
   }
+}
+
+fn show_call(name: Str, arguments: [Value]) -> Text {
+  "{name}({arguments.map(argument => show(argument)).join(", ")})"
 }
 
 fn Writer.emit(edit self, text: Str) -> Int {
@@ -100,7 +124,15 @@ fn Writer.value(edit self, depth: Int) -> Value {
 fn Writer.call(edit self, depth: Int) -> Value? {
   first = if @may_recurse and @rng.below(3) == 0 { 1 } else { @routine + 1 }
   if first >= routine_count { return none }
-  :call(@rng.between(first, routine_count - 1), @value(depth - 1), @value(depth - 1))
+  is_to_main = @may_recurse and @rng.below(30) == 0
+  function = if is_to_main { 0 } else { @rng.between(first, routine_count - 1) }
+  :call(Call { function, arguments: @values(@routines[function].parameters.size, depth - 1) })
+}
+
+fn Writer.values(edit self, count: Int, depth: Int) -> List<Value> {
+  var values = List<Value>()
+  for _ in 0..count { values.push(@value(depth)) }
+  values
 }
 
 fn Writer.block(edit self, size: Int, depth: Int, is_in_loop: Bool) -> List<Line> {
@@ -122,7 +154,7 @@ fn Writer.inner_block(edit self, depth: Int, is_in_loop: Bool) -> List<Line> {
 
 fn Writer.command(edit self, depth: Int, is_in_loop: Bool) -> Command {
   value = @value(2)
-  match @rng.below(20) {
+  match @rng.below(21) {
     0..=2 if depth < 3 => {
       _ = @emit("if {show(value)} \{")
       taken = @inner_block(depth, is_in_loop)
@@ -151,7 +183,16 @@ fn Writer.command(edit self, depth: Int, is_in_loop: Bool) -> Command {
       @simple("let {name} = {show(value)}", :declare(name, value))
     }
     9 | 10 if @call(2) is some(call) => @simple(show(call), :run(call))
-    11..=14 => @simple("log({show(value)})", :log(value))
+    11..=15 => {
+      output = outputs[@rng.below(outputs.size)]
+      values: List<Value> = if @rng.below(8) == 0 {
+        []
+      } else {
+        [value] + @values(@rng.below(3), 1)
+      }
+
+      @simple(show_call(output, values), :write(output, values))
+    }
     else => {
       name = @variable()
       @simple("{name} = {show(value)}", :assign(name, value))
