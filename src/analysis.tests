@@ -25,6 +25,8 @@ fn Machine.value(edit self, locals: Map<Text, Int>, value: Value) -> Int {
   match value {
     :number(number) => number
     :name(name) => locals.get(name) else @shared[name]
+    :bracketed(inner) => @value(locals, inner)
+    :opposite(inner) => Int(@value(locals, inner) == 0)
     :sum(left, right) => (@value(locals, left) + @value(locals, right)) % 3
     :both(left, right) => if @value(locals, left) == 0 { 0 } else { @value(locals, right) }
     :either(left, right) => if @value(locals, left) != 0 { 1 } else { @value(locals, right) }

@@ -84,6 +84,7 @@ fn Layout.value(edit self, site: Site, value: Value, sets: Str, next: Int) -> In
     :name(name) if samples.secrets.has(name) =>
       @add(site, Instruction { kind: :reads(name), sets }, [next])
     :name(name) => @add(site, Instruction { sets, reads: [variable(site, name)] }, [next])
+    :bracketed(inner) | :opposite(inner) => @value(site, inner, sets, next)
     :sum(left, right) | :both(left, right) | :either(left, right) => {
       (a, b) = ("{@fresh()}", "{@fresh()}")
       end = @add(site, Instruction { sets, reads: [a, b] }, [next])

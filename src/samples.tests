@@ -5,6 +5,8 @@ import random
 pub type Value =
   | number(Int)
   | name(Text)
+  | bracketed(Value)
+  | opposite(Value)
   | sum(Value, Value)
   | both(Value, Value)
   | either(Value, Value)
@@ -82,14 +84,31 @@ fn Writer.define(edit self, index: Int) {
   @routines[index].body = body
 }
 
+// Has only the brackets that are needed, and those that were drawn. A run of one operator means the
+// same however it's grouped, so it needs none.
 fn show(value: Value) -> Text {
   match value {
     :number(number) => "{number}"
     :name(name) => name
-    :sum(left, right) => "({show(left)} + {show(right)})"
-    :both(left, right) => "({show(left)} and {show(right)})"
-    :either(left, right) => "({show(left)} or {show(right)})"
+    :bracketed(inner) => "({show(inner)})"
+    :opposite(inner) => "not {operand(inner, value)}"
+    :sum(left, right) => "{operand(left, value)} + {operand(right, value)}"
+    :both(left, right) => "{operand(left, value)} and {operand(right, value)}"
+    :either(left, right) => "{operand(left, value)} or {operand(right, value)}"
     :call(call) => show_call(name_of(call.function), call.arguments)
+  }
+}
+
+fn operand(value: Value, whole: Value) -> Text {
+  if tightness(value) < tightness(whole) { "({show(value)})" } else { show(value) }
+}
+
+fn tightness(value: Value) -> Int {
+  match value {
+    :either(_, _) => 0
+    :both(_, _) => 1
+    :sum(_, _) => 2
+    else => 3
   }
 }
 
@@ -107,8 +126,16 @@ fn Writer.variable(edit self) -> Text {
   choices[@rng.below(choices.size)]
 }
 
-// Private inputs are rare, or they'd reach everything and leave nothing to get wrong.
 fn Writer.value(edit self, depth: Int) -> Value {
+  match @rng.below(12) {
+    0 => :opposite(@value(depth))
+    1 => :bracketed(@value(depth))
+    else => @bare_value(depth)
+  }
+}
+
+// Private inputs are rare, or they'd reach everything and leave nothing to get wrong.
+fn Writer.bare_value(edit self, depth: Int) -> Value {
   match @rng.below(if depth == 0 { 12 } else { 20 }) {
     0 => :name(secrets[@rng.below(2)])
     1 => :name("p")
@@ -155,14 +182,7 @@ fn Writer.inner_block(edit self, depth: Int, is_in_loop: Bool) -> List<Line> {
 fn Writer.command(edit self, depth: Int, is_in_loop: Bool) -> Command {
   value = @value(2)
   match @rng.below(21) {
-    0..=2 if depth < 3 => {
-      _ = @emit("if {show(value)} \{")
-      taken = @inner_block(depth, is_in_loop)
-      _ = @emit("} else \{")
-      otherwise = if @rng.below(2) == 0 { @inner_block(depth, is_in_loop) } else { [] }
-      _ = @emit("}")
-      :choose(value, taken, otherwise)
-    }
+    0..=2 if depth < 3 => @choice("if", value, depth, is_in_loop)
     3 | 4 if depth < 2 => {
       is_forever = @rng.below(4) == 0
       _ = @emit("while {if is_forever { "true" } else { show(value) }} \{")
@@ -200,7 +220,51 @@ fn Writer.command(edit self, depth: Int, is_in_loop: Bool) -> Command {
   }
 }
 
+// In the tree, an `else if` is an `else` that holds one `if`.
+fn Writer.choice(
+  edit self,
+  opening: Str,
+  condition: Value,
+  depth: Int,
+  is_in_loop: Bool,
+) -> Command {
+  _ = @emit("{opening} {show(condition)} \{")
+  taken = @inner_block(depth, is_in_loop)
+  if @rng.below(4) == 0 {
+    number = @lines.size + 1
+    command = @choice("} else if", @value(1), depth, is_in_loop)
+    return :choose(condition, taken, [Line { number, command }])
+  }
+
+  var otherwise = List<Line>()
+  if @rng.below(2) == 0 {
+    _ = @emit("} else \{")
+    if @rng.below(4) > 0 { otherwise = @inner_block(depth, is_in_loop) }
+  }
+
+  _ = @emit("}")
+  :choose(condition, taken, otherwise)
+}
+
 fn Writer.simple(edit self, text: Str, command: Command) -> Command {
   _ = @emit("{text};")
   command
+}
+
+// Whether the two operators follow each other with no bracket or comma between them.
+fn has_run(source: Str, first: Str, second: Str) -> Bool {
+  source.split_in(ascii_set("(),\n")).any(part => {
+    part.cut_text(" {first} ") is (_, some(rest)) and rest.contains(" {second} ")
+  })
+}
+
+test "each form of the language is in plenty of the samples" {
+  sources = List.filled_by(200, seed => generate(u64(seed), may_recurse: true).source)
+  forms = ["metrics(", "vault(", "log()", "f1()", "(a, b, c) \{", "main();", "else if", "not "]
+  for form in forms { expect sources.count(source => source.contains(form)) >= 5 }
+  for first in ["+", "and", "or"] {
+    for second in ["+", "and", "or"] {
+      expect sources.count(source => has_run(source, first, second)) >= 5
+    }
+  }
 }
