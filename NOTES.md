@@ -25,7 +25,8 @@
 - A leak is reported `as data` if any path to it has no condition on it, and then shows such a path.
 - `while true`, spelled just so, is the only condition whose value is used. If such a loop has no
   `break` or `return`, a condition that leads into it decides all that the function does afterward.
-- A call is assumed to return, so the code after it is traced.
+- A call is assumed to return, so the code after it is traced. If it never can, the globals that it
+  assigns anywhere in its text, or its callees', hold nothing private afterward. The others are kept.
 - A write, a call and an assignment to a global depend on every condition that they run under,
   including their callers'. A `return` and an assignment to a local depend only on those in their own
   function, and a `let` or an argument on none, since whatever uses them is under the same ones. So

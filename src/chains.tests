@@ -110,7 +110,7 @@ fn is_real(plain: Model, steps: [Step]) -> Bool {
 // Returns how many steps were checked.
 fn check_chains(seed: u64) -> Int {
   sample = samples.generate(seed, may_recurse: false)
-  plain = model.build(sample) else return 0
+  plain = model.build(sample)
   checked = analysis.analyze(sample.source)
   findings = tracing.find(checked)
   chains = Chains(checked)

@@ -35,7 +35,15 @@ pub data Link { to: Int, is_decision: Bool }
 pub data Model { code: List<Instruction>, links: Map<Int, List<Link>> }
 
 // Where an instruction stands, and where the jumps from there go.
-data Site { line: Int, calls: List<Int>, frame: Int, stop: Int = 0, skip: Int = 0, leave: Int = 0 }
+data Site {
+  line: Int,
+  calls: List<Int>,
+  frame: Int,
+  stop: Int = 0,
+  skip: Int = 0,
+  leave: Int = 0,
+  stuck: Int = 0,  // A call is assumed to return, so an endless loop is taken to end here.
+}
 
 // Code is laid out from its end. Each method is told what runs next, and returns what runs first.
 type Layout { sample: read Sample, code: List<Instruction> = [Instruction {}], names: Int = 0 }
@@ -64,6 +72,31 @@ fn Layout.temporaries(edit self, count: Int) -> List<Text> {
 
 fn variable(site: Site, name: Str) -> Text {
   if samples.globals.has(name) { name } else { "{site.frame}.{name}" }
+}
+
+// The globals that a routine assigns anywhere in its text, or in that of a routine that it leads
+// to.
+fn assigned_by(sample: Sample, routine: Int) -> List<Text> {
+  var reached: List<Int> = [routine], text = "", next = 0
+  while next < reached.size {
+    text.add(sample.routines[reached[next]].text)
+    next += 1
+    for other in 0..sample.routines.size {
+      if text.contains("{samples.name_of(other)}(") { reached.push_unique(other) }
+    }
+  }
+
+  samples.globals.filter(name => text.contains("{name} = "))
+}
+
+// Overwrites the globals that a routine may assign, and leaves the others as they are.
+fn Layout.forget(edit self, site: Site, routine: Int, next: Int) -> Int {
+  var first = @add(site, Instruction {}, [next])
+  for name in assigned_by(@sample, routine) {
+    first = @add(site, Instruction { sets: name }, [first])
+  }
+
+  first
 }
 
 // Evaluates a value and then runs an instruction that reads it.
@@ -105,6 +138,7 @@ fn Layout.value(edit self, site: Site, value: Value, sets: Str, next: Int) -> In
       inner.leave = @add(site, Instruction { kind, sets, reads: [result] }, [next])
       inner.leave =
         @add(calling, Instruction { kind: :gets, sets: result, reads: [result] }, [inner.leave])
+      inner.stuck = @forget(inner, call.function, inner.leave)
       var first = @block(inner, routine.body, inner.leave)
       first = @add(calling, Instruction { kind: :calls, sway: :everything, sets: result }, [first])
       for at, name in reverse routine.parameters {
@@ -153,7 +187,9 @@ fn Layout.line(edit self, site: Site, line: Line, next: Int) -> Int {
         first = @use(site, value, Instruction { kind: :tests }, [first, next])
       }
 
-      @code[head].next = [first]
+      // All that's outside the loop was laid out before its head.
+      is_endless = walk(@code, [first], at => at <= head).all(at => at >= head or at == site.stuck)
+      @code[head].next = if is_endless { [first, site.stuck] } else { [first] }
       head
     }
     :stop => site.stop
@@ -194,17 +230,17 @@ fn unavoidable(code: [Instruction]) -> List<BitSet?> {
   sets
 }
 
-// Returns none if the sample has a loop with no way out, where "every path to the end" says
-// nothing.
-pub fn build(sample: Sample) -> Model? {
+pub fn build(sample: Sample) -> Model {
   var layout = Layout { sample }
-  start = layout.block(Site { line: 0, calls: [], frame: 0 }, sample.routines[0].body, 0)
+  var site = Site { line: 0, calls: [], frame: 0 }
+  site.stuck = layout.add(site, Instruction {}, [0])
+  start = layout.block(site, sample.routines[0].body, 0)
   code = layout.code
   ahead = unavoidable(code)
   var links = Map<Int, List<Link>>()
   for at in walk(code, [start], _ => false) {
     here = code[at]
-    certain = try ahead[at]
+    certain = ahead[at] else panic("even an endless loop leads to the end")
     edit out = links.get_or_insert(at, [])
 
     // A value goes to whatever reads it before it's overwritten.

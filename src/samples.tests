@@ -26,7 +26,13 @@ pub type Command =
   | leave(Value?)
 
 pub data Line { number: Int, command: Command }
-pub data Routine { is_mask: Bool, parameters: List<Text>, body: List<Line> = [] }
+
+pub data Routine {
+  is_mask: Bool,
+  parameters: List<Text>,
+  body: List<Line> = [],
+  text: Text = "",  // The source of the body.
+}
 
 // The first routine is main. The others are f1, f2 and so on.
 pub data Sample { source: Text, routines: List<Routine> }
@@ -73,8 +79,9 @@ fn Writer.define(edit self, index: Int) {
   @routine = index
   @locals = @routines[index].parameters
   keyword = if @routines[index].is_mask { "mask fn" } else { "fn" }
-  _ = @emit("{keyword} {name_of(index)}({@locals.join(", ")}) \{")
+  line = @emit("{keyword} {name_of(index)}({@locals.join(", ")}) \{")
   var body = @block(if index == 0 { 7 } else { 3 }, depth: 0, is_in_loop: false)
+  if @rng.below(if index == 0 { 4 } else { 16 }) == 0 { body.push(@service_loop()) }
   if index > 0 and @rng.below(8) > 0 {
     value = @value(1)
     body.push(Line { number: @emit("return {show(value)};"), command: :leave(value) })
@@ -82,6 +89,15 @@ fn Writer.define(edit self, index: Int) {
 
   _ = @emit("}")
   @routines[index].body = body
+  @routines[index].text = @lines[line..].join("\n")
+}
+
+// Like a service's main loop, it has no `break`.
+fn Writer.service_loop(edit self) -> Line {
+  number = @emit("while true \{")
+  body = @inner_block(0, is_in_loop: false, most: 6)
+  _ = @emit("}")
+  Line { number, command: :repeat(none, body) }
 }
 
 // Has only the brackets that are needed, and those that were drawn. A run of one operator means the
@@ -172,9 +188,9 @@ fn Writer.block(edit self, size: Int, depth: Int, is_in_loop: Bool) -> List<Line
   lines
 }
 
-fn Writer.inner_block(edit self, depth: Int, is_in_loop: Bool) -> List<Line> {
+fn Writer.inner_block(edit self, depth: Int, is_in_loop: Bool, most: Int = 3) -> List<Line> {
   outer_locals = @locals.size
-  lines = @block(@rng.between(1, 3), depth + 1, is_in_loop)
+  lines = @block(@rng.between(1, most), depth + 1, is_in_loop)
   @locals.truncate(outer_locals)
   lines
 }

@@ -107,7 +107,7 @@ test "a mask in a shared helper releases each input only to where that call's re
 // Returns how many things were found.
 fn compare_with_model(seed: u64) -> Int {
   sample = samples.generate(seed, may_recurse: false)
-  plain = model.build(sample) else return 0
+  plain = model.build(sample)
   checked = analysis.analyze(sample.source)
   findings = find(checked)
   nodes = checked.graph.nodes
