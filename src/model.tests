@@ -31,8 +31,10 @@ pub data Instruction {
 
 pub data Link { to: Int, is_decision: Bool }
 
-// `links` has the direct dependents of each instruction that can run.
-pub data Model { code: List<Instruction>, links: Map<Int, List<Link>> }
+// The direct dependents of each instruction that can run.
+pub type Links = Map<Int, List<Link>>
+
+pub data Model { code: List<Instruction>, links: Links }
 
 // Where an instruction stands, and where the jumps from there go.
 data Site {
@@ -140,7 +142,8 @@ fn Layout.value(edit self, site: Site, value: Value, sets: Str, next: Int) -> In
         @add(calling, Instruction { kind: :gets, sets: result, reads: [result] }, [inner.leave])
       inner.stuck = @forget(inner, call.function, inner.leave)
       var first = @block(inner, routine.body, inner.leave)
-      first = @add(calling, Instruction { kind: :calls, sway: :everything, sets: result }, [first])
+      first = @add(calling, Instruction { sets: result }, [first])
+      first = @add(calling, Instruction { kind: :calls, sway: :everything }, [first])
       for at, name in reverse routine.parameters {
         temporary = "{@fresh()}"
         passing = Instruction { kind: :passes, sets: variable(inner, name), reads: [temporary] }
@@ -236,22 +239,43 @@ pub fn build(sample: Sample) -> Model {
   site.stuck = layout.add(site, Instruction {}, [0])
   start = layout.block(site, sample.routines[0].body, 0)
   code = layout.code
-  ahead = unavoidable(code)
-  var links = Map<Int, List<Link>>()
-  for at in walk(code, [start], _ => false) {
-    here = code[at]
-    certain = ahead[at] else panic("even an endless loop leads to the end")
-    edit out = links.get_or_insert(at, [])
+  var links = Map.of(walk(code, [start], _ => false), at => (at, List<Link>()))
+  link_values(code, edit links)
+  link_decisions(code, edit links)
+  Model { code, links }
+}
 
-    // A value goes to whatever reads it before it's overwritten.
-    if not here.sets.is_empty() and here.kind != :calls {
-      for to in walk(code, here.next, other => code[other].sets == here.sets) {
-        if code[to].reads.has(here.sets) { out.push(Link { to, is_decision: false }) }
+// An instruction reads what was set last, on each way that leads to it.
+fn link_values(code: [Instruction], edit links: Links) {
+  var previous = List.filled(code.size, List<Int>())
+  for at, _ in links {
+    for next in code[at].next { previous[next].push(at) }
+  }
+
+  for to in links.keys() {
+    for name in code[to].reads {
+      var seen = BitSet.new(), pending = copy previous[to]
+      while pending.pop() is some(at) {
+        if not seen.add(at) { continue }
+        if code[at].sets == name {
+          links[at].push(Link { to, is_decision: false })
+        } else {
+          pending.extend(previous[at])
+        }
       }
     }
+  }
+}
+
+fn link_decisions(code: [Instruction], edit links: Links) {
+  ahead = unavoidable(code)
+  for at in links.keys() {
+    here = code[at]
+    edit out = links[at]
 
     // A condition decides all that can run before its two ways are sure to have met.
     if here.kind == :tests {
+      certain = ahead[at] else panic("even an endless loop leads to the end")
       for to in walk(code, here.next, other => other != at and certain.has(other)) {
         is_swayed = match code[to].sway {
           :nothing => false
@@ -274,8 +298,6 @@ pub fn build(sample: Sample) -> Model {
       }
     }
   }
-
-  Model { code, links }
 }
 
 // `through` is the line of a call of a mask that the value has passed, if it's being followed
