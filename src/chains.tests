@@ -1,5 +1,8 @@
-import ./model { Model }
+import ./model
+import ./printed
+import ./replay
 import ./samples
+import ./trails
 
 // The steps of the program's only leak.
 fn chain_in(lines: [Str]) -> List<Text> {
@@ -71,75 +74,50 @@ test "a chain doesn't double in length with each level of calls" {
   expect chain.size == 405 and chain.has("3 goes through f1 again, as above")
 }
 
-// Whether the model has a path that takes exactly these steps.
-fn is_real(plain: Model, steps: [Step]) -> Bool {
-  [Step { line: first_line, action: :reads(input) }, ..] = steps else return false
-  code = plain.code
-  var ends = plain.links.keys().filter(at => {
-    code[at].kind == :reads(input) and code[at].line == first_line
-  })
-
-  for step in steps[1..] {
-    kind: model.Kind = match step.action {
-      :reads(_) => return false
-      :assigns(_) => :assigns
-      :returns => :returns
-      :tests => :tests
-      :enters(_, :call) => :calls
-      :enters(_, :parameter(_)) => :passes
-      :leaves(_, :value) => :gets
-      :enters(_, _) | :leaves(_, _) => continue  // With its calls inlined, a global just stays put.
-      :masks => :masks
-      :writes(output) => :writes(output)
-      :repeats(_) => {
-        ends = plain
-          .dependents(ends, each => each.kind == :hidden or each.calls.has(step.line))
-          .filter(at => code[at].calls.has(step.line))
-        continue
-      }
-    }
-
-    ends = plain
-      .dependents(ends, each => each.kind == :hidden)
-      .filter(at => code[at].kind == kind and code[at].line == step.line)
-  }
-
-  not ends.is_empty()
+fn ends_at_write(steps: [printed.Step], output: Str, line: Int) -> Bool {
+  last = steps[steps.size - 1]
+  last.line == line
+    and (last.note == "written to {output}" or last.note == "decides whether {output} is written")
 }
 
 // Returns how many steps were checked.
 fn check_chains(seed: u64) -> Int {
   sample = samples.generate(seed, may_recurse: false)
   plain = model.build(sample)
-  checked = analysis.analyze(sample.source)
-  findings = tracing.find(checked)
-  chains = Chains(checked)
-  nodes = checked.graph.nodes
-  var total = 0
-  for leak in findings.leaks {
-    steps = chains.steps(checked, leak.route)
-    if not is_real(plain, steps) { panic("{steps} isn't real, in:\n{sample.source}") }
-    expect steps[0].action == :reads(leak.input)
-    :write(output, :public) = nodes[leak.write].role else panic("a leak ends at a public write")
-    expect steps.last() == Step { line: nodes[leak.write].line, action: :writes(output) }
-    expect not steps.any(step => step.action is :masks)
-    expect not (leak.is_copied and steps.any(step => step.action is :tests))
-    total += steps.size
+  report = printed.report_on(sample.source)
+  for leak in report.leaks {
+    limit: trails.Way = if leak.heading.ends_with("as data") { :copied } else { :decided }
+    if not replay.is_real(plain, leak.steps, limit) {
+      panic("{leak} isn't real, in:\n{sample.source}")
+    }
+
+    [input, "reaches", output, ..] = leak.heading.words().list() else panic("odd heading: {leak}")
+    expect leak.steps[0].note == "{input} is read"
+    expect ends_at_write(leak.steps, output, printed.numbers_in(leak.heading)[0])
   }
 
-  for release in findings.releases {
-    steps = chains.steps(checked, release.route)
-    if not is_real(plain, steps) { panic("{steps} isn't real, in:\n{sample.source}") }
-    expect steps[0].action == :reads(release.input)
-    expect steps.has(Step { line: nodes[release.call].line, action: :masks })
-    expect steps.last()?.line == nodes[release.writes.first() else release.call].line
-    total += steps.size
+  for release in report.releases {
+    steps = release.steps
+    if not replay.is_real(plain, steps, :masked) {
+      panic("{release} isn't real, in:\n{sample.source}")
+    }
+
+    [_, "on", "line", _, "releases", input, "to", output, ..] =
+      release.heading.words().list() else panic("odd heading: {release}")
+    lines = printed.numbers_in(release.heading)
+    masking = printed.Step { line: lines[0], note: "MASKED" }
+    expect steps[0].note == "{input} is read" and steps.has(masking)
+    expect if lines.size > 1 {
+      ends_at_write(steps, output, lines[1])
+    } else {
+      steps.last() == masking
+    }
   }
 
-  total
+  (report.leaks + report.releases).sum(finding => finding.steps.size)
 }
 
-test "every chain is a path in the plain model" (seed: u64) { _ = check_chains(seed) }
+test "every printed chain is a path in the plain model" (seed: u64) { _ = check_chains(seed) }
 
 test "the same, for a fixed series of programs, which have plenty of steps" {
   set_time_limit(120s)

@@ -3,15 +3,17 @@
 import bitset { BitSet }
 import ./samples { Line, Sample, Value }
 
+// Something that goes into a call or comes out of it.
+pub type Slot = call | parameter(Text) | global(Text) | value
+
 pub type Kind =
   | hidden
   | reads(Text)
-  | assigns
+  | assigns(Text)
   | returns
   | tests
-  | calls
-  | passes
-  | gets
+  | enters(routine: Int, Slot)
+  | leaves(routine: Int, Slot)
   | masks
   | writes(Text)
 
@@ -21,12 +23,16 @@ type Sway = nothing | own_function | everything
 pub data Instruction {
   kind: Kind = :hidden,
   line: Int = 0,
-  calls: List<Int> = [],  // The lines of the calls that it's inside.
   frame: Int = 0,
+  inner: Int = 0,  // The frame of the call that it enters or leaves.
   sway: Sway = :nothing,
   reads: List<Text> = [],
   sets: Text = "",
   next: List<Int> = [],
+}
+
+pub fn Instruction.is_end_of(self, frame: Int?) -> Bool {
+  @kind is :leaves(_, _) and @inner == frame
 }
 
 pub data Link { to: Int, is_decision: Bool }
@@ -39,7 +45,6 @@ pub data Model { code: List<Instruction>, links: Links }
 // Where an instruction stands, and where the jumps from there go.
 data Site {
   line: Int,
-  calls: List<Int>,
   frame: Int,
   stop: Int = 0,
   skip: Int = 0,
@@ -51,13 +56,7 @@ data Site {
 type Layout { sample: read Sample, code: List<Instruction> = [Instruction {}], names: Int = 0 }
 
 fn Layout.add(edit self, site: Site, instruction: Instruction, next: [Int]) -> Int {
-  @code.push(Instruction {
-    ..instruction,
-    line: site.line,
-    calls: site.calls,
-    frame: site.frame,
-    next,
-  })
+  @code.push(Instruction { ..instruction, line: site.line, frame: site.frame, next })
 
   @code.size - 1
 }
@@ -132,27 +131,45 @@ fn Layout.value(edit self, site: Site, value: Value, sets: Str, next: Int) -> In
       @value(site, left, a, second)
     }
     :call(call) => {
-      routine = @sample.routines[call.function]
-      calling = Site { ..site, calls: site.calls + [site.line] }
-      var inner = Site { ..calling, frame: @fresh() }
-      result = variable(inner, "return")
-      kind: Kind = if routine.is_mask { :masks } else { :hidden }
-      inner.leave = @add(site, Instruction { kind, sets, reads: [result] }, [next])
-      inner.leave =
-        @add(calling, Instruction { kind: :gets, sets: result, reads: [result] }, [inner.leave])
-      inner.stuck = @forget(inner, call.function, inner.leave)
-      var first = @block(inner, routine.body, inner.leave)
-      first = @add(calling, Instruction { sets: result }, [first])
-      first = @add(calling, Instruction { kind: :calls, sway: :everything }, [first])
-      for at, name in reverse routine.parameters {
-        temporary = "{@fresh()}"
-        passing = Instruction { kind: :passes, sets: variable(inner, name), reads: [temporary] }
-        first = @value(site, call.arguments[at], temporary, @add(calling, passing, [first]))
-      }
-
-      first
+      kind: Kind = if @sample.routines[call.function].is_mask { :masks } else { :hidden }
+      arguments = @temporaries(call.arguments.size)
+      end = @add(site, Instruction { kind, sets, reads: [sets] }, [next])
+      @values(site, call.arguments, arguments, @call(site, call.function, arguments, sets, end))
     }
   }
+}
+
+fn Layout.call(edit self, site: Site, callee: Int, arguments: [Text], sets: Str, next: Int) -> Int {
+  routine = @sample.routines[callee]
+  var inner = Site { ..site, frame: @fresh() }
+  result = variable(inner, "return")
+  var inward: List<Instruction> = [Instruction { kind: :enters(callee, :call), sway: :everything }]
+  var outward: List<Instruction> = [
+    Instruction { kind: :leaves(callee, :value), sets, reads: [result] },
+  ]
+  for at, name in routine.parameters {
+    kind = Kind.enters(callee, :parameter(name))
+    inward.push(Instruction { kind, sets: variable(inner, name), reads: [arguments[at]] })
+  }
+
+  for name in samples.globals {
+    inward.push(Instruction { kind: :enters(callee, :global(name)), sets: name, reads: [name] })
+    outward.push(Instruction { kind: :leaves(callee, :global(name)), sets: name, reads: [name] })
+  }
+
+  inner.leave = @border(site, inner.frame, outward, next)
+  inner.stuck = @forget(inner, callee, inner.leave)
+  body = @block(inner, routine.body, inner.leave)
+  @border(site, inner.frame, inward, @add(inner, Instruction { sets: result }, [body]))
+}
+
+fn Layout.border(edit self, site: Site, inner: Int, instructions: [Instruction], next: Int) -> Int {
+  var first = next
+  for instruction in reverse instructions {
+    first = @add(site, Instruction { ..instruction, inner }, [first])
+  }
+
+  first
 }
 
 fn Layout.block(edit self, site: Site, lines: [Line], next: Int) -> Int {
@@ -167,11 +184,13 @@ fn Layout.block(edit self, site: Site, lines: [Line], next: Int) -> Int {
 fn Layout.line(edit self, site: Site, line: Line, next: Int) -> Int {
   match line.command {
     :declare(name, value) => {
-      @use(site, value, Instruction { kind: :assigns, sets: variable(site, name) }, [next])
+      @use(site, value, Instruction { kind: :assigns(name), sets: variable(site, name) }, [next])
     }
     :assign(name, value) => {
       sway: Sway = if samples.globals.has(name) { :everything } else { :own_function }
-      @use(site, value, Instruction { kind: :assigns, sway, sets: variable(site, name) }, [next])
+      @use(site, value, Instruction { kind: :assigns(name), sway, sets: variable(site, name) }, [
+        next,
+      ])
     }
     :write(output, values) => {
       reads = @temporaries(values.size)
@@ -235,7 +254,7 @@ fn unavoidable(code: [Instruction]) -> List<BitSet?> {
 
 pub fn build(sample: Sample) -> Model {
   var layout = Layout { sample }
-  var site = Site { line: 0, calls: [], frame: 0 }
+  var site = Site { line: 0, frame: 0 }
   site.stuck = layout.add(site, Instruction {}, [0])
   start = layout.block(site, sample.routines[0].body, 0)
   code = layout.code
@@ -288,62 +307,10 @@ fn link_decisions(code: [Instruction], edit links: Links) {
     }
 
     // A call decides the effects of its callee.
-    if here.kind == :calls {
-      for to in walk(
-        code,
-        here.next,
-        other => code[other].kind == :gets and code[other].frame == here.frame,
-      ) {
+    if here.kind is :enters(_, :call) {
+      for to in walk(code, here.next, other => code[other].is_end_of(here.inner)) {
         if code[to].sway == :everything { out.push(Link { to, is_decision: true }) }
       }
     }
   }
-}
-
-// `through` is the line of a call of a mask that the value has passed, if it's being followed
-// there.
-data Trail { at: Int, is_copied: Bool = true, is_masked: Bool = false, through: Int? = none }
-
-// Everything that should be found about one secret, with a line of text for each thing.
-pub fn Model.findings(self, secret: Str) -> Set<Text> {
-  var trails = Set<Trail>(), next = 0, found = Set<Text>()
-  for at, _ in @links {
-    if @code[at].kind == :reads(secret) { trails.add(Trail { at }) }
-  }
-
-  while next < trails.size {
-    trail = trails.key_at(next)
-    next += 1
-    here = @code[trail.at]
-    is_public = here.kind is :writes(output) and output != samples.private_output
-    if trail.through is some(mask) {
-      found.add("mask {mask}")
-      if is_public { found.add("mask {mask} to {here.line}") }
-    } else if here.kind == :masks {
-      trails.add(Trail { ..trail, through: here.line })
-    } else if is_public and not trail.is_masked {
-      found.add("leak {here.line}")
-      if trail.is_copied { found.add("copy {here.line}") }
-    }
-
-    for link in @links[trail.at] {
-      is_masked = trail.is_masked or @code[link.to].kind == :masks
-      is_copied = trail.is_copied and not is_masked and not link.is_decision
-      trails.add(Trail { ..trail, at: link.to, is_masked, is_copied })
-    }
-  }
-
-  found
-}
-
-// The instructions that depend on one of `starts`, directly or by way of those that `is_between`.
-pub fn Model.dependents(self, starts: [Int], is_between: fn(Instruction) -> Bool) -> List<Int> {
-  var seen = Set<Int>(), pending = copy starts
-  while pending.pop() is some(at) {
-    for link in @links[at] {
-      if seen.add(link.to) and is_between(@code[link.to]) { pending.push(link.to) }
-    }
-  }
-
-  seen.keys()
 }

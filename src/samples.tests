@@ -132,9 +132,18 @@ fn show_call(name: Str, arguments: [Value]) -> Text {
   "{name}({arguments.map(argument => show(argument)).join(", ")})"
 }
 
+// Returns the line's number. The layout varies, so that a report has to count and trim its lines.
 fn Writer.emit(edit self, text: Str) -> Int {
-  @lines.push(text)
-  @lines.size
+  number = @lines.size + 1
+  match (number + text.size) % 16 {
+    0 => @lines.push(" \t{text}\r")
+    1 => @lines.push("{text}  // A remark.")
+    2 => @lines.append([text, ""])
+    3 => @lines.append([text, "// A remark.\r"])
+    else => @lines.push(text)
+  }
+
+  number
 }
 
 fn Writer.variable(edit self) -> Text {

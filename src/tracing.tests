@@ -1,5 +1,6 @@
 import ./model
 import ./samples
+import ./trails
 
 const header =
   `private input s, t; public input p; public output log; private output vault; var g = 0; `
@@ -125,7 +126,7 @@ fn compare_with_model(seed: u64) -> Int {
       for write in release.writes { found.add("mask {mask} to {nodes[write].line}") }
     }
 
-    expected = plain.findings(secret)
+    expected = trails.findings(plain, secret)
     if found != expected {
       (extra, missing) = (found.difference(expected).keys(), expected.difference(found).keys())
       panic("for {secret}, {extra} is extra and {missing} is missing, in:\n{sample.source}")
