@@ -1,8 +1,7 @@
-import ./model
 import ./printed
 import ./replay
 import ./samples
-import ./trails
+import ./trails { Trails }
 
 // The steps of the program's only leak.
 fn chain_in(lines: [Str]) -> List<Text> {
@@ -81,13 +80,13 @@ fn ends_at_write(steps: [printed.Step], output: Str, line: Int) -> Bool {
 }
 
 // Returns how many steps were checked.
-fn check_chains(seed: u64) -> Int {
-  sample = samples.generate(seed, may_recurse: false)
-  plain = model.build(sample)
+fn check_chains(seed: u64, may_recurse: Bool) -> Int {
+  sample = samples.generate(seed, may_recurse)
+  paths = Trails(sample)
   report = printed.report_on(sample.source)
   for leak in report.leaks {
     limit: trails.Way = if leak.heading.ends_with("as data") { :copied } else { :decided }
-    if not replay.is_real(plain, leak.steps, limit) {
+    if not replay.is_real(paths, leak.steps, limit) {
       panic("{leak} isn't real, in:\n{sample.source}")
     }
 
@@ -98,7 +97,7 @@ fn check_chains(seed: u64) -> Int {
 
   for release in report.releases {
     steps = release.steps
-    if not replay.is_real(plain, steps, :masked) {
+    if not replay.is_real(paths, steps, :masked) {
       panic("{release} isn't real, in:\n{sample.source}")
     }
 
@@ -117,11 +116,14 @@ fn check_chains(seed: u64) -> Int {
   (report.leaks + report.releases).sum(finding => finding.steps.size)
 }
 
-test "every printed chain is a path in the plain model" (seed: u64) { _ = check_chains(seed) }
+test "every printed chain is a path in the plain model" (seed: u64, may_recurse: Bool) {
+  _ = check_chains(seed, may_recurse)
+}
 
 test "the same, for a fixed series of programs, which have plenty of steps" {
   set_time_limit(120s)
+  may_recurse = each(false, true)
   var total = 0
-  for seed in 0..400 { total += check_chains(u64(seed)) }
+  for seed in 0..400 { total += check_chains(u64(seed), may_recurse) }
   expect total > 5000
 }

@@ -1,10 +1,13 @@
 // A slow, plain way to find a sample's dependencies, which shares no code with the checker. It has
-// no summaries: every call is replaced with a copy of its callee, so it can't take recursion.
+// one stand-alone copy of each routine, in which a call of a later routine is replaced with a copy
+// of that. Any other call may recurse, so it's left hollow, and refers to the stand-alone copy.
 import bitset { BitSet }
 import ./samples { Line, Sample, Value }
 
 // Something that goes into a call or comes out of it.
 pub type Slot = call | parameter(Text) | global(Text) | value
+
+pub data MaskCall { id: Int, routine: Int, line: Int }
 
 pub type Kind =
   | hidden
@@ -14,7 +17,7 @@ pub type Kind =
   | tests
   | enters(routine: Int, Slot)
   | leaves(routine: Int, Slot)
-  | masks
+  | masks(MaskCall)
   | writes(Text)
 
 // Which conditions count for an instruction: NOTES.md says why not always all of them.
@@ -25,6 +28,8 @@ pub data Instruction {
   line: Int = 0,
   frame: Int = 0,
   inner: Int = 0,  // The frame of the call that it enters or leaves.
+  root: Int = 0,   // The routine whose stand-alone copy it's in.
+  is_hollow: Bool = false,
   sway: Sway = :nothing,
   reads: List<Text> = [],
   sets: Text = "",
@@ -40,12 +45,17 @@ pub data Link { to: Int, is_decision: Bool }
 // The direct dependents of each instruction that can run.
 pub type Links = Map<Int, List<Link>>
 
-pub data Model { code: List<Instruction>, links: Links }
+pub data Model {
+  code: List<Instruction>,
+  links: Links,              // These pass over the hidden instructions.
+  originals: Map<Int, Int>,  // For each way into or out of a hollow call, the stand-alone copy's.
+}
 
 // Where an instruction stands, and where the jumps from there go.
 data Site {
-  line: Int,
-  frame: Int,
+  line: Int = 0,
+  routine: Int = -1,  // Outside every routine, all of them count as later.
+  frame: Int = 0,
   stop: Int = 0,
   skip: Int = 0,
   leave: Int = 0,
@@ -53,10 +63,15 @@ data Site {
 }
 
 // Code is laid out from its end. Each method is told what runs next, and returns what runs first.
-type Layout { sample: read Sample, code: List<Instruction> = [Instruction {}], names: Int = 0 }
+type Layout {
+  sample: read Sample,
+  code: List<Instruction> = [Instruction {}],
+  names: Int = 0,
+  root: Int = 0,
+}
 
 fn Layout.add(edit self, site: Site, instruction: Instruction, next: [Int]) -> Int {
-  @code.push(Instruction { ..instruction, line: site.line, frame: site.frame, next })
+  @code.push(Instruction { ..instruction, line: site.line, frame: site.frame, root: @root, next })
 
   @code.size - 1
 }
@@ -131,7 +146,8 @@ fn Layout.value(edit self, site: Site, value: Value, sets: Str, next: Int) -> In
       @value(site, left, a, second)
     }
     :call(call) => {
-      kind: Kind = if @sample.routines[call.function].is_mask { :masks } else { :hidden }
+      mask = MaskCall { id: call.id, routine: call.function, line: site.line }
+      kind: Kind = if @sample.routines[call.function].is_mask { :masks(mask) } else { :hidden }
       arguments = @temporaries(call.arguments.size)
       end = @add(site, Instruction { kind, sets, reads: [sets] }, [next])
       @values(site, call.arguments, arguments, @call(site, call.function, arguments, sets, end))
@@ -141,7 +157,7 @@ fn Layout.value(edit self, site: Site, value: Value, sets: Str, next: Int) -> In
 
 fn Layout.call(edit self, site: Site, callee: Int, arguments: [Text], sets: Str, next: Int) -> Int {
   routine = @sample.routines[callee]
-  var inner = Site { ..site, frame: @fresh() }
+  var inner = Site { ..site, routine: callee, frame: @fresh() }
   result = variable(inner, "return")
   var inward: List<Instruction> = [Instruction { kind: :enters(callee, :call), sway: :everything }]
   var outward: List<Instruction> = [
@@ -157,16 +173,23 @@ fn Layout.call(edit self, site: Site, callee: Int, arguments: [Text], sets: Str,
     outward.push(Instruction { kind: :leaves(callee, :global(name)), sets: name, reads: [name] })
   }
 
-  inner.leave = @border(site, inner.frame, outward, next)
+  inner.leave = @border(site, inner, outward, next)
   inner.stuck = @forget(inner, callee, inner.leave)
-  body = @block(inner, routine.body, inner.leave)
-  @border(site, inner.frame, inward, @add(inner, Instruction { sets: result }, [body]))
+  body = if callee > site.routine { @block(inner, routine.body, inner.leave) } else { inner.stuck }
+  @border(site, inner, inward, @add(inner, Instruction { sets: result }, [body]))
 }
 
-fn Layout.border(edit self, site: Site, inner: Int, instructions: [Instruction], next: Int) -> Int {
+fn Layout.border(
+  edit self,
+  site: Site,
+  inner: Site,
+  instructions: [Instruction],
+  next: Int,
+) -> Int {
+  is_hollow = inner.routine <= site.routine
   var first = next
   for instruction in reverse instructions {
-    first = @add(site, Instruction { ..instruction, inner }, [first])
+    first = @add(site, Instruction { ..instruction, inner: inner.frame, is_hollow }, [first])
   }
 
   first
@@ -254,14 +277,38 @@ fn unavoidable(code: [Instruction]) -> List<BitSet?> {
 
 pub fn build(sample: Sample) -> Model {
   var layout = Layout { sample }
-  var site = Site { line: 0, frame: 0 }
-  site.stuck = layout.add(site, Instruction {}, [0])
-  start = layout.block(site, sample.routines[0].body, 0)
+  var starts = List<Int>()
+  for root, routine in sample.routines {
+    layout.root = root
+    starts.push(layout.call(Site {}, root, layout.temporaries(routine.parameters.size), "", 0))
+  }
+
   code = layout.code
-  var links = Map.of(walk(code, [start], _ => false), at => (at, List<Link>()))
+  can_run = walk(code, starts, _ => false)
+  var links = Map.of(can_run, at => (at, List<Link>()))
   link_values(code, edit links)
   link_decisions(code, edit links)
-  Model { code, links }
+  borders = Map.of(can_run.filter(at => code[at].frame == 0), at => (code[at].kind, at))
+  hollow = can_run.filter(at => code[at].is_hollow)
+  Model {
+    code,
+    links: without_hidden(code, links),
+    originals: Map.of(hollow, at => (at, borders[code[at].kind])),
+  }
+}
+
+// The instructions that can run during a call of this routine.
+pub fn Model.run_by(self, routine: Int) -> List<Int> {
+  var roots: List<Int> = [routine], next = 0
+  while next < roots.size {
+    for at, original in @originals {
+      if @code[at].root == roots[next] { roots.push_unique(@code[original].root) }
+    }
+
+    next += 1
+  }
+
+  @links.keys().filter(at => roots.has(@code[at].root))
 }
 
 // An instruction reads what was set last, on each way that leads to it.
@@ -313,4 +360,15 @@ fn link_decisions(code: [Instruction], edit links: Links) {
       }
     }
   }
+}
+
+fn without_hidden(code: [Instruction], links: Links) -> Links {
+  Map.of(links.keys().filter(at => code[at].kind != :hidden), at => {
+    var seen = Set<Link>(), pending = copy links[at]
+    while pending.pop() is some(link) {
+      if seen.add(link) and code[link.to].kind == :hidden { pending.extend(links[link.to]) }
+    }
+
+    (at, seen.keys().filter(link => code[link.to].kind != :hidden))
+  })
 }

@@ -12,7 +12,8 @@ pub type Value =
   | either(Value, Value)
   | call(Call)
 
-pub data Call { function: Int, arguments: List<Value> }
+// No two calls in a sample have the same id.
+pub data Call { id: Int, function: Int, arguments: List<Value> }
 
 pub type Command =
   | declare(Text, Value)
@@ -57,6 +58,7 @@ type Writer {
   routines: List<Routine> = [Routine { is_mask: false, parameters: [] }],
   routine: Int = 0,
   locals: List<Text> = [],
+  calls: Int = 0,
 }
 
 pub fn generate(seed: u64, may_recurse: Bool) -> Sample {
@@ -178,7 +180,9 @@ fn Writer.call(edit self, depth: Int) -> Value? {
   if first >= routine_count { return none }
   is_to_main = @may_recurse and @rng.below(30) == 0
   function = if is_to_main { 0 } else { @rng.between(first, routine_count - 1) }
-  :call(Call { function, arguments: @values(@routines[function].parameters.size, depth - 1) })
+  @calls += 1
+  id = @calls
+  :call(Call { id, function, arguments: @values(@routines[function].parameters.size, depth - 1) })
 }
 
 fn Writer.values(edit self, count: Int, depth: Int) -> List<Value> {

@@ -1,6 +1,5 @@
-import ./model
 import ./samples
-import ./trails
+import ./trails { Trails }
 
 const header =
   `private input s, t; public input p; public output log; private output vault; var g = 0; `
@@ -106,9 +105,9 @@ test "a mask in a shared helper releases each input only to where that call's re
 }
 
 // Returns how many things were found.
-fn compare_with_model(seed: u64) -> Int {
-  sample = samples.generate(seed, may_recurse: false)
-  plain = model.build(sample)
+fn compare_with_model(seed: u64, may_recurse: Bool) -> Int {
+  sample = samples.generate(seed, may_recurse)
+  paths = Trails(sample)
   checked = analysis.analyze(sample.source)
   findings = find(checked)
   nodes = checked.graph.nodes
@@ -126,7 +125,7 @@ fn compare_with_model(seed: u64) -> Int {
       for write in release.writes { found.add("mask {mask} to {nodes[write].line}") }
     }
 
-    expected = trails.findings(plain, secret)
+    expected = paths.findings(secret)
     if found != expected {
       (extra, missing) = (found.difference(expected).keys(), expected.difference(found).keys())
       panic("for {secret}, {extra} is extra and {missing} is missing, in:\n{sample.source}")
@@ -138,11 +137,14 @@ fn compare_with_model(seed: u64) -> Int {
   total
 }
 
-test "the findings are exactly the plain model's" (seed: u64) { _ = compare_with_model(seed) }
+test "the findings are exactly the plain model's" (seed: u64, may_recurse: Bool) {
+  _ = compare_with_model(seed, may_recurse)
+}
 
 test "the same, for a fixed series of programs, which have plenty to find" {
   set_time_limit(120s)
+  may_recurse = each(false, true)
   var total = 0
-  for seed in 0..400 { total += compare_with_model(u64(seed)) }
+  for seed in 0..400 { total += compare_with_model(u64(seed), may_recurse) }
   expect total > 2000
 }

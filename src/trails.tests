@@ -1,5 +1,5 @@
 // Follows values along the plain model's links.
-import ./model { Model }
+import ./model { MaskCall, Model }
 import ./samples
 
 // A path has the last of these that any of its steps has.
@@ -17,30 +17,86 @@ fn Way.join(self, other: Way) -> Way {
 
 pub fn way_of(plain: Model, link: model.Link) -> Way {
   match plain.code[link.to].kind {
-    :masks => :masked
+    :masks(_) => :masked
     _ if link.is_decision => :decided
     :assigns(_) => :copied
     else => :carried
   }
 }
 
-// The end of a path. `through` is a mask that the value has passed, if it's being followed there.
-pub data Trail { at: Int, way: Way = :carried, through: Int? = none }
+// The end of a path.
+pub data Trail {
+  at: Int,
+  way: Way = :carried,
+  through: MaskCall? = none,  // A mask that the value has passed, if it's being followed there.
+  is_below: Bool = false,  // It went into a stand-alone copy for a hollow call, and can't come out.
+}
 
-// Goes no further than the end of the call that has this frame.
-fn follow(plain: Model, starts: [Int], frame: Int?) -> List<Trail> {
+pub type Trails {
+  pub readonly plain: Model,
+  exits: Map<Int, List<Trail>> = Map(),  // Where each way into a hollow call comes out of it.
+}
+
+// Each round allows one more level of recursion, until that makes no difference.
+pub fn Trails.new(sample: samples.Sample) -> Trails {
+  var trails = Trails { plain: model.build(sample) }
+  loop {
+    exits = trails.hollow_exits()
+    if exits.all((entry, found) => trails.exits.get(entry)?.size == found.size) { return trails }
+    trails.exits = exits
+  }
+}
+
+// What's true of a stand-alone copy is true of each hollow call of it.
+fn Trails.hollow_exits(self) -> Map<Int, List<Trail>> {
+  (code, originals) = (@plain.code, @plain.originals)
+  hollow = Map.of(originals.keys(), at => ((code[at].inner, originals[at]), at))
+  entries = originals.keys().filter(at => code[at].kind is :enters(_, _))
+  across = Map.of(Set.of(entries.map(at => originals[at])).keys(), at => (at, @across(at)))
+  Map.of(entries, at => {
+    (at, across[originals[at]].map(exit => Trail { ..exit, at: hollow[(code[at].inner, exit.at)] }))
+  })
+}
+
+// Goes no further than the end of the call that has this frame. A path that starts in a stand-alone
+// copy may come out of it by any of the hollow calls in `callers`.
+fn Trails.follow(
+  self,
+  starts: [Int],
+  frame: Int?,
+  callers: [Int],
+  may_stay: Bool = true,
+) -> List<Trail> {
   var trails = Set.of(starts.map(at => Trail { at })), next = 0
   while next < trails.size {
     trail = trails.key_at(next)
     next += 1
-    here = plain.code[trail.at]
-    if here.is_end_of(frame) { continue }
-    if here.kind is :masks and trail.through is none {
-      trails.add(Trail { ..trail, through: trail.at })
+    here = @plain.code[trail.at]
+    if here.is_end_of(frame) and not trail.is_below { continue }
+    if here.kind is :masks(mask) and trail.through is none {
+      trails.add(Trail { ..trail, through: mask })
     }
 
-    for link in plain.links[trail.at] {
-      trails.add(Trail { ..trail, at: link.to, way: trail.way.join(way_of(plain, link)) })
+    for link in @plain.links[trail.at] {
+      trails.add(Trail { ..trail, at: link.to, way: trail.way.join(way_of(@plain, link)) })
+    }
+
+    // A path either comes out of the same hollow call, or stays in the callee.
+    if here.kind is :enters(_, _) and here.is_hollow {
+      for exit in @exits.get(trail.at) else [] {
+        through = trail.through else exit.through
+        trails.add(Trail { ..trail, at: exit.at, way: trail.way.join(exit.way), through })
+      }
+
+      if may_stay {
+        trails.add(Trail { ..trail, at: @plain.originals[trail.at], is_below: true })
+      }
+    }
+
+    if here.kind is :leaves(_, _) and here.frame == 0 and not trail.is_below {
+      for at in callers {
+        if @plain.originals[at] == trail.at { trails.add(Trail { ..trail, at }) }
+      }
     }
   }
 
@@ -48,20 +104,26 @@ fn follow(plain: Model, starts: [Int], frame: Int?) -> List<Trail> {
 }
 
 // Where something that goes into a call comes out of it again.
-pub fn across(plain: Model, entry: Int) -> List<Trail> {
-  frame = plain.code[entry].inner
-  follow(plain, [entry], frame).filter(trail => plain.code[trail.at].is_end_of(frame))
+pub fn Trails.across(self, entry: Int) -> List<Trail> {
+  frame = @plain.code[entry].inner
+  @follow([entry], frame, [], may_stay: false).filter(end => @plain.code[end.at].is_end_of(frame))
+}
+
+// Where an input goes during a call of a routine.
+fn Trails.from_input(self, input: Str, routine: Int) -> List<Trail> {
+  can_run = @plain.run_by(routine)
+  reads = can_run.filter(at => @plain.code[at].kind == :reads(input))
+  @follow(reads, none, can_run.filter(at => @plain.code[at].is_hollow))
 }
 
 // Everything that should be found about one secret, with a line of text for each thing.
-pub fn findings(plain: Model, secret: Str) -> Set<Text> {
+pub fn Trails.findings(self, secret: Str) -> Set<Text> {
   var found = Set<Text>()
-  reads = plain.links.keys().filter(at => plain.code[at].kind == :reads(secret))
-  for trail in follow(plain, reads, none) {
-    here = plain.code[trail.at]
+  for trail in @from_input(secret, 0) {
+    here = @plain.code[trail.at]
     is_public = here.kind is :writes(output) and output != samples.private_output
-    if trail.through is some(at) {
-      mask = plain.code[at].line
+    if trail.through is some(call) {
+      mask = call.line
       found.add("mask {mask}")
       if is_public { found.add("mask {mask} to {here.line}") }
     } else if is_public and trail.way != :masked {
