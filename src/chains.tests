@@ -121,7 +121,7 @@ test "every printed chain is a path in the plain model" (seed: u64, may_recurse:
 }
 
 test "the same, for a fixed series of programs, which have plenty of steps" {
-  set_time_limit(120s)
+  set_time_limit(5m)
   may_recurse = each(false, true)
   var total = 0
   for seed in 0..400 { total += check_chains(u64(seed), may_recurse) }

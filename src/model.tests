@@ -90,18 +90,9 @@ fn variable(site: Site, name: Str) -> Text {
   if samples.globals.has(name) { name } else { "{site.frame}.{name}" }
 }
 
-// The globals that a routine assigns anywhere in its text, or in that of a routine that it leads
-// to.
+// The globals that are assigned anywhere in the text of a routine, or of one that it leads to.
 fn assigned_by(sample: Sample, routine: Int) -> List<Text> {
-  var reached: List<Int> = [routine], text = "", next = 0
-  while next < reached.size {
-    text.add(sample.routines[reached[next]].text)
-    next += 1
-    for other in 0..sample.routines.size {
-      if text.contains("{samples.name_of(other)}(") { reached.push_unique(other) }
-    }
-  }
-
+  text = sample.led_to_by(routine).map(other => sample.routines[other].text).join("\n")
   samples.globals.filter(name => text.contains("{name} = "))
 }
 

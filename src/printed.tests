@@ -59,6 +59,20 @@ fn read_finding(rows: [Str], source_lines: [Str]) -> Finding {
   finding
 }
 
+// The lines of the calls that the chain goes into, and hasn't left by its end.
+pub fn Finding.open_calls(self) -> List<Int> {
+  var lines = List<Int>()
+  for step in @steps {
+    match step.note.words().list() {
+      ["passed", ..] | ["goes", "into", ..] | [_, _, _, "is", "called"] => lines.push(step.line)
+      ["comes", ..] => _ = lines.pop()
+      else => {}
+    }
+  }
+
+  lines
+}
+
 pub fn numbers_in(text: Str) -> List<Int> {
   text.words().filter_map(word => word.trim_chars(ascii_set(",.")).to_int())
 }

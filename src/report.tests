@@ -1,3 +1,8 @@
+import ./expected as should
+import ./printed
+import ./samples
+import ./trails { Trails }
+
 fn report_of(source: Str) -> Text {
   checked = analysis.analyze(source)
   var lines = List<Text>()
@@ -78,4 +83,49 @@ expect report_of(`fn main() {}`) == "Found no leaks and no approved releases."
 test "a quoted line is safe to show, and short" {
   expect quote("\t log(s);\t// \u{1b}[2J\u{202e}\r") == "log(s); // \u{fffd}[2J\u{fffd}"
   expect quote("é".repeat(500)) == "{"é".repeat(97)}..."
+}
+
+// The items of the closing remark that starts in this way, in order of their text.
+fn remarked(shown: printed.Report, opening: Str) -> List<Text> {
+  remark = shown.closing.first_where(line => line.starts_with(opening)) else return []
+  remark[opening.size..].trim_suffix(".").split_text(", ").map(item => "{item}").sorted()
+}
+
+data Tally { findings: Int = 0, other_calls: Int = 0 }
+
+fn compare_with_model(seed: u64, may_recurse: Bool, edit tally: Tally) {
+  sample = samples.generate(seed, may_recurse)
+  paths = Trails(sample)
+  shown = printed.report_on(sample.source)
+  leaks = should.leaks(paths)
+  sample.expect_same(shown.leaks.map(leak => leak.heading), leaks.map(leak => leak.heading))
+  for index, leak in shown.leaks {
+    others = leaks[index].calls.difference(Set.of(leak.open_calls())).keys().sorted()
+    sample.expect_same(["{leak.heading} {leak.other_calls}"], ["{leak.heading} {others}"])
+    tally.other_calls += others.size
+  }
+
+  releases = should.releases(paths)
+  headings = shown.releases.map(release => release.heading)
+  sample.expect_same(headings.sorted(), releases.map(release => release.heading).sorted())
+  expect headings.map(heading => printed.numbers_in(heading)[0]).is_sorted()
+
+  idle = remarked(shown, "Masks that release nothing private: ")
+  sample.expect_same(idle, should.idle_masks(paths, releases).sorted())
+  unused = remarked(shown, "Never called from main, so not traced: ")
+  sample.expect_same(unused, should.unused_functions(sample))
+  tally.findings += leaks.size + releases.size
+}
+
+test "the report says exactly what the plain model finds" (seed: u64, may_recurse: Bool) {
+  var tally = Tally {}
+  compare_with_model(seed, may_recurse, edit tally)
+}
+
+test "the same, for a fixed series of programs, which have plenty to find" {
+  set_time_limit(5m)
+  may_recurse = each(false, true)
+  var tally = Tally {}
+  for seed in 0..400 { compare_with_model(u64(seed), may_recurse, edit tally) }
+  expect tally.findings > 2000 and tally.other_calls > 500
 }

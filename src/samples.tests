@@ -77,6 +77,27 @@ pub fn name_of(routine: Int) -> Text {
   if routine == 0 { "main" } else { "f{routine}" }
 }
 
+// A routine, and all that any series of calls leads to from it, even calls that can never run.
+pub fn Sample.led_to_by(self, routine: Int) -> List<Int> {
+  var reached: List<Int> = [routine], next = 0
+  while next < reached.size {
+    for other in 0..@routines.size {
+      if @routines[reached[next]].text.contains("{name_of(other)}(") { reached.push_unique(other) }
+    }
+
+    next += 1
+  }
+
+  reached
+}
+
+// Shows the program if they differ, which a plain `expect` wouldn't.
+pub fn Sample.expect_same(self, found: [Text], expected: [Text]) {
+  if found != expected {
+    panic("got {found}, but expected {expected}, in:\n{@source}")
+  }
+}
+
 fn Writer.define(edit self, index: Int) {
   @routine = index
   @locals = @routines[index].parameters

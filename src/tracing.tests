@@ -1,6 +1,3 @@
-import ./samples
-import ./trails { Trails }
-
 const header =
   `private input s, t; public input p; public output log; private output vault; var g = 0; `
 
@@ -102,49 +99,4 @@ test "a mask releases what it reads for itself, but not the condition that it's 
 test "a mask in a shared helper releases each input only to where that call's result goes" {
   lines = [`fn hide(x) { return m(x); }`, `fn main() { vault(hide(s));`, `log(hide(t)); }`]
   expect releases_in(lines) == ["s 1 []", "t 1 [3]"]
-}
-
-// Returns how many things were found.
-fn compare_with_model(seed: u64, may_recurse: Bool) -> Int {
-  sample = samples.generate(seed, may_recurse)
-  paths = Trails(sample)
-  checked = analysis.analyze(sample.source)
-  findings = find(checked)
-  nodes = checked.graph.nodes
-  var total = 0
-  for secret in samples.secrets {
-    var found = Set<Text>()
-    for leak in findings.leaks.filter(leak => leak.input == secret) {
-      found.add("leak {nodes[leak.write].line}")
-      if leak.is_copied { found.add("copy {nodes[leak.write].line}") }
-    }
-
-    for release in findings.releases.filter(release => release.input == secret) {
-      mask = nodes[release.call].line
-      found.add("mask {mask}")
-      for write in release.writes { found.add("mask {mask} to {nodes[write].line}") }
-    }
-
-    expected = paths.findings(secret)
-    if found != expected {
-      (extra, missing) = (found.difference(expected).keys(), expected.difference(found).keys())
-      panic("for {secret}, {extra} is extra and {missing} is missing, in:\n{sample.source}")
-    }
-
-    total += found.size
-  }
-
-  total
-}
-
-test "the findings are exactly the plain model's" (seed: u64, may_recurse: Bool) {
-  _ = compare_with_model(seed, may_recurse)
-}
-
-test "the same, for a fixed series of programs, which have plenty to find" {
-  set_time_limit(120s)
-  may_recurse = each(false, true)
-  var total = 0
-  for seed in 0..400 { total += compare_with_model(u64(seed), may_recurse) }
-  expect total > 2000
 }

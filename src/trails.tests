@@ -58,21 +58,22 @@ fn Trails.hollow_exits(self) -> Map<Int, List<Trail>> {
   })
 }
 
-// Goes no further than the end of the call that has this frame. A path that starts in a stand-alone
-// copy may come out of it by any of the hollow calls in `callers`.
-fn Trails.follow(
-  self,
-  starts: [Int],
-  frame: Int?,
-  callers: [Int],
-  may_stay: Bool = true,
-) -> List<Trail> {
+// Which paths to follow.
+data Scope {
+  frame: Int? = none,       // They go no further than the end of the call that has this frame.
+  callers: List<Int> = [],  // The hollow calls by which they may leave the copy that they start in.
+  may_stay: Bool = true,    // Whether they may end inside a hollow call.
+  limit: Way = :masked,
+}
+
+fn Trails.follow(self, starts: [Int], scope: Scope) -> List<Trail> {
   var trails = Set.of(starts.map(at => Trail { at })), next = 0
   while next < trails.size {
     trail = trails.key_at(next)
     next += 1
     here = @plain.code[trail.at]
-    if here.is_end_of(frame) and not trail.is_below { continue }
+    if here.is_end_of(scope.frame) and not trail.is_below { continue }
+    if not trail.way.is_within(scope.limit) { continue }
     if here.kind is :masks(mask) and trail.through is none {
       trails.add(Trail { ..trail, through: mask })
     }
@@ -88,49 +89,36 @@ fn Trails.follow(
         trails.add(Trail { ..trail, at: exit.at, way: trail.way.join(exit.way), through })
       }
 
-      if may_stay {
+      if scope.may_stay {
         trails.add(Trail { ..trail, at: @plain.originals[trail.at], is_below: true })
       }
     }
 
     if here.kind is :leaves(_, _) and here.frame == 0 and not trail.is_below {
-      for at in callers {
+      for at in scope.callers {
         if @plain.originals[at] == trail.at { trails.add(Trail { ..trail, at }) }
       }
     }
   }
 
-  trails.keys()
+  trails.keys().filter(trail => trail.way.is_within(scope.limit))
 }
 
 // Where something that goes into a call comes out of it again.
 pub fn Trails.across(self, entry: Int) -> List<Trail> {
   frame = @plain.code[entry].inner
-  @follow([entry], frame, [], may_stay: false).filter(end => @plain.code[end.at].is_end_of(frame))
+  @follow([entry], Scope { frame, may_stay: false })
+    .filter(end => @plain.code[end.at].is_end_of(frame))
 }
 
 // Where an input goes during a call of a routine.
-fn Trails.from_input(self, input: Str, routine: Int) -> List<Trail> {
+pub fn Trails.from_input(self, input: Str, routine: Int) -> List<Trail> {
   can_run = @plain.run_by(routine)
   reads = can_run.filter(at => @plain.code[at].kind == :reads(input))
-  @follow(reads, none, can_run.filter(at => @plain.code[at].is_hollow))
+  @follow(reads, Scope { callers: can_run.filter(at => @plain.code[at].is_hollow) })
 }
 
-// Everything that should be found about one secret, with a line of text for each thing.
-pub fn Trails.findings(self, secret: Str) -> Set<Text> {
-  var found = Set<Text>()
-  for trail in @from_input(secret, 0) {
-    here = @plain.code[trail.at]
-    is_public = here.kind is :writes(output) and output != samples.private_output
-    if trail.through is some(call) {
-      mask = call.line
-      found.add("mask {mask}")
-      if is_public { found.add("mask {mask} to {here.line}") }
-    } else if is_public and trail.way != :masked {
-      found.add("leak {here.line}")
-      if trail.way.is_within(:copied) { found.add("copy {here.line}") }
-    }
-  }
-
-  found
+// Where something that goes into a call gets to before that call returns.
+pub fn Trails.inside(self, entry: Int, limit: Way) -> List<Trail> {
+  @follow([entry], Scope { frame: @plain.code[entry].inner, limit })
 }
