@@ -22,7 +22,7 @@ pub fn leaks(paths: Trails) -> List<Leak> {
 
 fn leaks_of(paths: Trails, secret: Str) -> List<Leak> {
   code = paths.plain.code
-  exposed = paths.from_input(secret, 0).filter(trail => trail.way != :masked)
+  exposed = paths.from_input(secret, 0, names_masks: false).filter(trail => trail.way != :masked)
   var calls = Map<Write, Set<Int>>(), copied = Set<Write>()
   for trail in exposed {
     write = public_write(code[trail.at]) else continue
@@ -55,7 +55,7 @@ pub fn releases(paths: Trails) -> List<Release> {
 
 fn releases_of(paths: Trails, secret: Str) -> List<Release> {
   var writes_by_call = Map<MaskCall, Set<Write>>()
-  for trail in paths.from_input(secret, 0) {
+  for trail in paths.from_input(secret, 0, names_masks: true) {
     edit writes = writes_by_call.get_or_insert(trail.through else continue, Set())
     if public_write(paths.plain.code[trail.at]) is some(write) { writes.add(write) }
   }

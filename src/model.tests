@@ -91,7 +91,7 @@ fn variable(site: Site, name: Str) -> Text {
 }
 
 // The globals that are assigned anywhere in the text of a routine, or of one that it leads to.
-fn assigned_by(sample: Sample, routine: Int) -> List<Text> {
+pub fn assigned_by(sample: Sample, routine: Int) -> List<Text> {
   text = sample.led_to_by(routine).map(other => sample.routines[other].text).join("\n")
   samples.globals.filter(name => text.contains("{name} = "))
 }
@@ -121,7 +121,7 @@ fn Layout.values(edit self, site: Site, values: [Value], sets: [Text], next: Int
 fn Layout.value(edit self, site: Site, value: Value, sets: Str, next: Int) -> Int {
   match value {
     :number(_) => @add(site, Instruction { sets }, [next])
-    :name(name) if samples.secrets.has(name) =>
+    :name(name) if samples.inputs.has(name) =>
       @add(site, Instruction { kind: :reads(name), sets }, [next])
     :name(name) => @add(site, Instruction { sets, reads: [variable(site, name)] }, [next])
     :bracketed(inner) | :opposite(inner) => @value(site, inner, sets, next)

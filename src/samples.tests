@@ -31,6 +31,7 @@ pub data Line { number: Int, command: Command }
 pub data Routine {
   is_mask: Bool,
   parameters: List<Text>,
+  line: Int = 0,
   body: List<Line> = [],
   text: Text = "",  // The source of the body.
 }
@@ -39,6 +40,7 @@ pub data Routine {
 pub data Sample { source: Text, routines: List<Routine> }
 
 pub const secrets: List<Text> = ["s", "t"]
+pub const inputs: List<Text> = secrets + ["p"]
 pub const globals: List<Text> = ["g", "h"]
 pub const private_output = "vault"
 const outputs: List<Text> = ["log", "log", "metrics", private_output]
@@ -111,6 +113,7 @@ fn Writer.define(edit self, index: Int) {
   }
 
   _ = @emit("}")
+  @routines[index].line = line
   @routines[index].body = body
   @routines[index].text = @lines[line..].join("\n")
 }

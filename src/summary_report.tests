@@ -1,3 +1,7 @@
+import ./model
+import ./samples { Sample }
+import ./trails { Trail, Trails }
+
 test "each result is listed with the inputs that affect it, and how" {
   source = `
     private input s; public input p; public output log; private output vault; var g = 0;
@@ -35,4 +39,109 @@ test "each result is listed with the inputs that affect it, and how" {
   var lines = List<Text>()
   write(analysis.analyze(source), line => lines.push(line))
   expect lines.join("\n") == expected
+}
+
+// A line for each input of each result of each function, in no particular order.
+fn printed_causes(source: Str) -> List<Text> {
+  var lines = List<Text>(), causes = List<Text>()
+  write(analysis.analyze(source), line => lines.push(line))
+  text = lines[2..].join("\n")
+  for paragraph in text.split_text("\n\n") {
+    rows = paragraph.lines()
+    for row in rows[1..] {
+      (target, inputs) = row.trim().cut_text(" <- ")
+      for input in (inputs else "").replace("), ", ");").split(';') {
+        causes.push("{rows[0]}: {target} <- {input}")
+      }
+    }
+  }
+
+  causes
+}
+
+// The same for one function, according to the plain model.
+fn expected_causes(sample: Sample, paths: Trails, index: Int) -> List<Text> {
+  routine = sample.routines[index]
+  var exits = Map<model.Kind, Text>()
+  for name in model.assigned_by(sample, index) { exits[:leaves(index, :global(name))] = name }
+  if routine.text.contains("return ") {
+    exits[:leaves(index, :value)] = if routine.is_mask {
+      "its result, before it's cleared"
+    } else {
+      "its result"
+    }
+  }
+
+  var causes = Map.of(exits.values(), target => (target, List<Text>()))
+  for (input, ends) in trails_by_input(paths, index) {
+    var ways = Map<Text, List<Text>>()
+    for end in ends {
+      here = paths.plain.code[end.at]
+      is_own = here.frame == 0 and not end.is_below
+      target = match here.kind {
+        :writes(output) => output
+        _ if is_own => exits.get(here.kind) else continue
+        else => continue
+      }
+
+      ways.get_or_insert(target, []).push_unique(word_for(end.way))
+    }
+
+    for target, words in ways {
+      causes.get_or_insert(target, []).push("{input} ({words.sorted().join(", ")})")
+    }
+  }
+
+  if causes.is_empty() { causes["has no result and no effect"] = [""] }
+  keyword = if routine.is_mask { "mask fn" } else { "fn" }
+  heading =
+    "{keyword} {samples.name_of(index)}({routine.parameters.join(", ")}), line {routine.line}"
+  var lines = List<Text>()
+  for target, inputs in causes {
+    if inputs.is_empty() { lines.push("{heading}: {target} <- no input") }
+    for input in inputs { lines.push("{heading}: {target} <- {input}") }
+  }
+
+  lines
+}
+
+table word_for(way: trails.Way) -> Text {
+  :carried or :copied => "data"
+  :decided            => "decision"
+  :masked             => "masked"
+}
+
+fn trails_by_input(paths: Trails, routine: Int) -> List<(Text, List<Trail>)> {
+  var found =
+    samples.inputs.map(input => (input, paths.from_input(input, routine, names_masks: false)))
+  for at, here in paths.plain.code {
+    :enters(callee, slot) = here.kind else continue
+    if callee != routine or here.frame != 0 { continue }
+    input: Text = if slot is :parameter(name) | :global(name) { name } else { "being called" }
+    found.push((input, paths.inside(at, limit: :masked)))
+  }
+
+  found
+}
+
+// Returns how many of the causes are masked, which is the rarest way.
+fn compare_with_model(seed: u64, may_recurse: Bool) -> Int {
+  sample = samples.generate(seed, may_recurse)
+  paths = Trails(sample)
+  var expected = List<Text>()
+  for index in 0..sample.routines.size { expected.append(expected_causes(sample, paths, index)) }
+  sample.expect_same(printed_causes(sample.source).sorted(), expected.sorted())
+  expected.count(line => line.ends_with("masked)"))
+}
+
+test "the printed summaries are exactly the plain model's" (seed: u64, may_recurse: Bool) {
+  _ = compare_with_model(seed, may_recurse)
+}
+
+test "the same, for a fixed series of programs, in which plenty is masked" {
+  set_time_limit(5m)
+  may_recurse = each(false, true)
+  var total = 0
+  for seed in 0..200 { total += compare_with_model(u64(seed), may_recurse) }
+  expect total > 1000
 }

@@ -64,6 +64,7 @@ data Scope {
   callers: List<Int> = [],  // The hollow calls by which they may leave the copy that they start in.
   may_stay: Bool = true,    // Whether they may end inside a hollow call.
   limit: Way = :masked,
+  names_masks: Bool = true,  // Whether to fill in `through`, which makes many more paths.
 }
 
 fn Trails.follow(self, starts: [Int], scope: Scope) -> List<Trail> {
@@ -74,7 +75,7 @@ fn Trails.follow(self, starts: [Int], scope: Scope) -> List<Trail> {
     here = @plain.code[trail.at]
     if here.is_end_of(scope.frame) and not trail.is_below { continue }
     if not trail.way.is_within(scope.limit) { continue }
-    if here.kind is :masks(mask) and trail.through is none {
+    if scope.names_masks and here.kind is :masks(mask) and trail.through is none {
       trails.add(Trail { ..trail, through: mask })
     }
 
@@ -112,13 +113,13 @@ pub fn Trails.across(self, entry: Int) -> List<Trail> {
 }
 
 // Where an input goes during a call of a routine.
-pub fn Trails.from_input(self, input: Str, routine: Int) -> List<Trail> {
+pub fn Trails.from_input(self, input: Str, routine: Int, names_masks: Bool) -> List<Trail> {
   can_run = @plain.run_by(routine)
   reads = can_run.filter(at => @plain.code[at].kind == :reads(input))
-  @follow(reads, Scope { callers: can_run.filter(at => @plain.code[at].is_hollow) })
+  @follow(reads, Scope { callers: can_run.filter(at => @plain.code[at].is_hollow), names_masks })
 }
 
 // Where something that goes into a call gets to before that call returns.
 pub fn Trails.inside(self, entry: Int, limit: Way) -> List<Trail> {
-  @follow([entry], Scope { frame: @plain.code[entry].inner, limit })
+  @follow([entry], Scope { frame: @plain.code[entry].inner, limit, names_masks: false })
 }
