@@ -1,6 +1,6 @@
 // Follows each private input from main down into the functions that it's passed to. Calls that
 // return have been crossed already, by the summaries, so this search only ever goes into calls.
-part tracing_spec
+part tracing_spec, tracing_lemmas
 
 import ./analysis { Analysis }
 import ./dependencies { Role }
@@ -80,50 +80,55 @@ type Search { places: Map<Place, List<Way>> = Map() }
 fn search(analysis: Analysis, stops: Stops, start: NodeId) -> Search {
   proved require has_stops(analysis, stops, analysis.summaries.facts.size)
 
-  // The input is followed into every call, and to every public write and release, that it reaches.
-  claim result.places.has(Place { node: start, flow: :copied })
-  claim every place, _ in result.places { is_followed(analysis, result, place) }
+  // The input is followed into every call, and to every public write and release, that it reaches,
+  // and to nowhere else.
+  claim result.places.size > 0 and result.places.key_at(0) == Place { node: start, flow: :copied }
+  claim is_followed(analysis, result, result.places.size)
+  claim is_justified(analysis, result)
+  claim is_exact(analysis, result)
 
   var found = Search {}, origin = 0
   found.places[Place { node: start, flow: :copied }] = []
   while origin < found.places.size {
-    invariant every done in 0..origin { is_followed(analysis, found, found.places.key_at(done)) }
+    invariant is_followed(analysis, found, origin), is_justified(analysis, found)
+    invariant found.places.key_at(0) == Place { node: start, flow: :copied }
 
     found.follow(analysis, stops, origin)
     origin += 1
   }
 
+  proof search_is_exact(analysis, found)
   found
 }
 
 fn Search.follow(edit self, analysis: Analysis, stops: Stops, origin: Size) {
   proved require origin < @places.size and has_stops(analysis, stops, analysis.summaries.facts.size)
-  claim (old @places).keys().is_prefix_of(@places.keys())
-  claim every place: Place {
-    if (old @places).has(place) { @places.has(place) }
-  }
-
-  claim is_followed(analysis, self, (old @places).key_at(origin))
+  proved require is_justified(analysis, self) and is_followed(analysis, self, origin)
+  claim extends(analysis, self, old self)
+  claim is_justified(analysis, self)
+  claim is_followed(analysis, self, origin + 1)
 
   here = @places.key_at(origin)
   ids = stops_from(stops, here.node)
   for at, id in ids {
-    invariant (old @places).keys().is_prefix_of(@places.keys())
-    invariant every place: Place {
-      if (old @places).has(place) { @places.has(place) }
-    }
-
-    invariant every done in ids[..at] {
-      done < analysis.summaries.facts.size
-        and leads_on(analysis, self, here, analysis.summaries.facts[done])
-    }
+    invariant extends(analysis, self, old self), is_justified(analysis, self)
+    invariant every done in ids[..at] { has_way(analysis, self, Way { origin, fact: done }) }
 
     fact = analysis.summaries.facts[id]
     role = analysis.graph.nodes[fact.node].role
     node = if role is :argument(entry, _) { entry } else { fact.node }
-    @places.get_or_insert(Place { node, flow: here.flow.then(fact.flow) }, [])
-      .push(Way { origin, fact: id })
+    @add(analysis, Place { node, flow: here.flow.then(fact.flow) }, Way { origin, fact: id })
   }
+}
+
+fn Search.add(edit self, analysis: Analysis, place: Place, way: Way) {
+  proved require is_justified(analysis, self) and way.origin < @places.size
+  proved require step(analysis, @places.key_at(way.origin), way.fact) == place
+  claim extends(analysis, self, old self)
+  claim is_justified(analysis, self)
+  claim has_way(analysis, self, way)
+
+  @places.get_or_insert(place, []).push(way)
 }
 
 fn Search.route_to(self, place: Place) -> Route {

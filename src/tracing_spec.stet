@@ -10,24 +10,84 @@ spec fn is_stop(analysis: Analysis, fact: Fact) -> Bool {
     or fact.flow == :released(fact.node)
 }
 
-spec fn has_stops(analysis: Analysis, stops: Stops, count: Int) -> Bool {
+spec fn is_stop_from(analysis: Analysis, entry: NodeId, id: FactId) -> Bool {
   facts = analysis.summaries.facts
-  every id in 0..min(count, facts.size) {
-    if is_stop(analysis, facts[id]) { stops_from(stops, facts[id].entry).has(id) }
+  id < facts.size and facts[id].entry == entry and is_stop(analysis, facts[id])
+}
+
+// Where a fact leads from a place, or none if it isn't a way on from there.
+spec fn step(analysis: Analysis, from: Place, id: FactId) -> Place? {
+  opaque
+
+  if not is_stop_from(analysis, from.node, id) { return none }
+  fact = analysis.summaries.facts[id]
+  node = if role_at(analysis, fact.node) is :argument(entry, _) { entry } else { fact.node }
+  Place { node, flow: from.flow.then(fact.flow) }
+}
+
+// Where a route ends, or none if one of its facts doesn't start where the one before ended.
+spec fn end_of(analysis: Analysis, from: Place, route: [FactId]) -> Place? {
+  last = route.last() else return from
+  step(analysis, try end_of(analysis, from, route[..route.size - 1]), last)
+}
+
+// A route of any length at all.
+spec data AnyRoute { facts: List<FactId> }
+
+spec fn reaches(analysis: Analysis, from: Place, to: Place) -> Bool {
+  opaque
+
+  any route: AnyRoute { end_of(analysis, from, route.facts) == to }
+}
+
+spec fn has_stops(analysis: Analysis, stops: Stops, count: Int) -> Bool {
+  every entry: NodeId {
+    every id: FactId {
+      stops_from(stops, entry).has(id) == (id < count and is_stop_from(analysis, entry, id))
+    }
   }
 }
 
-// Whether the search has the place that this fact leads to from `place`.
-spec fn leads_on(analysis: Analysis, found: Search, place: Place, fact: Fact) -> Bool {
-  node = if role_at(analysis, fact.node) is :argument(entry, _) { entry } else { fact.node }
-  found.places.has(Place { node, flow: place.flow.then(fact.flow) })
+// Whether the search has the place that this way leads to, and lists the way there.
+spec fn has_way(analysis: Analysis, found: Search, way: Way) -> Bool {
+  way.origin < found.places.size
+    and if step(analysis, found.places.key_at(way.origin), way.fact) is some(to) {
+      found.places.get(to) is some(ways) and ways.has(way)
+    }
 }
 
-spec fn is_followed(analysis: Analysis, found: Search, place: Place) -> Bool {
-  every fact in analysis.summaries.facts {
-    if fact.entry == place.node and is_stop(analysis, fact) {
-      leads_on(analysis, found, place, fact)
+// The earlier search's places have kept their positions, and none of its ways is lost.
+spec fn extends(analysis: Analysis, found: Search, earlier: Search) -> Bool {
+  earlier.places.size <= found.places.size
+    and every at in 0..earlier.places.size { found.places.key_at(at) == earlier.places.key_at(at) }
+    and every way: Way {
+      if has_way(analysis, earlier, way) { has_way(analysis, found, way) }
     }
+}
+
+// Every way on has been taken from the first `count` places.
+spec fn is_followed(analysis: Analysis, found: Search, count: Int) -> Bool {
+  every way: Way {
+    if way.origin < count { has_way(analysis, found, way) }
+  }
+}
+
+// Every listed way is a real step, and each place after the first is reached from an earlier one.
+spec fn is_justified(analysis: Analysis, found: Search) -> Bool {
+  places = found.places
+  places.size > 0 and every at in 0..places.size {
+    (at == 0 or (places.value_at(at).size > 0 and places.value_at(at)[0].origin < at))
+      and every way in places.value_at(at) {
+        way.origin < places.size
+          and step(analysis, places.key_at(way.origin), way.fact) == places.key_at(at)
+      }
+  }
+}
+
+// The search has the places that some route reaches from its first, and no others.
+spec fn is_exact(analysis: Analysis, found: Search) -> Bool {
+  found.places.size > 0 and every place: Place {
+    found.places.has(place) == reaches(analysis, found.places.key_at(0), place)
   }
 }
 
