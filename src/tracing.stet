@@ -131,10 +131,23 @@ fn Search.add(edit self, analysis: Analysis, place: Place, way: Way) {
   @places.get_or_insert(place, []).push(way)
 }
 
-fn Search.route_to(self, place: Place) -> Route {
+fn Search.route_to(self, analysis: Analysis, place: Place) -> Route {
+  proved require is_justified(analysis, self)
+  claim end_of(analysis, @places.key_at(0), result) == place
+
   var route = List<FactId>(), at = @places.position(place) else panic("the place was reached")
   while at != 0 {
+    invariant at < @places.size and end_of(analysis, @places.key_at(at), route.reversed()) == place
+
     way = @places.value_at(at)[0]
+    proof one_step_first(
+      analysis,
+      @places.key_at(way.origin),
+      way.fact,
+      @places.key_at(at),
+      route.reversed(),
+    )
+    prove (route + [way.fact]).reversed() == [way.fact] + route.reversed()
     route.push(way.fact)
     at = way.origin
   }
@@ -143,33 +156,39 @@ fn Search.route_to(self, place: Place) -> Route {
 }
 
 fn Search.leaks(self, analysis: Analysis, input: Str) -> List<Leak> {
-  // A write is a leak if and only if the search reached it with no mask on the way.
+  proved require is_justified(analysis, self)
+
+  // A public write is a leak if and only if the search reached it with no mask on the way.
   claim every place, _ in @places {
-    if is_exposed_write(analysis, place) { result.any(leak => leak.write == place.node) }
+    if is_exposed_write(analysis, place) { result.any(leak => reports(leak, input, place)) }
   }
 
   claim every leak in result {
-    @places.has(Place { node: leak.write, flow: if leak.is_copied { :copied } else { :decided } })
-      and role_at(analysis, leak.write) is :write(_, _)
+    leak.input == input and is_real_leak(analysis, @places.key_at(0), leak)
   }
 
   var leaks = List<Leak>()
   for place, _ in @places {
+    invariant every leak in leaks {
+      leak.input == input and is_real_leak(analysis, @places.key_at(0), leak)
+    }
+
     invariant every done, _ in @places {
       if not _rest.has(done) and is_exposed_write(analysis, done) {
-        leaks.any(leak => leak.write == done.node)
+        leaks.any(leak => reports(leak, input, done))
           or (done.flow == :decided and _rest.has(Place { ..done, flow: :copied }))
       }
     }
 
-    if not place.flow.is_exposed() or analysis.graph.nodes[place.node].role is not :write(_, _) {
+    if not place.flow.is_exposed()
+        or analysis.graph.nodes[place.node].role is not :write(_, :public) {
       continue
     }
 
     // If it gets there both ways, the copy is the one to show.
     is_copied = place.flow == :copied
     if not is_copied and @places.has(Place { ..place, flow: :copied }) { continue }
-    route = @route_to(place)
+    route = @route_to(analysis, place)
     var calls = @calls_toward(analysis, place.node)
     calls.remove_all(Set.of(route.filter_map(id => call_line(analysis, id))))
     leaks.push(Leak {
@@ -185,6 +204,8 @@ fn Search.leaks(self, analysis: Analysis, input: Str) -> List<Leak> {
 }
 
 fn Search.releases(self, analysis: Analysis, input: Str) -> List<Release> {
+  proved require is_justified(analysis, self)
+
   nodes = analysis.graph.nodes
   var writes_by_call = Map<NodeId, List<NodeId>>()
   for place, _ in @places {
@@ -195,7 +216,7 @@ fn Search.releases(self, analysis: Analysis, input: Str) -> List<Release> {
 
   writes_by_call.map((call, unsorted) => {
     writes = unsorted.sorted_by(write => (nodes[write].line, write))
-    route = @route_to(Place { node: writes.first() else call, flow: :released(call) })
+    route = @route_to(analysis, Place { node: writes.first() else call, flow: :released(call) })
     Release { input, call, writes, route }
   })
 }

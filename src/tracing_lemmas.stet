@@ -17,6 +17,22 @@ proof fn one_step_more(analysis: Analysis, from: Place, middle: Place, id: FactI
   }
 }
 
+proof fn one_step_first(
+  analysis: Analysis,
+  from: Place,
+  id: FactId,
+  middle: Place,
+  rest: [FactId],
+) {
+  require step(analysis, from, id) == middle
+  claim end_of(analysis, from, [id] + rest) == end_of(analysis, middle, rest)
+
+  if rest.size > 0 {
+    one_step_first(analysis, from, id, middle, rest[..rest.size - 1])
+    prove ([id] + rest)[..rest.size] == [id] + rest[..rest.size - 1]
+  }
+}
+
 proof fn place_is_reached(analysis: Analysis, found: Search, at: Int) {
   require is_justified(analysis, found), 0 <= at < found.places.size
   decreases at

@@ -91,6 +91,22 @@ spec fn is_exact(analysis: Analysis, found: Search) -> Bool {
   }
 }
 
+spec fn is_public_write(analysis: Analysis, node: NodeId) -> Bool {
+  role_at(analysis, node) is :write(_, :public)
+}
+
 spec fn is_exposed_write(analysis: Analysis, place: Place) -> Bool {
-  place.flow is :copied | :decided and role_at(analysis, place.node) is :write(_, _)
+  place.flow is :copied | :decided and is_public_write(analysis, place.node)
+}
+
+// A copy mustn't be played down as a decision.
+spec fn reports(leak: Leak, input: Str, place: Place) -> Bool {
+  leak.input == input and leak.write == place.node and (leak.is_copied or place.flow != :copied)
+}
+
+// Its route does lead to its write, which is public, and in the way that it says.
+spec fn is_real_leak(analysis: Analysis, start: Place, leak: Leak) -> Bool {
+  flow: Flow = if leak.is_copied { :copied } else { :decided }
+  is_public_write(analysis, leak.write)
+    and end_of(analysis, start, leak.route) == Place { node: leak.write, flow }
 }
