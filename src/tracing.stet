@@ -204,21 +204,58 @@ fn Search.leaks(self, analysis: Analysis, input: Str) -> List<Leak> {
 }
 
 fn Search.releases(self, analysis: Analysis, input: Str) -> List<Release> {
-  proved require is_justified(analysis, self)
+  proved require is_justified(analysis, self) and is_exact(analysis, self)
 
-  nodes = analysis.graph.nodes
-  var writes_by_call = Map<NodeId, List<NodeId>>()
-  for place, _ in @places {
-    :released(call) = place.flow else continue
-    edit writes = writes_by_call.get_or_insert(call, [])
-    if nodes[place.node].role is :write(_, _) { writes.push(place.node) }
+  // Each mask that the input passes is listed, with just the public writes that its result reaches.
+  claim every place, _ in @places {
+    if place.flow is :released(_) {
+      result.any(release => inventories(analysis, release, input, place))
+    }
   }
 
-  writes_by_call.map((call, unsorted) => {
-    writes = unsorted.sorted_by(write => (nodes[write].line, write))
+  claim every release in result {
+    release.input == input and is_real_release(analysis, @places.key_at(0), release)
+  }
+
+  writes_by_call = @writes_by_call(analysis)
+  var releases = List<Release>()
+  for call, unsorted in writes_by_call {
+    invariant every place, _ in @places {
+      if place.flow is :released(done) and not _rest.has(done) {
+        releases.any(release => inventories(analysis, release, input, place))
+      }
+    }
+
+    invariant every release in releases {
+      release.input == input and is_real_release(analysis, @places.key_at(0), release)
+    }
+
+    writes = unsorted.sorted_by(write => (analysis.graph.nodes[write].line, write))
     route = @route_to(analysis, Place { node: writes.first() else call, flow: :released(call) })
-    Release { input, call, writes, route }
-  })
+    releases.push(Release { input, call, writes, route })
+  }
+
+  releases
+}
+
+fn Search.writes_by_call(self, analysis: Analysis) -> Map<NodeId, List<NodeId>> {
+  claim every place, _ in @places { is_listed(analysis, result, place) }
+  claim lists_only_found(analysis, self, result)
+
+  var writes_by_call = Map<NodeId, List<NodeId>>()
+  for place, _ in @places {
+    invariant every done, _ in @places {
+      _rest.has(done) or is_listed(analysis, writes_by_call, done)
+    }
+
+    invariant lists_only_found(analysis, self, writes_by_call)
+
+    :released(call) = place.flow else continue
+    edit writes = writes_by_call.get_or_insert(call, [])
+    if analysis.graph.nodes[place.node].role is :write(_, :public) { writes.push(place.node) }
+  }
+
+  writes_by_call
 }
 
 // The lines of all the calls that pass the input on toward this write, with no mask on the way.

@@ -110,3 +110,43 @@ spec fn is_real_leak(analysis: Analysis, start: Place, leak: Leak) -> Bool {
   is_public_write(analysis, leak.write)
     and end_of(analysis, start, leak.route) == Place { node: leak.write, flow }
 }
+
+// The release is of the mask that the place was reached through, and lists it if it's a write.
+spec fn inventories(analysis: Analysis, release: Release, input: Str, place: Place) -> Bool {
+  release.input == input
+    and place.flow == :released(release.call)
+    and if is_public_write(analysis, place.node) { release.writes.has(place.node) }
+}
+
+// Its route passes through its mask, and so does a route to each of its writes, which are public.
+spec fn is_real_release(analysis: Analysis, start: Place, release: Release) -> Bool {
+  flow = Flow.released(release.call)
+  end_of(analysis, start, release.route)
+      == Place { node: release.writes.first() else release.call, flow }
+    and every node in release.writes {
+      is_public_write(analysis, node) and reaches(analysis, start, Place { node, flow })
+    }
+}
+
+spec fn is_listed(
+  analysis: Analysis,
+  writes_by_call: Map<NodeId, List<NodeId>>,
+  place: Place,
+) -> Bool {
+  if place.flow is :released(call) {
+    writes_by_call.get(call) is some(writes)
+      and if is_public_write(analysis, place.node) { writes.has(place.node) }
+  }
+}
+
+spec fn lists_only_found(
+  analysis: Analysis,
+  found: Search,
+  writes_by_call: Map<NodeId, List<NodeId>>,
+) -> Bool {
+  every call, writes in writes_by_call {
+    every node in writes {
+      is_public_write(analysis, node) and found.places.has(Place { node, flow: :released(call) })
+    }
+  }
+}
