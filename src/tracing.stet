@@ -83,9 +83,7 @@ fn search(analysis: Analysis, stops: Stops, start: NodeId) -> Search {
   // The input is followed into every call, and to every public write and release, that it reaches,
   // and to nowhere else.
   claim result.places.size > 0 and result.places.key_at(0) == Place { node: start, flow: :copied }
-  claim is_followed(analysis, result, result.places.size)
-  claim is_justified(analysis, result)
-  claim is_exact(analysis, result)
+  claim is_finished(analysis, result)
 
   var found = Search {}, origin = 0
   found.places[Place { node: start, flow: :copied }] = []
@@ -156,7 +154,7 @@ fn Search.route_to(self, analysis: Analysis, place: Place) -> Route {
 }
 
 fn Search.leaks(self, analysis: Analysis, input: Str) -> List<Leak> {
-  proved require is_justified(analysis, self)
+  proved require is_finished(analysis, self)
 
   // A public write is a leak if and only if the search reached it with no mask on the way.
   claim every place, _ in @places {
@@ -189,22 +187,15 @@ fn Search.leaks(self, analysis: Analysis, input: Str) -> List<Leak> {
     is_copied = place.flow == :copied
     if not is_copied and @places.has(Place { ..place, flow: :copied }) { continue }
     route = @route_to(analysis, place)
-    var calls = @calls_toward(analysis, place.node)
-    calls.remove_all(Set.of(route.filter_map(id => call_line(analysis, id))))
-    leaks.push(Leak {
-      input,
-      write: place.node,
-      is_copied,
-      route,
-      other_calls: calls.keys().sorted(),
-    })
+    other_calls = @other_calls(analysis, place.node, route)
+    leaks.push(Leak { input, write: place.node, is_copied, route, other_calls })
   }
 
   leaks
 }
 
 fn Search.releases(self, analysis: Analysis, input: Str) -> List<Release> {
-  proved require is_justified(analysis, self) and is_exact(analysis, self)
+  proved require is_finished(analysis, self)
 
   // Each mask that the input passes is listed, with just the public writes that its result reaches.
   claim every place, _ in @places {
@@ -258,13 +249,55 @@ fn Search.writes_by_call(self, analysis: Analysis) -> Map<NodeId, List<NodeId>> 
   writes_by_call
 }
 
+fn Search.other_calls(self, analysis: Analysis, write: NodeId, route: Route) -> List<Int> {
+  proved require is_finished(analysis, self)
+  claim are_other_calls(analysis, @places.key_at(0), write, route, result)
+
+  var calls = @calls_toward(analysis, write)
+  calls.remove_all(Set.of(route.filter_map(id => call_line(analysis, id))))
+  calls.keys().sorted()
+}
+
 // The lines of all the calls that pass the input on toward this write, with no mask on the way.
 fn Search.calls_toward(self, analysis: Analysis, write: NodeId) -> Set<Int> {
+  proved require is_finished(analysis, self)
+  claim every line: Int {
+    result.has(line) == passes_on(analysis, @places.key_at(0), write, line)
+  }
+
   exposed: List<Flow> = [:copied, :decided]
   var seen = Set.of(exposed.filter_map(flow => @places.position(Place { node: write, flow })))
   var lines = Set<Int>(), next = 0
+  proof reaches_itself(analysis, Place { node: write, flow: :copied })
+  proof reaches_itself(analysis, Place { node: write, flow: :decided })
   while next < seen.size {
-    for way in @places.value_at(seen.key_at(next)) {
+    invariant next <= seen.size
+    invariant is_among(self, seen, Place { node: write, flow: :copied })
+    invariant is_among(self, seen, Place { node: write, flow: :decided })
+    invariant all_lead_to(analysis, self, seen, lines, write)
+    invariant every done in 0..next {
+      every way in @places.value_at(seen.key_at(done)) { is_retraced(analysis, seen, lines, way) }
+    }
+
+    spec earlier = seen
+    at = seen.key_at(next)
+    for index, way in @places.value_at(at) {
+      invariant earlier.size <= seen.size
+        and every i in 0..earlier.size { seen.key_at(i) == earlier.key_at(i) }
+      invariant is_among(self, seen, Place { node: write, flow: :copied })
+      invariant is_among(self, seen, Place { node: write, flow: :decided })
+      invariant all_lead_to(analysis, self, seen, lines, write)
+      invariant every done in 0..next {
+        every other in @places.value_at(earlier.key_at(done)) {
+          is_retraced(analysis, seen, lines, other)
+        }
+      }
+
+      invariant every done in @places.value_at(at)[..index] {
+        is_retraced(analysis, seen, lines, done)
+      }
+
+      proof way_leads_on(analysis, self, at, way, write)
       seen.add(way.origin)
       if call_line(analysis, way.fact) is some(line) { lines.add(line) }
     }
@@ -272,12 +305,15 @@ fn Search.calls_toward(self, analysis: Analysis, write: NodeId) -> Set<Int> {
     next += 1
   }
 
+  proof no_call_is_missed(analysis, self, seen, lines, write)
   lines
 }
 
 // Returns none unless the fact ends at a call that passes something on. A callee reads an input
 // for itself, so in the source no call passes one.
 fn call_line(analysis: Analysis, id: FactId) -> Int? {
+  claim result == passing_line(analysis, id)
+
   node = analysis.graph.nodes[analysis.summaries.facts[id].node]
   :argument(entry, _) = node.role else return none
   if analysis.graph.slot(entry) is :input(_, _) { none } else { node.line }

@@ -91,6 +91,12 @@ spec fn is_exact(analysis: Analysis, found: Search) -> Bool {
   }
 }
 
+spec fn is_finished(analysis: Analysis, found: Search) -> Bool {
+  is_justified(analysis, found)
+    and is_followed(analysis, found, found.places.size)
+    and is_exact(analysis, found)
+}
+
 spec fn is_public_write(analysis: Analysis, node: NodeId) -> Bool {
   role_at(analysis, node) is :write(_, :public)
 }
@@ -104,11 +110,57 @@ spec fn reports(leak: Leak, input: Str, place: Place) -> Bool {
   leak.input == input and leak.write == place.node and (leak.is_copied or place.flow != :copied)
 }
 
+// The line of the call that a fact ends at, unless all that it passes there is an input.
+spec fn passing_line(analysis: Analysis, id: FactId) -> Int? {
+  node = try analysis.graph.nodes.get((try analysis.summaries.facts.get(id)).node)
+  :argument(entry, _) = node.role else return none
+  match role_at(analysis, entry) {
+    :entry(_, :input(_, _)) | :exit(_, :input(_, _), _) => none
+    else => node.line
+  }
+}
+
+spec fn reaches_exposed(analysis: Analysis, from: Place, node: NodeId) -> Bool {
+  reaches(analysis, from, Place { node, flow: :copied })
+    or reaches(analysis, from, Place { node, flow: :decided })
+}
+
+// Whether a call on this line is part of some route to the write that has no mask on it.
+spec fn passes_on(analysis: Analysis, start: Place, write: NodeId, line: Int) -> Bool {
+  opaque
+
+  any from: Place {
+    any id: FactId {
+      reaches(analysis, start, from)
+        and (passing_line(analysis, id) is some(found) and found == line)
+        and step(analysis, from, id) is some(to)
+        and reaches_exposed(analysis, to, write)
+    }
+  }
+}
+
+spec fn are_other_calls(
+  analysis: Analysis,
+  start: Place,
+  write: NodeId,
+  route: [FactId],
+  lines: [Int],
+) -> Bool {
+  opaque
+
+  every line: Int {
+    lines.has(line)
+      == (passes_on(analysis, start, write, line)
+        and every id in route { passing_line(analysis, id) != line })
+  }
+}
+
 // Its route does lead to its write, which is public, and in the way that it says.
 spec fn is_real_leak(analysis: Analysis, start: Place, leak: Leak) -> Bool {
   flow: Flow = if leak.is_copied { :copied } else { :decided }
   is_public_write(analysis, leak.write)
     and end_of(analysis, start, leak.route) == Place { node: leak.write, flow }
+    and are_other_calls(analysis, start, leak.write, leak.route, leak.other_calls)
 }
 
 // The release is of the mask that the place was reached through, and lists it if it's a write.
