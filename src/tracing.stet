@@ -32,10 +32,24 @@ pub data Findings { leaks: List<Leak> = [], releases: List<Release> = [] }
 
 // The leaks are in the order of their writes, and the releases in the order of their calls.
 pub fn find(analysis: Analysis) -> Findings {
+  // No private input is skipped, and nothing that a route from one reaches is left out.
+  claim every entry in main_entries(analysis) { has_all_leaks(analysis, entry, result.leaks) }
+  claim every entry in main_entries(analysis) { has_all_releases(analysis, entry, result.releases) }
+
+  // Nothing is invented: each finding has a route from the private input that it names.
+  claim every leak in result.leaks { is_private_leak(analysis, leak) }
+  claim every release in result.releases { is_private_release(analysis, release) }
+
   graph = analysis.graph
   stops = stops_by_entry(analysis)
   var findings = Findings {}
-  for entry in graph.signatures[analysis.names.main].entries {
+  entries = graph.signatures[analysis.names.main].entries
+  for at, entry in entries {
+    invariant every done in entries[..at] { has_all_leaks(analysis, done, findings.leaks) }
+    invariant every done in entries[..at] { has_all_releases(analysis, done, findings.releases) }
+    invariant every leak in findings.leaks { is_private_leak(analysis, leak) }
+    invariant every release in findings.releases { is_private_release(analysis, release) }
+
     :input(input, :private) = graph.slot(entry) else continue
     found = search(analysis, stops, entry)
     findings.leaks.append(found.leaks(analysis, input))

@@ -180,6 +180,50 @@ spec fn is_real_release(analysis: Analysis, start: Place, release: Release) -> B
     }
 }
 
+spec fn main_entries(analysis: Analysis) -> [NodeId] {
+  if analysis.graph.signatures.get(analysis.names.main) is some(main) { main.entries } else { [] }
+}
+
+spec fn private_input(analysis: Analysis, entry: NodeId) -> Text? {
+  match role_at(analysis, entry) {
+    :entry(_, :input(name, :private)) | :exit(_, :input(name, :private), _) => name
+    else => none
+  }
+}
+
+spec fn start_at(entry: NodeId) -> Place { Place { node: entry, flow: :copied } }
+
+spec fn has_all_leaks(analysis: Analysis, entry: NodeId, leaks: [Leak]) -> Bool {
+  input = private_input(analysis, entry) else return true
+  every place: Place {
+    if reaches(analysis, start_at(entry), place) and is_exposed_write(analysis, place) {
+      leaks.any(leak => reports(leak, input, place))
+    }
+  }
+}
+
+spec fn has_all_releases(analysis: Analysis, entry: NodeId, releases: [Release]) -> Bool {
+  input = private_input(analysis, entry) else return true
+  every place: Place {
+    if reaches(analysis, start_at(entry), place) and place.flow is :released(_) {
+      releases.any(release => inventories(analysis, release, input, place))
+    }
+  }
+}
+
+spec fn is_private_leak(analysis: Analysis, leak: Leak) -> Bool {
+  any entry in main_entries(analysis) {
+    private_input(analysis, entry) == leak.input and is_real_leak(analysis, start_at(entry), leak)
+  }
+}
+
+spec fn is_private_release(analysis: Analysis, release: Release) -> Bool {
+  any entry in main_entries(analysis) {
+    private_input(analysis, entry) == release.input
+      and is_real_release(analysis, start_at(entry), release)
+  }
+}
+
 spec fn is_listed(
   analysis: Analysis,
   writes_by_call: Map<NodeId, List<NodeId>>,
