@@ -6,7 +6,14 @@ import ./parser
 import ./summaries { Summaries }
 import ./syntax { Program }
 
-pub data Analysis { program: Program, names: Names, graph: Graph, summaries: Summaries }
+pub type Analysis {
+  pub readonly program: Program,
+  pub readonly names: Names,
+  pub readonly graph: Graph,
+  pub readonly summaries: Summaries,
+}
+  // So what's proved about this table is proved about the paths in this graph.
+  claim @summaries.is_table_of(@graph)
 
 pub fn analyze(source: Str) -> Analysis {
   program = parser.parse(source)

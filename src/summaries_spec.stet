@@ -99,3 +99,15 @@ spec fn lists_exits(graph: Graph, facts: [Fact], count: Int, index: Index) -> Bo
     }
   }
 }
+
+// All that `summarize` claims.
+pub spec fn Summaries.is_table_of(self, graph: Graph) -> Bool {
+  opaque
+
+  has_entries(graph, @facts, graph.nodes.size)
+    and has_edges(graph, @facts, @facts.size)
+    and has_calls(graph, @facts, @facts.size)
+    and are_justified(graph, @facts, @reasons)
+    and lists_arguments(graph, @facts, @facts.size, @arguments)
+    and lists_exits(graph, @facts, @facts.size, @exits)
+}

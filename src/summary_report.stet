@@ -1,7 +1,10 @@
 // Prints which of each function's inputs affect which of its results.
+part summary_report_spec
+
 import ./analysis { Analysis }
 import ./dependencies { Slot }
 import ./flows { Flow, NodeId }
+import ./summaries { Fact }
 
 // Something that a function's entry affects: what it returns, a global variable or an output.
 data Effect { entry: NodeId, target: Text, flow: Flow }
@@ -52,31 +55,80 @@ fn label(slot: Slot) -> Str {
 
 // Leaves out `released` flows, since there's a `masked` one beside each.
 fn all_effects(analysis: Analysis) -> Set<Effect> {
+  claim every effect: Effect {
+    result.has(effect)
+      == (effects_on_outputs(analysis).has(effect)
+        or any fact in analysis.summaries.facts { is_exit(analysis, fact, effect) })
+  }
+
   facts = analysis.summaries.facts
-  var effects = Set<Effect>()
-  for fact in facts {
-    if fact.flow is not :released(_) and analysis.graph.nodes[fact.node].role is :write(output, _) {
-      effects.add(Effect { entry: fact.entry, target: output, flow: fact.flow })
+  var effects = effects_on_outputs(analysis)
+  spec on_outputs = effects
+  for at, fact in facts {
+    invariant every effect: Effect {
+      effects.has(effect)
+        == (on_outputs.has(effect) or any done in facts[..at] { is_exit(analysis, done, effect) })
     }
-  }
 
-  // What a function writes, its callers write too.
-  var next = 0
-  while next < effects.size {
-    effect = copy effects.key_at(next)
-    next += 1
-    for id in analysis.summaries.arguments_for(effect.entry) {
-      passed = facts[id]
-      if passed.flow is :released(_) { continue }
-      effects.add(Effect { ..effect, entry: passed.entry, flow: passed.flow.then(effect.flow) })
-    }
-  }
-
-  for fact in facts {
     if fact.flow is not :released(_) and analysis.graph.nodes[fact.node].role is :exit(_, slot, _) {
       effects.add(Effect { entry: fact.entry, target: label(slot), flow: fact.flow })
     }
   }
 
   effects
+}
+
+fn effects_on_outputs(analysis: Analysis) -> Set<Effect> {
+  // No write is missed, however many calls down it is, and none is invented.
+  claim has_writes(analysis, result, analysis.summaries.facts)
+  claim has_callers(analysis, result, result.size)
+  claim are_justified(analysis, result)
+
+  facts = analysis.summaries.facts
+  var effects = Set<Effect>()
+  for at, fact in facts {
+    invariant has_writes(analysis, effects, facts[..at]), are_justified(analysis, effects)
+
+    if fact.flow is not :released(_) and analysis.graph.nodes[fact.node].role is :write(output, _) {
+      effects.add(Effect { entry: fact.entry, target: output, flow: fact.flow })
+    }
+  }
+
+  var next = 0
+  while next < effects.size {
+    invariant has_writes(analysis, effects, facts), are_justified(analysis, effects)
+    invariant has_callers(analysis, effects, next)
+
+    add_callers(analysis, edit effects, next)
+    next += 1
+  }
+
+  effects
+}
+
+// What a function writes, its callers write too.
+fn add_callers(analysis: Analysis, edit effects: Set<Effect>, index: Size) {
+  proved require index < effects.size and are_justified(analysis, effects)
+  claim extends(effects, old effects) and are_justified(analysis, effects)
+  claim every fact in analysis.summaries.facts {
+    has_caller(analysis, effects, fact, (old effects).key_at(index))
+  }
+
+  facts = analysis.summaries.facts
+  effect = copy effects.key_at(index)
+  ids = analysis.summaries.arguments_for(effect.entry)
+  prove every id: Size {
+    ids.has(id) == (id < facts.size and is_argument_for(analysis, facts[id], effect.entry))
+  }
+
+  for at, id in ids {
+    invariant extends(effects, old effects), are_justified(analysis, effects)
+    invariant every done in ids[..at] { has_caller(analysis, effects, facts[done], effect) }
+
+    passed = facts[id]
+    if passed.flow is :released(_) { continue }
+    spec earlier = effects
+    effects.add(Effect { ..effect, entry: passed.entry, flow: passed.flow.then(effect.flow) })
+    prove extends(effects, earlier)  // The proof is slow without this.
+  }
 }
