@@ -26,6 +26,18 @@ fn complain(exit_code: u8, message: Str) -> u8 {
 }
 
 fn main() -> u8 {
+  // The findings are those of the program that was just analyzed.
+  claim before tracing.find(traced) {
+    last analysis.analyze returned analyzed and identical(analyzed, traced)
+  }
+
+  // Once the command line is accepted, only a program that was traced and has no leak is clean.
+  claim if result == 0 and cli.report never called {
+    last tracing.find returned found and found.leaks.is_empty()
+  }
+
+  claim if io.Reader.read_all failed _ or analysis.analyze failed _ { result == exit_unchecked }
+
   options = cli.read<Options>("flowcheck") catch e { return cli.report(e) }
   name = options.file.text()
   bytes = io.reader_or_stdin(options.file.path()).read_all() catch e {
