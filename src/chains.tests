@@ -63,6 +63,29 @@ test "a chain starts where the input is read, and leaves out calls that only car
   ]
 }
 
+test "in a statement of several lines, each step is on the line of its name or keyword" {
+  lines = [
+    `fn same(v) { return`,
+    `  v; }`,
+    `fn main() { let x =`,
+    `  same(`,
+    `    s);`,
+    `if`,
+    `  x {`,
+    `  log(`,
+    `    1); } }`,
+  ]
+  expect chain_in(lines) == [
+    "5 s is read",
+    "4 passed to same as v",
+    "1 returned",
+    "4 comes back from same",
+    "3 stored in x",
+    "6 tested",
+    "8 decides whether log is written",
+  ]
+}
+
 test "a chain doesn't double in length with each level of calls" {
   var lines: List<Text> = [`fn main() { log(f0(s)); }`, `fn f100(x) { return x; }`]
   for level in 0..100 {
