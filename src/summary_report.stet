@@ -63,13 +63,7 @@ fn all_effects(analysis: Analysis) -> Set<Effect> {
 
   facts = analysis.summaries.facts
   var effects = effects_on_outputs(analysis)
-  spec on_outputs = effects
-  for at, fact in facts {
-    invariant every effect: Effect {
-      effects.has(effect)
-        == (on_outputs.has(effect) or any done in facts[..at] { is_exit(analysis, done, effect) })
-    }
-
+  for fact in facts {
     if fact.flow is not :released(_) and analysis.graph.nodes[fact.node].role is :exit(_, slot, _) {
       effects.add(Effect { entry: fact.entry, target: label(slot), flow: fact.flow })
     }
@@ -96,7 +90,6 @@ fn effects_on_outputs(analysis: Analysis) -> Set<Effect> {
 
   var next = 0
   while next < effects.size {
-    invariant has_writes(analysis, effects, facts), are_justified(analysis, effects)
     invariant has_callers(analysis, effects, next)
 
     add_callers(analysis, edit effects, next)

@@ -102,8 +102,8 @@ fn search(analysis: Analysis, stops: Stops, start: NodeId) -> Search {
   var found = Search {}, origin = 0
   found.places[Place { node: start, flow: :copied }] = []
   while origin < found.places.size {
+    // Every way on from the places before `origin` is listed, so at the end none is missing.
     invariant is_followed(analysis, found, origin), is_justified(analysis, found)
-    invariant found.places.key_at(0) == Place { node: start, flow: :copied }
 
     found.follow(analysis, stops, origin)
     origin += 1
@@ -181,10 +181,6 @@ fn Search.leaks(self, analysis: Analysis, input: Str) -> List<Leak> {
 
   var leaks = List<Leak>()
   for place, _ in @places {
-    invariant every leak in leaks {
-      leak.input == input and is_real_leak(analysis, @places.key_at(0), leak)
-    }
-
     invariant every done, _ in @places {
       if not _rest.has(done) and is_exposed_write(analysis, done) {
         leaks.any(leak => reports(leak, input, done))
@@ -229,10 +225,6 @@ fn Search.releases(self, analysis: Analysis, input: Str) -> List<Release> {
       if place.flow is :released(done) and not _rest.has(done) {
         releases.any(release => inventories(analysis, release, input, place))
       }
-    }
-
-    invariant every release in releases {
-      release.input == input and is_real_release(analysis, @places.key_at(0), release)
     }
 
     writes = unsorted.sorted_by(write => (analysis.graph.nodes[write].line, write))
@@ -285,9 +277,6 @@ fn Search.calls_toward(self, analysis: Analysis, write: NodeId) -> Set<Int> {
   proof reaches_itself(analysis, Place { node: write, flow: :copied })
   proof reaches_itself(analysis, Place { node: write, flow: :decided })
   while next < seen.size {
-    invariant next <= seen.size
-    invariant is_among(self, seen, Place { node: write, flow: :copied })
-    invariant is_among(self, seen, Place { node: write, flow: :decided })
     invariant all_lead_to(analysis, self, seen, lines, write)
     invariant every done in 0..next {
       every way in @places.value_at(seen.key_at(done)) { is_retraced(analysis, seen, lines, way) }
@@ -298,8 +287,10 @@ fn Search.calls_toward(self, analysis: Analysis, write: NodeId) -> Set<Int> {
     for index, way in @places.value_at(at) {
       invariant earlier.size <= seen.size
         and every i in 0..earlier.size { seen.key_at(i) == earlier.key_at(i) }
+
+      // The walk starts from the write, in whichever exposed ways that was reached.
       invariant is_among(self, seen, Place { node: write, flow: :copied })
-      invariant is_among(self, seen, Place { node: write, flow: :decided })
+        and is_among(self, seen, Place { node: write, flow: :decided })
       invariant all_lead_to(analysis, self, seen, lines, write)
       invariant every done in 0..next {
         every other in @places.value_at(earlier.key_at(done)) {

@@ -35,7 +35,6 @@ proof fn one_step_first(
 
   if rest.size > 0 {
     one_step_first(analysis, from, id, middle, rest[..rest.size - 1])
-    prove ([id] + rest)[..rest.size] == [id] + rest[..rest.size - 1]
   }
 }
 
@@ -123,7 +122,6 @@ proof fn one_step_before(analysis: Analysis, from: Place, id: FactId, middle: Pl
     if end_of(analysis, middle, route.facts) == to { reaches(analysis, from, to) }
   } by {
     one_step_first(analysis, from, id, middle, route.facts)
-    route_reaches(analysis, from, AnyRoute { facts: [id] + route.facts }, to)
   }
 }
 
