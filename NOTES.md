@@ -21,7 +21,10 @@
 
 ## Other rules
 - Only code that main can reach is traced. The report names the functions that nothing leads to,
-  and the calls of masks that release nothing private. Code after a jump is checked for names only.
+  and the calls of masks that release nothing private. Code after a jump is checked for names only,
+  so a function that's called only from there is neither traced nor named.
+- A leak's other calls are given by line, and leave out any line on which its chain goes into a call
+  and stays there. A call doesn't count as passing an input that its callee reads for itself.
 - A leak is reported `as data` if any path to it has no condition on it, and then shows such a path.
 - `while true`, spelled just so, is the only condition whose value is used. If such a loop has no
   `break` or `return`, a condition that leads into it decides all that the function does afterward.

@@ -82,14 +82,33 @@ The checker turns the source into a graph of direct dependencies, and finds path
   and coming out of the same call.
 - A path counts as cleared if and only if it has a mask's edge on it, and as data if and only if
   every edge is data.
-- The search for an input follows it into every call, and to every public write and every mask, that
-  the table says it reaches. A write is a leak if and only if that search gets there uncleared.
+- Every private input at main's entry is traced through that table, and no other input is.
+- A write is a leak of an input if and only if it's public and the input gets there uncleared. It's
+  `as data` if and only if some route there is all data. The route that's kept for its chain does
+  lead there in that way, and its other calls are exactly those on the other uncleared routes.
+- A call of a mask is a release of an input if and only if the input passes through it. It lists
+  every public write that the input reaches by way of that call, and no other write.
+- The effects behind `--summaries` are exactly the results and writes that the table gives for each
+  function, including writes by the functions that it calls.
+- Apart from a request such as `--help`, the exit code is 0 only if the program was analyzed and no
+  leak was found. If reading or analyzing it fails, the code is 2.
 
-**Only tested:** parsing, building the graph (so, that its edges are the source's real dependencies,
-and that only a mask's result has a mask's edge), gathering the searches' leaks and releases,
-spelling out chains, and all that's printed, including the summaries. Besides examples:
-- Random programs are run with different secrets. Whatever differs in their logs has to be at a
+**Where the proofs stop.** They start at the graph, and end at the findings and effects as values.
+It isn't proved that a run finishes, or never panics.
+
+**Only tested:** parsing, and building the graph. So it's only tested that the edges are the
+source's real dependencies, that main has an entry for each input that it can read, and that a mask's
+edges are on each mask's result and nowhere else. Spelling a route out as a chain is only tested too,
+as are the order of the findings, that none is listed twice, and all that's printed.
+
+Besides examples, the tests draw random programs. They have recursion, endless loops, public and
+private outputs, every kind of statement, and unbracketed mixes of `and`, `or`, `not` and `+`. Each
+has four functions and one statement to a line.
+- They're run with different secrets. Whatever differs in their public outputs has to be at a
   reported leak or release, and at a leak if the masks' results are held fixed.
-- On random programs with no recursion or endless loop, the leaks and releases have to be exactly
-  those of a plain model that inlines every call, and each chain has to be a path in that model.
-- The built command checks programs of 100,000 functions or lines in a few seconds at most.
+- The printed leaks, other calls, releases, closing remarks and summaries have to be exactly those
+  of a plain model, which shares no code with the checker but follows the same rules in NOTES.md.
+- Each printed chain is replayed in that model, note by note, and has to come out of each call that
+  it goes through by that same call. Each row has to quote the line whose number it gives.
+
+The built command also checks programs of 100,000 functions or lines, in a few seconds at most.
