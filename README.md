@@ -91,7 +91,8 @@ The checker turns the source into a graph of direct dependencies, and finds path
 - The effects behind `--summaries` are exactly the results and writes that the table gives for each
   function, including writes by the functions that it calls.
 - Apart from a request such as `--help`, the exit code is 0 only if the program was analyzed and no
-  leak was found. If reading or analyzing it fails, the code is 2.
+  leak was found. It's 1 only if one was. If reading or analyzing it fails, the code is 2. An analyzed
+  program gets 0, 1 or 3, and it's only tested that 3 means a lost report.
 
 **Where the proofs stop.** They start at the graph, and end at the findings and effects as values.
 It isn't proved that a run finishes, or never panics.

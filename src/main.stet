@@ -36,6 +36,16 @@ fn main() -> u8 {
     last tracing.find returned found and found.leaks.is_empty()
   }
 
+  // A program that can be analyzed gets its verdict, unless the report is lost.
+  claim if result != exit_output_lost {
+    after analysis.analyze(_) returned _ {
+      any tracing.find(_) returned found {
+        result == if found.leaks.is_empty() { 0 } else { exit_leaks }
+      }
+    }
+  }
+
+  claim if result == exit_leaks { analysis.analyze returned _ }
   claim if io.Reader.read_all failed _ or analysis.analyze failed _ { result == exit_unchecked }
 
   options = cli.read<Options>("flowcheck") catch e { return cli.report(e) }
