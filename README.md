@@ -95,7 +95,7 @@ The checker turns the source into a graph of direct dependencies, and finds path
   program gets 0, 1 or 3, and it's only tested that 3 means a lost report.
 
 **Where the proofs stop.** They start at the graph, and end at the findings and effects as values.
-It isn't proved that a run finishes, or never panics.
+It isn't proved that a valid program is accepted, or that a run finishes and never panics.
 
 **Only tested:** parsing, and building the graph. So it's only tested that the edges are the
 source's real dependencies, that main has an entry for each input that it can read, and that a mask's
