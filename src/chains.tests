@@ -86,6 +86,16 @@ test "in a statement of several lines, each step is on the line of its name or k
   ]
 }
 
+test "in a condition of several lines, an operand is tested by the `and` or `or` that follows it" {
+  lines = [`fn alert() { log(1); }`, `fn main() { let x = p`, `and p`, `and s`, `and alert(); }`]
+  expect chain_in(lines) == [
+    "4 s is read",
+    "5 tested",
+    "5 decides whether alert is called",
+    "1 decides whether log is written",
+  ]
+}
+
 test "a chain doesn't double in length with each level of calls" {
   var lines: List<Text> = [`fn main() { log(f0(s)); }`, `fn f100(x) { return x; }`]
   for level in 0..100 {
