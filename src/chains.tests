@@ -1,6 +1,7 @@
 import ./printed
 import ./replay
 import ./samples
+import ./tokens
 import ./trails { Trails }
 
 // The steps of the program's only leak.
@@ -159,4 +160,58 @@ test "the same, for a fixed series of programs, which have plenty of steps" {
   var total = 0
   for seed in 0..400 { total += check_chains(u64(seed), may_recurse) }
   expect total > 5000
+}
+
+// The names and keywords that a step with this note can be about.
+fn subjects(sample: samples.Sample, note: Str) -> List<Text> {
+  match note.words().list() {
+    ["tested"] => ["if", "while", "and", "or"]
+    [.., "returned"] => ["return"]
+    ["MASKED"] => sample.masks()
+    [name, "is", "read"] | ["comes", _, _, name, ..] | [_, _, name, ..] => [name]
+    else => panic("odd note: {note}")
+  }
+}
+
+// Gives each token a line of its own, so that a step's line says exactly what it points at.
+// Returns how many steps were at an `and` or an `or`.
+fn check_lines(seed: u64) -> Int {
+  sample = samples.generate(seed, may_recurse: true)
+  lines = tokens.split(sample.source).map(token => token.text)
+  report = printed.report_on(lines.join("\n"))
+  var operators = 0
+  for finding in report.leaks + report.releases {
+    steps = finding.steps
+    for index, step in steps {
+      token = lines[step.line - 1]
+      var is_right = subjects(sample, step.note).any(subject => subject == token)
+
+      // An operator tests a value on its left, and decides a call on its right.
+      if is_right and token is "and" | "or" {
+        operators += 1
+        earlier = steps[index - 1]
+        is_operand =
+          earlier.note.words().list() is [_, "is", "read"] | ["comes", "back", ..] | ["MASKED"]
+        is_right =
+          step.line < steps[index + 1].line and (earlier.line < step.line or not is_operand)
+      }
+
+      if not is_right {
+        panic("{step} points at `{token}`, in {finding}, in:\n{sample.source}")
+      }
+    }
+  }
+
+  operators
+}
+
+test "however a program is laid out, each step is on the line of what it's about" (seed: u64) {
+  _ = check_lines(seed)
+}
+
+test "the same, for a fixed series of programs, in which `and` and `or` decide plenty" {
+  set_time_limit(120s)
+  var total = 0
+  for seed in 0..400 { total += check_lines(u64(seed)) }
+  expect total > 100
 }

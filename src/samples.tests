@@ -79,6 +79,15 @@ pub fn name_of(routine: Int) -> Text {
   if routine == 0 { "main" } else { "f{routine}" }
 }
 
+pub fn Sample.masks(self) -> List<Text> {
+  var names = List<Text>()
+  for index, routine in @routines {
+    if routine.is_mask { names.push(name_of(index)) }
+  }
+
+  names
+}
+
 // A routine, and all that any series of calls leads to from it, even calls that can never run.
 pub fn Sample.led_to_by(self, routine: Int) -> List<Int> {
   var reached: List<Int> = [routine], next = 0
