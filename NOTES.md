@@ -36,6 +36,8 @@
   `if a { log(m(b)); }` leaks a, and releases only b.
 - The value of `a and b` or `a or b` counts as data from both sides. `a` also decides any call in `b`.
 - If a value passes through several masks, each is a release of it.
+- In a statement of several lines, a step is on the line of its name or keyword. An operand is
+  tested on the line of the `and` or `or` that follows it.
 - A chain that goes through a function in the same way twice says "again, as above" the second time.
 - Leaks are in the order of their writes, and releases in the order of their calls.
 - A quoted line is cut at 100 columns, and its control characters are replaced.

@@ -3,7 +3,7 @@ import ./blocks { Block }
 import ./dependencies { Graph, Role, Signature, Slot }
 import ./flows { NodeId }
 import ./names { Names }
-import ./syntax { Branch, Call, Expression, Global, Name, Program, Statement }
+import ./syntax { Branch, Call, Expression, Global, Name, Operand, Program, Statement }
 
 // The variable that holds a function's result. It's a keyword, so no other has this name.
 const result_variable = "return"
@@ -245,23 +245,23 @@ fn Builder.expression(edit self, expression: Expression, user: NodeId) {
         @get(name.text, user)
       }
       :call(call) => if @call(call) is some(value) { @graph.link(value, user, :copied) }
-      :short_circuit(line, operands) => @short_circuit(line, operands, user)
+      :short_circuit(tested, last) => @short_circuit(tested, last, user)
     }
   }
 }
 
 // Each operand but the last is also a condition, which decides whether the next is evaluated.
-fn Builder.short_circuit(edit self, line: Int, operands: [Expression], user: NodeId) {
+fn Builder.short_circuit(edit self, tested: [Operand], last: Expression, user: NodeId) {
   var choosers = List<Size>()
-  for operand in operands[..operands.size - 1] {
-    value = @evaluate(operand, :junction, line)
-    condition = @graph.add(:condition, line)
+  for operand in tested {
+    value = @evaluate(operand.value, :junction, operand.line)
+    condition = @graph.add(:condition, operand.line)
     @graph.link(value, user, :copied)
     @graph.link(value, condition, :copied)
     choosers.push(@fork(condition))
   }
 
-  @expression(operands[operands.size - 1], user)
+  @expression(last, user)
   @join(choosers + @end_block())
 }
 

@@ -146,7 +146,10 @@ fn Walk.expression(edit self, expression: Expression) {
     match term {
       :variable(name) => if @global_value(name) is some(global) { @usage.touched.add(global) }
       :call(call) => @call(call, is_value: true)
-      :short_circuit(_, operands) => for operand in operands { @expression(operand) }
+      :short_circuit(tested, last) => {
+        for operand in tested { @expression(operand.value) }
+        @expression(last)
+      }
     }
   }
 }

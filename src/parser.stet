@@ -1,5 +1,7 @@
 // Turns a program's text into its tree. README.md has the grammar.
-import ./syntax { Branch, Call, Expression, Function, Global, Name, Program, Statement, Term }
+import ./syntax {
+  Branch, Call, Expression, Function, Global, Name, Operand, Program, Statement, Term,
+}
 import ./tokens { Mistake, Token }
 
 // Every later pass recurses as deeply as the parser did, so this keeps them all on the stack.
@@ -184,22 +186,28 @@ fn Parser.arguments(edit self) -> List<Expression> {
 fn Parser.expression(edit self) -> Expression {
   max_depth max_nesting
 
-  line = @peek().at.line
-  var operands: List<Expression> = [@conjunction()]
-  while @eat("or") { operands.push(@conjunction()) }
-  short_circuit(line, operands)
+  var tested = List<Operand>()
+  loop {
+    value = @conjunction()
+    line = @peek().at.line
+    if not @eat("or") { return short_circuit(tested, value) }
+    tested.push(Operand { value, line })
+  }
 }
 
 fn Parser.conjunction(edit self) -> Expression {
-  line = @peek().at.line
-  var operands: List<Expression> = [@arithmetic()]
-  while @eat("and") { operands.push(@arithmetic()) }
-  short_circuit(line, operands)
+  var tested = List<Operand>()
+  loop {
+    value = @arithmetic()
+    line = @peek().at.line
+    if not @eat("and") { return short_circuit(tested, value) }
+    tested.push(Operand { value, line })
+  }
 }
 
-fn short_circuit(line: Int, take operands: List<Expression>) -> Expression {
-  if operands.size == 1 { return operands.remove(0) }
-  Expression { terms: [:short_circuit(line, operands)] }
+fn short_circuit(take tested: List<Operand>, take last: Expression) -> Expression {
+  if tested.is_empty() { return last }
+  Expression { terms: [:short_circuit(tested, last)] }
 }
 
 // These operators all evaluate both sides, from left to right, so their precedence doesn't matter.

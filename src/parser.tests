@@ -3,7 +3,8 @@ fn outline(expression: Expression) -> Text {
     .map(term => match term {
       :variable(name) => "{name.text}"
       :call(call) => "{call.callee.text}({call.arguments.map(each => outline(each)).join(", ")})"
-      :short_circuit(_, operands) => "[{operands.map(each => outline(each)).join(" | ")}]"
+      :short_circuit(tested, last) =>
+        "[{tested.map(each => outline(each.value)).join(" | ")} | {outline(last)}]"
     })
     .join(" ")
 }

@@ -10,7 +10,11 @@ pub data Expression { terms: List<Term> }
 pub type Term =
   | variable(Name)
   | call(Call)
-  | short_circuit(line: Int, operands: List<Expression>)  // `a and b`, or `a or b`
+  // `a and b and c`, or the same with `or`
+  | short_circuit(tested: List<Operand>, last: Expression)
+
+// What's on the left of an `and` or an `or`, and the line of that keyword.
+pub data Operand { value: Expression, line: Int }
 
 // A write to an output is spelled as a call of it.
 pub data Call { callee: Name, arguments: List<Expression> }
