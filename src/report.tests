@@ -78,6 +78,20 @@ test "every call of a mask is accounted for" {
   expect report_of(source) == expected
 }
 
+test "a line that ends in a lone CR is counted and quoted like any other" {
+  remark = "// {"Nothing to see here. ".repeat(5)}"
+  source = "private input s; public output log;\rfn main() \{\n{remark}\rlog(s);\n}"
+  expected = `
+    LEAKS
+
+    leak 1: s reaches log on line 4, as data
+      4 | log(s);  # s is read, written to log
+
+    Found 1 leak and no approved releases.
+    `
+  expect report_of(source) == expected
+}
+
 expect report_of(`fn main() {}`) == "Found no leaks and no approved releases."
 
 test "a quoted line is safe to show, and short" {
