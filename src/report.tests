@@ -1,3 +1,4 @@
+import random
 import ./expected as should
 import ./printed
 import ./samples
@@ -90,6 +91,33 @@ test "a line that ends in a lone CR is counted and quoted like any other" {
     Found 1 leak and no approved releases.
     `
   expect report_of(source) == expected
+}
+
+fn with_mixed_endings(lines: [Str], seed: u64) -> Text {
+  endings: List<Text> = ["\r", "\r\n", "\n"]
+  var rng = random.new(seed), source = ""
+  for line in lines {
+    source.add(line)
+
+    // An LF just after a CR would be the same line break.
+    source.add(endings[rng.below(if source.ends_with("\r") { 2 } else { 3 })])
+  }
+
+  source
+}
+
+test "how its lines end changes nothing that's said about a program" (seed: u64) {
+  sample = samples.generate(seed, may_recurse: true)
+  lines = sample.source.lines().map(line => line.trim_suffix("\r"))
+  mixed = with_mixed_endings(lines, seed)
+  expect report_of(mixed) == report_of(lines.join("\n") + "\n")
+
+  _ = analysis.analyze("{mixed} ?") catch e {
+    expect (e.at.line, e.at.column) == (lines.size + 1, 2)
+    return
+  }
+
+  panic("the stray character was accepted")
 }
 
 expect report_of(`fn main() {}`) == "Found no leaks and no approved releases."
