@@ -41,6 +41,6 @@
 - A chain that goes through a function in the same way twice says "again, as above" the second time.
 - Leaks are in the order of their writes, and releases in the order of their calls.
 - A quoted line is cut at 100 columns, and its control characters are replaced.
-- The source has to be UTF-8, and may begin with a byte-order mark. A comment ends at CR or LF.
+- The source has to be UTF-8, and may begin with a byte-order mark. A line ends at LF, CR LF or CR.
 - Blocks may nest 1,000 deep, and so may expressions, which keeps the checker within its stack.
 - The first mistake in a program is the only one reported, and then nothing is checked.

@@ -4,6 +4,7 @@ import unicode
 import ./analysis { Analysis }
 import ./chains { Chains }
 import ./flows { NodeId }
+import ./tokens
 import ./tracing { Findings, Leak, Release, Route }
 
 // A longer line of source is cut where it's quoted, and one over `aligned_width` pushes its own
@@ -17,7 +18,7 @@ pub fn write<E>(analysis: Analysis, findings: Findings, source: Str, print: fn(S
   report = Report {
     analysis,
     chains: Chains(analysis),
-    quotes: source.split('\n').map(line => quote(line)),
+    quotes: tokens.lines(source).map(line => quote(line)),
   }
 
   if not findings.leaks.is_empty() { print("LEAKS\n") }

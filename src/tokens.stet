@@ -41,31 +41,32 @@ const symbols: List<Text> = [
 const digits = ascii_set("0123456789")
 const name_starts = ascii_set_where(c => c is 'a'..='z' | 'A'..='Z' | '_')
 const name_parts = ascii_set_where(c => c is 'a'..='z' | 'A'..='Z' | '_' | '0'..='9' | '.')
-const blanks = ascii_set(" \t\r")
-
-// Editors show a lone CR as a line break, so what follows one mustn't hide in a comment or a
-// string.
+const blanks = ascii_set(" \t")
+const string_stops = ascii_set("\"\\")
 const line_ends = ascii_set("\r\n")
-const string_stops = ascii_set("\"\\\r\n")
+
+// The lines that positions refer to. Editors show a lone CR as a line break, so it's one here too.
+pub fn lines(source: Str) -> List<Str> {
+  source.split_text("\r\n").flat_map(part => part.split_in(line_ends))
+}
 
 // The last token is the only one whose kind is `end`.
 pub fn split(source: Str) -> List<Token> {
-  var input = scan.new(source), tokens = List<Token>(), at = Position { line: 1, column: 1 }
-  while not input.is_at_end() {
-    if input.eat("\n") {
-      at = Position { line: at.line + 1, column: 1 }
-      continue
-    }
+  var tokens = List<Token>(), at = Position { line: 0, column: 1 }
+  for line in lines(source) {
+    at = Position { line: at.line + 1, column: 1 }
+    var input = scan.new(line)
+    while not input.is_at_end() {
+      start = input.offset()
+      kind = eat_token(edit input, at)
+      text = input.text_since(start)
+      if kind is some(found) {
+        is_keyword = found == :name and keywords.any(keyword => keyword == text)
+        tokens.push(Token { kind: if is_keyword { :keyword } else { found }, text, at })
+      }
 
-    start = input.offset()
-    kind = eat_token(edit input, at)
-    text = input.text_since(start)
-    if kind is some(found) {
-      is_keyword = found == :name and keywords.any(keyword => keyword == text)
-      tokens.push(Token { kind: if is_keyword { :keyword } else { found }, text, at })
+      at.column += text.char_count()
     }
-
-    at.column += text.char_count()
   }
 
   tokens.push(Token { kind: :end, text: "", at })
@@ -76,7 +77,7 @@ pub fn split(source: Str) -> List<Token> {
 fn eat_token(edit input: scan.Scanner, at: Position) -> Kind? {
   if not input.eat_while(blanks).is_empty() { return none }
   if input.eat("//") {
-    _ = input.eat_until_one_of(line_ends)
+    _ = input.eat_chars_while(_ => true)
     return none
   }
 
