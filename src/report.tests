@@ -79,6 +79,23 @@ test "every call of a mask is accounted for" {
   expect report_of(source) == expected
 }
 
+test "a function that's called only from code that can never run is named as not traced" {
+  source = `
+    private input s; public output log;
+    fn dump() { emit(s); }
+    fn emit(x) { log(x); }
+    fn main() {
+      while true { log("serving"); }
+      dump();
+    }
+    `
+  expected = `
+    Never called from main, so not traced: dump, emit.
+    Found no leaks and no approved releases.
+    `
+  expect report_of(source) == expected
+}
+
 test "a line that ends in a lone CR is counted and quoted like any other" {
   remark = "// {"Nothing to see here. ".repeat(5)}"
   source = "private input s; public output log;\rfn main() \{\n{remark}\rlog(s);\n}"
