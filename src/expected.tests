@@ -77,7 +77,9 @@ pub fn idle_masks(paths: Trails, found: [Release]) -> List<Text> {
   idle.keys().map(show_mask)
 }
 
-pub fn unused_functions(sample: Sample) -> List<Text> {
-  used = sample.led_to_by(0)
-  List.filled_by(sample.routines.size, at => Int(at)).filter(at => not used.has(at)).map(name_of)
+// The routines that a run of main never goes into.
+pub fn unused_functions(sample: Sample, paths: Trails) -> List<Text> {
+  run = paths.plain.run_by(0).map(at => paths.plain.code[at].kind)
+  routines = List.filled_by(sample.routines.size, at => Int(at))
+  routines.filter(routine => not run.has(:enters(routine, :call))).map(name_of)
 }

@@ -172,7 +172,7 @@ fn compare_with_model(seed: u64, may_recurse: Bool, edit tally: Tally) {
   idle = remarked(shown, "Masks that release nothing private: ")
   sample.expect_same(idle, should.idle_masks(paths, releases).sorted())
   unused = remarked(shown, "Never called from main, so not traced: ")
-  sample.expect_same(unused, should.unused_functions(sample))
+  sample.expect_same(unused, should.unused_functions(sample, paths))
   tally.findings += leaks.size + releases.size
 }
 
