@@ -20,9 +20,9 @@
 6. A program that couldn't be read or understood is never called clean.
 
 ## Other rules
-- Only code that main can reach is traced. The report names the functions that nothing leads to,
-  and the calls of masks that release nothing private. Code after a jump is checked for names only,
-  so a function that's called only from there is neither traced nor named.
+- Only code that main can reach is traced. The report names the functions that it can't reach, and
+  the calls of masks that release nothing private, which include those in such functions. Code after
+  a jump or an endless loop is checked for names only, and a call there doesn't count.
 - A leak's other calls are given by line, and leave out any line on which its chain goes into a call
   and stays there. A call doesn't count as passing an input that its callee reads for itself.
 - A leak is reported `as data` if any path to it has no condition on it, and then shows such a path.

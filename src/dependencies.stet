@@ -1,6 +1,7 @@
 // The dependency graph: a node for each place where a program makes or uses a value, and an edge
 // for each direct dependency. Edges stay inside one function. A call is crossed by way of its
 // `argument` and `returned` nodes, so that a path can be made to leave by the call that it entered.
+import graph as graphs
 import ./flows { Flow, NodeId }
 import ./syntax { Visibility }
 
@@ -51,4 +52,19 @@ pub fn Graph.slot(self, node: NodeId) -> read Slot {
     :entry(_, slot) | :exit(_, slot, _) => slot
     else => panic("only an entry or an exit has a slot")
   }
+}
+
+// A function, and all that any series of calls leads to from it. Code that can never run has no
+// nodes, so a call there leads nowhere.
+pub fn Graph.functions_run_by(self, function: Size) -> Set<Size> {
+  graphs.reachable([function], caller => @callees(caller))
+}
+
+// Each call that a function makes depends directly on that function's being called.
+fn Graph.callees(self, function: Size) -> List<Size> {
+  @nodes[@signatures[function].entries[0]].edges.filter_map(edge => {
+    :argument(entry, _) = @nodes[edge.to].role else return none
+    :entry(callee, _) = @nodes[entry].role else panic("arguments go to entries")
+    callee
+  })
 }

@@ -28,6 +28,20 @@ expect affected_lines(["log(s);", "return;", "log(s);"]) == [1]
 expect affected_lines(["let x = s and", "f(1);", "log(1);"]) == [1, 2]
 expect affected_lines(["let x = f(1) and", "s;"]) == [1, 2]
 
+test "a function runs what its callees run, even round a cycle, but not what follows a jump" {
+  source = `
+    fn main() { a(); return; late(); }
+    fn a() { b(); }
+    fn b() { a(); return c(); }
+    fn c() { return 1; }
+    fn late() {}
+    fn unused() { c(); }
+    `
+  program = parser.parse(source)
+  graph = lower(program, names.resolve(program))
+  expect graph.functions_run_by(0).keys() == [0, 1, 2, 3]
+}
+
 test "a break decides the whole loop, and a continue only the rest of its body" {
   expect affected_lines(["while p \{", "log(1);", "if s \{ break; }", "log(2); }", "log(3);"])
     == [2, 3, 4]

@@ -19,7 +19,6 @@ pub data Usage {
 pub data Names {
   declared: Map<Text, Declared>,
   usages: List<Usage>,  // One for each function.
-  is_used: List<Bool>,  // For each function, whether any series of calls leads to it from main.
   main: Size,
 }
 
@@ -35,9 +34,8 @@ pub fn resolve(program: Program) -> Names {
   }
 
   main = find_main(program, declared)
-  calls = graph.Graph.of_lists(callees)
-  add_callees_usage(edit usages, calls)
-  Names { declared, usages, is_used: calls.reached([main]), main }
+  add_callees_usage(edit usages, graph.Graph.of_lists(callees))
+  Names { declared, usages, main }
 }
 
 fn mistake(name: Name, complaint: Str) -> Mistake {

@@ -39,5 +39,4 @@ test "a function touches what its callees touch, even round a cycle" {
   expect names.usages.map(usage => "{usage.touched.list()} {usage.assigned.list()}")
     == ["[0, 1] [1]", "[0, 1] [1]", "[0, 1] [1]", "[0] []", "[0, 2] [2]"]
   expect names.usages.map(usage => usage.returns_value) == [false, false, true, true, false]
-  expect names.is_used == [true, true, true, true, false]
 }

@@ -90,8 +90,9 @@ fn Report.remarks(self, findings: Findings) -> List<Text> {
     if node.role is :release(_) and not releasing.has(id) { idle.push(@mask_call(id)) }
   }
 
+  traced = @analysis.graph.functions_run_by(@analysis.names.main)
   for index, function in @analysis.program.functions {
-    if not @analysis.names.is_used[index] { unused.push(function.name.text) }
+    if not traced.has(index) { unused.push(function.name.text) }
   }
 
   if not idle.is_empty() {
