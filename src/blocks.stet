@@ -14,7 +14,8 @@ pub data Block {
   successors: List<Int> = [],
 }
 
-// Every block has to be reachable from the first, and has to lead to the last.
+// Every block has to be reachable from the first, and has to lead to the last. A variable has to be
+// set before it's read.
 pub fn link(edit graph: Graph, blocks: [Block], variable_count: Size) {
   order = graphs.Graph.of(blocks, (edges, block) => edges.add_all(block.successors))
   link_decisions(edit graph, blocks, order)
@@ -79,7 +80,10 @@ fn link_values(edit graph: Graph, blocks: [Block], order: graphs.Graph, variable
         starts = merges[index].map(merge => Access.set(merge.variable, merge.node))
         for access in starts + blocks[index].accesses {
           match access {
-            :get(variable, reader) => link_value(edit graph, values[variable], reader)
+            :get(variable, reader) => {
+              value = values[variable] else panic("a variable is set before it's read")
+              graph.link(value, reader, :copied)
+            }
             :set(variable, value) => {
               pending.push(:restore(variable, replace(edit values[variable], value)))
             }
@@ -87,16 +91,14 @@ fn link_values(edit graph: Graph, blocks: [Block], order: graphs.Graph, variable
         }
 
         for next in blocks[index].successors {
-          for merge in merges[next] { link_value(edit graph, values[merge.variable], merge.node) }
+          for merge in merges[next] {
+            // A variable has no value outside its scope.
+            if values[merge.variable] is some(value) { graph.link(value, merge.node, :copied) }
+          }
         }
 
         for child in reverse dominators.tree.successors(index) { pending.push(:enter(child)) }
       }
     }
   }
-}
-
-// A variable has no value outside its scope, and nor has a result that was never returned.
-fn link_value(edit graph: Graph, value: NodeId?, reader: NodeId) {
-  if value is some(node) { graph.link(node, reader, :copied) }
 }

@@ -69,6 +69,7 @@ fn Builder.function_body(edit self, body: [Statement]) {
   signature = copy @graph.signatures[@function]
   _ = @start_block([])
   for entry in signature.entries[1..] { @set(@variable_in(entry), entry) }
+  @set(result_variable, @graph.add_junction())  // It's 0 unless a value is returned.
   @statements(body)
   @join(@end_block() + @returns)
   if @current is not none {
