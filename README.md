@@ -10,6 +10,7 @@ release through an approved masking function.
 
 Give `-` as the file to read standard input. The exit code is 0 if nothing leaks, 1 if something
 does, 2 if the program couldn't be read or has a mistake, and 3 if the report couldn't be written.
+A closed pipe, as with `| head`, ends it with 141, and running out of memory with 102.
 
 ## Reading the report
 These are parts of [the report](examples/clinic.report) on [the example](examples/clinic.flow).
@@ -20,7 +21,8 @@ These are parts of [the report](examples/clinic.report) on [the example](example
       23 | log("paging the isolation nurse");   # decides whether log is written
 
 A **leak** is a private input and a public write that it reaches with no mask on the way. It gets
-one chain. If other calls feed the same write, as with a logging helper, their lines follow it.
+one chain. If the write is in a helper that other calls pass the input to, their lines follow it.
+There may be more paths than these, so check the program again after you mend one.
 
     release 2: age_band on line 30 releases patient.age to metrics on line 30
       30 | metrics(age_band(patient.age));  # patient.age is read, passed to age_band as age
@@ -71,7 +73,8 @@ traced like any other code, and `if secret { log(last_four(1)); }` is a leak. Ma
 one that returns its argument unchanged passes, and it's for the reviewer to read them.
 
 The checker doesn't work out values, so it may report `secret * 0`. It doesn't look for leaks through
-timing, or through whether a loop or a call ever ends. [NOTES.md](NOTES.md) has the finer rules.
+timing, or through whether a loop or a call ever ends. So `if secret { halt(); } log(1);` is called
+clean even if `halt` never returns. [NOTES.md](NOTES.md) has the finer rules.
 
 ## What's proved, and what's tested
 The checker turns the source into a graph of direct dependencies, and finds paths in that graph.
@@ -85,14 +88,15 @@ The checker turns the source into a graph of direct dependencies, and finds path
 - Every private input at main's entry is traced through that table, and no other input is.
 - A write is a leak of an input if and only if it's public and the input gets there uncleared. It's
   `as data` if and only if some route there is all data. The route that's kept for its chain does
-  lead there in that way, and its other calls are exactly those on the other uncleared routes.
+  lead there in that way. Its other calls are exactly the other lines on which the input is passed,
+  uncleared, into a call that the write is inside.
 - A call of a mask is a release of an input if and only if the input passes through it. It lists
   every public write that the input reaches by way of that call, and no other write.
 - The effects behind `--summaries` are exactly the results and writes that the table gives for each
   function, including writes by the functions that it calls.
 - Apart from a request such as `--help`, the exit code is 0 only if the program was analyzed and no
-  leak was found. It's 1 only if one was. If reading or analyzing it fails, the code is 2. An analyzed
-  program gets 0, 1 or 3, and it's only tested that 3 means a lost report.
+  leak was found. It's 1 only if one was. If reading or analyzing it fails, the code is 2. Unless the
+  run is cut short, an analyzed program gets 0, 1 or 3. It's only tested that 3 means a lost report.
 
 **Where the proofs stop.** They start at the graph, and end at the findings and effects as values.
 It isn't proved that a valid program is accepted, or that a run finishes and never panics.
@@ -111,5 +115,9 @@ has four functions and one statement to a line.
   of a plain model, which shares no code with the checker but follows the same rules in NOTES.md.
 - Each printed chain is replayed in that model, note by note, and has to come out of each call that
   it goes through by that same call. Each row has to quote the line whose number it gives.
+- They're also spread out with one token to a line, where each step has to point at the name or
+  keyword that it's about. And any mix of line endings has to give the same report.
 
-The built command also checks programs of 100,000 functions or lines, in a few seconds at most.
+The built command also checks programs of 100,000 functions or lines, in a few seconds at most, but
+those have two inputs and no globals. Where hundreds of inputs, globals or calls of masks flow into
+the same code, time and memory grow much faster than the program. [NOTES.md](NOTES.md) has figures.
