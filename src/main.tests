@@ -72,3 +72,34 @@ test "a reader that goes away ends the tool with 141" with scenarios {
     expect process.wait_for_exit(1m) == 141
   })
 }
+
+fn expect_report(source: Str, exit_code: u8, expected: Str, options: Str = "") {
+  with_tool(() => {
+    write_file("p.flow", "{source}\n")
+    expect run_command("{options} p.flow") == CommandResult { exit_code, stdout: "{expected}\n" }
+  })
+}
+
+test "brackets around the `true` of a loop make no difference" with scenarios {
+  source = `
+    private input secret;
+    public output log;
+    fn main() {
+      let x = secret;
+      while (true) { x = 0; break; }
+      log(x);
+      if secret { while ((true)) { } }
+      log(1);
+    }
+    `
+  expected = `
+    LEAKS
+
+    leak 1: secret reaches log on line 8, through a decision
+       7 | if secret { while ((true)) { } }  # secret is read, tested
+       8 | log(1);                           # decides whether log is written
+
+    Found 1 leak and no approved releases.
+    `
+  expect_report(source, 1, expected)
+}
