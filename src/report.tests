@@ -137,6 +137,24 @@ test "how its lines end changes nothing that's said about a program" (seed: u64)
   panic("the stray character was accepted")
 }
 
+// Puts the condition of an `if` or a `while` in so many brackets.
+fn with_brackets(line: Str, count: Int) -> Text {
+  for keyword in ["if ", "while "] {
+    (before, some(rest)) = line.cut_text(keyword) else continue
+    (condition, some(after)) = rest.cut_text(" \{") else panic("no block in {line}")
+    return "{before}{keyword}{"(".repeat(count)}{condition}{")".repeat(count)} \{{after}"
+  }
+
+  line
+}
+
+test "brackets around its conditions change nothing that's found in a program" (seed: u64) {
+  sample = samples.generate(seed, may_recurse: true)
+  var rng = random.new(seed), source = ""
+  for line in sample.source.lines() { source.add("{with_brackets(line, rng.below(4))}\n") }
+  expect printed.report_on(source) == printed.report_on(sample.source)
+}
+
 expect report_of(`fn main() {}`) == "Found no leaks and no approved releases."
 
 test "a quoted line is safe to show, and short" {
