@@ -40,8 +40,9 @@
   and stays there. A call doesn't count as passing an input that its callee reads for itself, nor
   if the value comes back out of it before it's written.
 - A leak is reported `as data` if any path to it has no condition on it, and then shows such a path.
-- `while true`, spelled just so, is the only condition whose value is used. If such a loop has no
-  `break` or `return`, a condition that leads into it decides all that the function does afterward.
+- `while true`, with any number of brackets around `true`, is the only condition whose value is
+  used. If such a loop has no `break` or `return`, a condition that leads into it decides all that
+  the function does afterward.
 - A call is assumed to return, so the code after it is traced. If it never can, the globals that it
   assigns anywhere in its text, or its callees', hold nothing private afterward. The others are kept.
 - A write, a call and an assignment to a global depend on every condition that they run under,

@@ -121,17 +121,27 @@ fn Parser.statement(edit self, is_in_loop: Bool) -> Statement {
   line = @peek().at.line
   if @eat("if") { return @choice(line, is_in_loop) }
   if @eat("while") {
-    if @peek().text == "true" and @tokens[@next + 1].text == "\{" {
-      @need("true")
-      return :repeat_forever(@block(is_in_loop: true))
-    }
-
+    if @eat_lone_true() { return :repeat_forever(@block(is_in_loop: true)) }
     return :repeat_while(@branch(line, is_in_loop: true))
   }
 
   statement = @simple_statement(is_in_loop)
   @need(";")
   statement
+}
+
+// Eats a condition that's nothing but `true`, in any number of brackets.
+fn Parser.eat_lone_true(edit self) -> Bool {
+  start = @next
+  var open = 0
+  while @eat("(") { open += 1 }
+  if @eat("true") {
+    while @eat(")") { open -= 1 }
+    if open == 0 and @peek().text == "\{" { return true }
+  }
+
+  @next = start
+  false
 }
 
 fn Parser.branch(edit self, line: Int, is_in_loop: Bool) -> Branch {

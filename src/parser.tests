@@ -45,6 +45,18 @@ test "every kind of statement" {
   ]
 }
 
+fn is_forever(condition: Str) -> Bool {
+  source = "fn f() \{ while {condition} \{} }"
+  program = parse(source)
+  program.functions[0].body is [:repeat_forever(_)]
+}
+
+test "only `true` itself, in any number of brackets, makes a loop run forever" {
+  count = each(0, 1, 2, 5000)
+  expect is_forever("{"(".repeat(count)}true{")".repeat(count)}")
+  expect not is_forever(each("(true) and x", "(true or x)", "((true) + 1)", "not (true)", "(1)"))
+}
+
 fn mistake_in(source: Str) -> Text {
   _ = parse(source) catch e { return "{e.at.line}:{e.at.column}: {e.message}" }
   "none"
@@ -59,6 +71,8 @@ expect mistake_in(`fn f() { a = 1 }`) == "1:16: expected `;`, but found `}`"
 expect mistake_in(`fn f() { a = 1 +; }`) == "1:17: expected a value, but found `;`"
 expect mistake_in(`fn f() { a "b"; }`) == "1:12: expected `=` or `(`, but found a string"
 expect mistake_in(`fn f() { if a { break; } }`) == "1:17: `break` isn't inside a loop"
+expect mistake_in(`fn f() { while ((true) {} }`) == "1:24: expected `)`, but found `\{`"
+expect mistake_in(`fn f() { while (true)) {} }`) == "1:22: expected `\{`, but found `)`"
 expect mistake_in(`fn f() {`) == "1:9: expected a statement, but found the end of the file"
 
 test "deep nesting is refused, but a long chain isn't nesting" {
