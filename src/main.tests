@@ -103,3 +103,168 @@ test "brackets around the `true` of a loop make no difference" with scenarios {
     `
   expect_report(source, 1, expected)
 }
+
+test "a call that never returns is like the endless loop in its place" with scenarios {
+  source = `
+    private input secret;
+    public input mode;
+    public output log;
+    fn halt() { while true { } }
+    fn main() {
+      let i = 0;
+      while true {
+        log(i);
+        if i == secret { halt(); }
+        i = i + 1;
+      }
+    }
+    `
+  expected = `
+    LEAKS
+
+    leak 1: secret reaches log on line 8, through a decision
+       9 | if i == secret { halt(); }  # secret is read, tested
+       8 | log(i);                     # decides whether log is written
+
+    Found 1 leak and no approved releases.
+    `
+  expect_report(source, 1, expected)
+}
+
+test "code after a call that never returns is dead" with scenarios {
+  source = `
+    private input secret;
+    public input mode;
+    public output log;
+    fn halt() { while true { } }
+    fn dump() { log(secret); }
+    fn main() {
+      let x = secret;
+      if mode { halt(); dump(); } else { x = 0; }
+      log(x);
+    }
+    `
+  expected = `
+    Never called from main, so not traced: dump.
+    Found no leaks and no approved releases.
+    `
+  expect_report(source, 0, expected)
+}
+
+test "what decides whether a call returns decides what its callers do next" with scenarios {
+  source = `
+    private input secret;
+    public input mode;
+    public output log;
+    fn halt() { while true { } }
+    fn require(ok) { if not ok { halt(); } }
+    fn validate(n) {
+      require(n > 0);
+    }
+    fn main() {
+      log("start");
+      validate(secret);
+      log("valid");
+    }
+    `
+  expected = `
+    SUMMARIES
+
+    fn halt(), line 4
+      never returns
+
+    fn require(ok), line 5
+      whether it returns <- ok (decision)
+
+    fn validate(n), line 6
+      whether it returns <- n (decision)
+
+    fn main(), line 9
+      whether it returns <- secret (decision)
+      log <- being called (decision), secret (decision)
+
+    LEAKS
+
+    leak 1: secret reaches log on line 12, through a decision
+      11 | validate(secret);                         # secret is read, passed to validate as n
+       7 | require(n > 0);                           # passed to require as ok
+       5 | fn require(ok) { if not ok { halt(); } }  # tested
+       7 | require(n > 0);                           # decides whether require returns
+      11 | validate(secret);                         # decides whether validate returns
+      12 | log("valid");                             # decides whether log is written
+
+    Found 1 leak and no approved releases.
+    `
+  expect_report(source, 1, expected, options: "--summaries")
+}
+
+test "whether a call returns is judged by its own arguments" with scenarios {
+  source = `
+    private input secret;
+    public input mode;
+    public output log;
+    fn halt() { while true { } }
+    fn require(ok) { if not ok { halt(); } }
+    fn main() {
+      require(mode > 0);
+      log("mode is fine");
+      require(secret > 0);
+    }
+    `
+  expected = "Found no leaks and no approved releases."
+  expect_report(source, 0, expected)
+}
+
+test "a mask doesn't clear whether it returns" with scenarios {
+  source = `
+    private input secret;
+    public input mode;
+    public output log;
+    fn halt() { while true { } }
+    mask fn last_digit(n) {
+      if n < 0 { halt(); }
+      return n % 10;
+    }
+    fn main() {
+      let d = last_digit(secret);
+      log("done");
+    }
+    `
+  expected = `
+    LEAKS
+
+    leak 1: secret reaches log on line 11, through a decision
+      10 | let d = last_digit(secret);  # secret is read, passed to last_digit as n
+       6 | if n < 0 { halt(); }         # tested
+      10 | let d = last_digit(secret);  # decides whether last_digit returns
+      11 | log("done");                 # decides whether log is written
+
+    APPROVED RELEASES
+
+    release 1: last_digit on line 10 releases secret to no public output
+      10 | let d = last_digit(secret);  # secret is read, passed to last_digit as n
+       7 | return n % 10;               # returned
+      10 | let d = last_digit(secret);  # comes back from last_digit, MASKED
+
+    Found 1 leak and 1 approved release.
+    `
+  expect_report(source, 1, expected)
+}
+
+test "any other loop, and recursion, is taken to end" with scenarios {
+  source = `
+    private input secret;
+    public output log;
+    fn count_down(n) { while n > 0 { n = n - 1; } }
+    fn recurse(n) { if n > 0 { recurse(n - 1); } }
+    fn wait(n) { while true { if n { break; } } }
+    fn main() {
+      count_down(secret);
+      recurse(secret);
+      wait(secret);
+      log("done");
+    }
+    `
+  expected = "Found no leaks and no approved releases."
+  expect_report(source, 0, expected)
+}
