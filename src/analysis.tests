@@ -4,7 +4,7 @@ import ./samples { Line, Sample, Value }
 import ./tracing
 
 data Entry { line: Int, values: List<Int> }
-data OutOfTime {}
+type Halt = out_of_time | stuck  // A run that's stuck is sure never to log again.
 type Ending = normal | stopped | skipped | left(Int)
 
 type Machine {
@@ -16,7 +16,7 @@ type Machine {
 }
 
 fn Machine.tick(edit self) {
-  if @time_left == 0 { fail OutOfTime {} }
+  if @time_left == 0 { fail Halt.out_of_time }
   @time_left -= 1
 }
 
@@ -68,9 +68,14 @@ fn Machine.line(edit self, edit locals: Map<Text, Int>, line: Line) -> Ending {
       return @block(edit locals, otherwise)
     }
     :repeat(condition, body) => while @value(locals, condition else :number(1)) != 0 {
+      before = (locals, @shared, @log.size)
       ending = @block(edit locals, body)
       if ending is :stopped { break }
       if ending is :left(_) { return ending }
+
+      // A round that changed nothing will be repeated forever. Other loops are taken to end.
+      is_endless = condition is none and not has_exit(body)
+      if is_endless and before == (locals, @shared, @log.size) { fail Halt.stuck }
     }
     :stop => return :stopped
     :skip => return :skipped
@@ -80,16 +85,25 @@ fn Machine.line(edit self, edit locals: Map<Text, Int>, line: Line) -> Ending {
   :normal
 }
 
-data Run { log: List<Entry>, has_ended: Bool }
+fn has_exit(lines: [Line]) -> Bool {
+  lines.any(line => match line.command {
+    :stop | :leave(_) => true
+    :choose(_, taken, otherwise) => has_exit(taken) or has_exit(otherwise)
+    :repeat(_, body) => has_exit(body)
+    else => false
+  })
+}
+
+data Run { log: List<Entry>, is_complete: Bool }
 
 fn run(sample: Sample, masks_give_nothing: Bool, s: Int, others: Int) -> Run {
   shared = Map<Text, Int>.of_pairs([("s", s), ("t", others), ("p", others), ("g", 0), ("h", 0)])
   var machine = Machine { sample, masks_give_nothing, shared }, locals = Map<Text, Int>()
-  _ = machine.block(edit locals, sample.routines[0].body) catch _ {
-    return Run { log: machine.log, has_ended: false }
+  _ = machine.block(edit locals, sample.routines[0].body) catch halt {
+    return Run { log: machine.log, is_complete: halt == :stuck }
   }
 
-  Run { log: machine.log, has_ended: true }
+  Run { log: machine.log, is_complete: true }
 }
 
 // Whether two runs can be told apart by the writes that aren't on the `reported` lines. A run that
@@ -99,8 +113,8 @@ fn look_different(first: Run, second: Run, reported: [Int]) -> Bool {
   b = second.log.filter(entry => not reported.has(entry.line))
   common = min(a.size, b.size)
   a[..common] != b[..common]
-    or (first.has_ended and a.size < b.size)
-    or (second.has_ended and b.size < a.size)
+    or (first.is_complete and a.size < b.size)
+    or (second.is_complete and b.size < a.size)
 }
 
 // Returns whether the secret did change the log.

@@ -155,6 +155,41 @@ test "brackets around its conditions change nothing that's found in a program" (
   expect printed.report_on(source) == printed.report_on(sample.source)
 }
 
+// Replaces each `if x { while true {} }` with a call of a helper that holds the whole of it.
+fn with_conditions_moved(source: Str) -> Text {
+  lines = source.lines().map(line => {
+    (opening, some(rest)) = line.cut_text(" \{ {samples.giving_up} }") else return "{line}"
+    "{opening.replace("if ", "quit_if(")});{rest}"
+  })
+
+  "{lines.join("\n")}\nfn quit_if(x) \{ if x \{ {samples.giving_up} } }"
+}
+
+fn headings_in(shown: printed.Report) -> List<Text> {
+  (shown.leaks + shown.releases).map(finding => finding.heading)
+}
+
+fn check_moved_loops(seed: u64) {
+  sample = samples.generate(seed, may_recurse: true)
+  shown = printed.report_on(sample.source)
+  calling = sample.source.replace(samples.giving_up, "halt();")
+  moved = printed.report_on("{calling}\nfn halt() \{ {samples.giving_up} }")
+  expect (moved.leaks, moved.releases) == (shown.leaks, shown.releases)
+
+  // Here the chains go through the helper, so they differ.
+  with_conditions = printed.report_on(with_conditions_moved(sample.source))
+  sample.expect_same(headings_in(with_conditions), headings_in(shown))
+}
+
+test "moving endless loops into helpers changes no leak and no release" (seed: u64) {
+  check_moved_loops(seed)
+}
+
+test "the same, for a fixed series of programs" {
+  set_time_limit(120s)
+  for seed in 0..600 { check_moved_loops(u64(seed)) }
+}
+
 expect report_of(`fn main() {}`) == "Found no leaks and no approved releases."
 
 test "a quoted line is safe to show, and short" {

@@ -1,5 +1,5 @@
 // Random programs, each as text for the checker and as a tree of its own for the tests that judge
-// the checker. There's one statement on each line, so a line's number identifies it.
+// the checker. No two statements with a value share a line, so a line's number identifies one.
 import random
 
 pub type Value =
@@ -43,6 +43,7 @@ pub const secrets: List<Text> = ["s", "t"]
 pub const inputs: List<Text> = secrets + ["p"]
 pub const globals: List<Text> = ["g", "h"]
 pub const private_output = "vault"
+pub const giving_up = `while true {}`
 const outputs: List<Text> = ["log", "log", "metrics", private_output]
 const parameters: List<Text> = ["a", "b", "c"]
 const routine_count = 4
@@ -56,6 +57,7 @@ const header: List<Text> = [
 type Writer {
   rng: random.Rng,
   may_recurse: Bool,
+  gives_up: Bool,  // Whether endless loops are common. They decide so much that they hide the rest.
   lines: List<Text> = header,
   routines: List<Routine> = [Routine { is_mask: false, parameters: [] }],
   routine: Int = 0,
@@ -64,7 +66,7 @@ type Writer {
 }
 
 pub fn generate(seed: u64, may_recurse: Bool) -> Sample {
-  var writer = Writer { rng: random.new(seed), may_recurse }
+  var writer = Writer { rng: random.new(seed), may_recurse, gives_up: seed % 3 == 0 }
   for _ in 1..routine_count {
     is_mask = writer.rng.below(3) == 0
     count = writer.rng.between(0, parameters.size)
@@ -115,7 +117,7 @@ fn Writer.define(edit self, index: Int) {
   keyword = if @routines[index].is_mask { "mask fn" } else { "fn" }
   line = @emit("{keyword} {name_of(index)}({@locals.join(", ")}) \{")
   var body = @block(if index == 0 { 7 } else { 3 }, depth: 0, is_in_loop: false)
-  if @rng.below(if index == 0 { 4 } else { 16 }) == 0 { body.push(@service_loop()) }
+  if @rng.below(if index == 0 or @gives_up { 4 } else { 16 }) == 0 { body.push(@service_loop()) }
   if index > 0 and @rng.below(8) > 0 {
     value = @value(1)
     body.push(Line { number: @emit("return {show(value)};"), command: :leave(value) })
@@ -243,6 +245,11 @@ fn Writer.inner_block(edit self, depth: Int, is_in_loop: Bool, most: Int = 3) ->
 
 fn Writer.command(edit self, depth: Int, is_in_loop: Bool) -> Command {
   value = @value(2)
+  if @gives_up and @rng.below(12) == 0 {
+    number = @emit("if {show(value)} \{ {giving_up} }")
+    return :choose(value, [Line { number, command: :repeat(none, []) }], [])
+  }
+
   match @rng.below(21) {
     0..=2 if depth < 3 => @choice("if", value, depth, is_in_loop)
     3 | 4 if depth < 2 => {
@@ -323,7 +330,7 @@ fn has_run(source: Str, first: Str, second: Str) -> Bool {
 test "each form of the language is in plenty of the samples" {
   sources = List.filled_by(200, seed => generate(u64(seed), may_recurse: true).source)
   forms = ["metrics(", "vault(", "log()", "f1()", "(a, b, c) \{", "main();", "else if", "not "]
-  for form in forms { expect sources.count(source => source.contains(form)) >= 5 }
+  for form in forms[..] + [giving_up] { expect sources.count(source => source.contains(form)) >= 5 }
   for first in ["+", "and", "or"] {
     for second in ["+", "and", "or"] {
       expect sources.count(source => has_run(source, first, second)) >= 5
