@@ -68,13 +68,9 @@ fn releases_of(paths: Trails, secret: Str) -> List<Release> {
 }
 
 pub fn idle_masks(paths: Trails, found: [Release]) -> List<Text> {
-  var idle = Set<MaskCall>()
-  for at, _ in paths.plain.links {
-    if paths.plain.code[at].kind is :masks(call) { idle.add(call) }
-  }
-
-  for release in found { idle.swap_remove(release.call) }
-  idle.keys().map(show_mask)
+  paths.plain.mask_calls.difference(Set.of(found.map(release => release.call)))
+    .keys()
+    .map(show_mask)
 }
 
 // The routines that a run of main never goes into.

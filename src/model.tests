@@ -5,7 +5,14 @@ import bitset { BitSet }
 import ./samples { Line, Sample, Value }
 
 // Something that goes into a call or comes out of it.
-pub type Slot = call | parameter(Text) | global(Text) | value
+pub type Slot = call | parameter(Text) | global(Text) | value | returning
+
+// Where a call can lead: back to its caller, into an endless loop, or both.
+pub data Fate { may_return: Bool = true, may_stick: Bool = false }
+
+// Two instructions that all the copies share.
+const the_end = 0
+const stuck = 1  // An endless loop is taken to come here, and so to the end of the whole run.
 
 pub data MaskCall { id: Int, routine: Int, line: Int }
 
@@ -34,6 +41,7 @@ pub data Instruction {
   reads: List<Text> = [],
   sets: Text = "",
   next: List<Int> = [],
+  starts_mask: MaskCall? = none,
 }
 
 pub fn Instruction.is_end_of(self, frame: Int?) -> Bool {
@@ -47,8 +55,10 @@ pub type Links = Map<Int, List<Link>>
 
 pub data Model {
   code: List<Instruction>,
-  links: Links,              // These pass over the hidden instructions.
-  originals: Map<Int, Int>,  // For each way into or out of a hollow call, the stand-alone copy's.
+  links: Links,               // These pass over the hidden instructions.
+  originals: Map<Int, Int>,   // For each way into or out of a hollow call, the stand-alone copy's.
+  fates: List<Fate>,          // One for each routine.
+  mask_calls: Set<MaskCall>,  // Those that can be made, even if they never return.
 }
 
 // Where an instruction stands, and where the jumps from there go.
@@ -59,13 +69,13 @@ data Site {
   stop: Int = 0,
   skip: Int = 0,
   leave: Int = 0,
-  stuck: Int = 0,  // A call is assumed to return, so an endless loop is taken to end here.
 }
 
 // Code is laid out from its end. Each method is told what runs next, and returns what runs first.
 type Layout {
   sample: read Sample,
-  code: List<Instruction> = [Instruction {}],
+  fates: List<Fate>,  // What's assumed of a hollow call of each routine.
+  code: List<Instruction> = [Instruction {}, Instruction { next: [the_end] }],
   names: Int = 0,
   root: Int = 0,
 }
@@ -141,7 +151,9 @@ fn Layout.value(edit self, site: Site, value: Value, sets: Str, next: Int) -> In
       kind: Kind = if @sample.routines[call.function].is_mask { :masks(mask) } else { :hidden }
       arguments = @temporaries(call.arguments.size)
       end = @add(site, Instruction { kind, sets, reads: [sets] }, [next])
-      @values(site, call.arguments, arguments, @call(site, call.function, arguments, sets, end))
+      starts_mask: MaskCall? = if kind == :hidden { none } else { mask }
+      first = @call(site, call.function, arguments, sets, end)
+      @values(site, call.arguments, arguments, @add(site, Instruction { starts_mask }, [first]))
     }
   }
 }
@@ -152,6 +164,7 @@ fn Layout.call(edit self, site: Site, callee: Int, arguments: [Text], sets: Str,
   result = variable(inner, "return")
   var inward: List<Instruction> = [Instruction { kind: :enters(callee, :call), sway: :everything }]
   var outward: List<Instruction> = [
+    Instruction { kind: :leaves(callee, :returning) },
     Instruction { kind: :leaves(callee, :value), sets, reads: [result] },
   ]
   for at, name in routine.parameters {
@@ -165,9 +178,15 @@ fn Layout.call(edit self, site: Site, callee: Int, arguments: [Text], sets: Str,
   }
 
   inner.leave = @border(site, inner, outward, next)
-  inner.stuck = @forget(inner, callee, inner.leave)
-  body = if callee > site.routine { @block(inner, routine.body, inner.leave) } else { inner.stuck }
-  @border(site, inner, inward, @add(inner, Instruction { sets: result }, [body]))
+  var ways = List<Int>()
+  if callee > site.routine {
+    ways.push(@block(inner, routine.body, inner.leave))
+  } else {
+    if @fates[callee].may_return { ways.push(@forget(inner, callee, inner.leave)) }
+    if @fates[callee].may_stick { ways.push(stuck) }
+  }
+
+  @border(site, inner, inward, @add(inner, Instruction { sets: result }, ways))
 }
 
 fn Layout.border(
@@ -224,8 +243,8 @@ fn Layout.line(edit self, site: Site, line: Line, next: Int) -> Int {
       }
 
       // All that's outside the loop was laid out before its head.
-      is_endless = walk(@code, [first], at => at <= head).all(at => at >= head or at == site.stuck)
-      @code[head].next = if is_endless { [first, site.stuck] } else { [first] }
+      is_endless = walk(@code, [first], at => at <= head).all(at => at >= head or at == stuck)
+      @code[head].next = if is_endless { [first, stuck] } else { [first] }
       head
     }
     :stop => site.stop
@@ -251,7 +270,7 @@ fn walk(code: [Instruction], starts: [Int], is_last: fn(Int) -> Bool) -> List<In
 // For each instruction, those that are on every path from it to the end, or none if it has no path.
 fn unavoidable(code: [Instruction]) -> List<BitSet?> {
   var sets: List<BitSet?> = List.filled(code.size, none), has_changed = true
-  sets[0] = BitSet.of([0])
+  sets[the_end] = BitSet.of([the_end])
   while replace(edit has_changed, false) {
     for at in 1..code.size {
       ways = code[at].next.filter_map(next => sets[next])
@@ -266,15 +285,29 @@ fn unavoidable(code: [Instruction]) -> List<BitSet?> {
   sets
 }
 
+// Recursion by itself is taken to end, so at first every hollow call returns. The code is laid out
+// again until hollow calls lead where the stand-alone copies do.
 pub fn build(sample: Sample) -> Model {
-  var layout = Layout { sample }
-  var starts = List<Int>()
-  for root, routine in sample.routines {
-    layout.root = root
-    starts.push(layout.call(Site {}, root, layout.temporaries(routine.parameters.size), "", 0))
-  }
+  var assumed = List.filled(sample.routines.size, Fate {})
+  loop {
+    var layout = Layout { sample, fates: assumed }, starts = List<Int>()
+    for root, routine in sample.routines {
+      layout.root = root
+      arguments = layout.temporaries(routine.parameters.size)
+      starts.push(layout.call(Site {}, root, arguments, "", the_end))
+    }
 
-  code = layout.code
+    fates = starts.map(start => {
+      reached = walk(layout.code, [start], at => at == stuck)
+      Fate { may_return: reached.has(the_end), may_stick: reached.has(stuck) }
+    })
+
+    if fates == assumed { return linked(layout.code, starts, fates) }
+    assumed = fates
+  }
+}
+
+fn linked(code: [Instruction], starts: [Int], fates: [Fate]) -> Model {
   can_run = walk(code, starts, _ => false)
   var links = Map.of(can_run, at => (at, List<Link>()))
   link_values(code, edit links)
@@ -285,6 +318,8 @@ pub fn build(sample: Sample) -> Model {
     code,
     links: without_hidden(code, links),
     originals: Map.of(hollow, at => (at, borders[code[at].kind])),
+    fates,
+    mask_calls: Set.of(can_run.filter_map(at => code[at].starts_mask)),
   }
 }
 
@@ -330,12 +365,22 @@ fn link_decisions(code: [Instruction], edit links: Links) {
     here = code[at]
     edit out = links[at]
 
-    // A condition decides all that can run before its two ways are sure to have met.
-    if here.kind == :tests {
-      certain = ahead[at] else panic("even an endless loop leads to the end")
-      for to in walk(code, here.next, other => other != at and certain.has(other)) {
+    // A condition decides all that can run before its two ways are sure to have met, as far as
+    // whether its routine returns. That in turn decides all that the caller can do afterward.
+    if here.kind is :tests | :leaves(_, :returning) {
+      certain = if here.kind == :tests {
+        ahead[at] else panic("even an endless loop leads to the end")
+      } else {
+        BitSet.new()
+      }
+
+      decided = walk(code, here.next, other => {
+        (other != at and certain.has(other)) or code[other].is_end_of(here.frame)
+      })
+
+      for to in decided {
         is_swayed = match code[to].sway {
-          :nothing => false
+          :nothing => code[to].is_end_of(here.frame)
           :own_function => code[to].frame == here.frame
           :everything => true
         }

@@ -65,7 +65,7 @@ pub fn Finding.open_calls(self) -> List<Int> {
   for step in @steps {
     match step.note.words().list() {
       ["passed", ..] | ["goes", "into", ..] | [_, _, _, "is", "called"] => lines.push(step.line)
-      ["comes", ..] => _ = lines.pop()
+      ["comes", ..] | [_, _, _, "returns"] => _ = lines.pop()
       else => {}
     }
   }

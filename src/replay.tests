@@ -87,7 +87,8 @@ fn next_steps(paths: Trails, start: Int) -> List<Link> {
   while pending.pop() is some(at) {
     for link in plain.links[at] {
       here = plain.code[link.to]
-      if (link.is_decision and here.frame != frame) or not seen.add(link) { continue }
+      is_own = here.frame == frame or here.is_end_of(frame)
+      if (link.is_decision and not is_own) or not seen.add(link) { continue }
       if here.kind is :enters(_, :global(_)) {
         for exit in paths.across(link.to) {
           if exit.way == :carried and plain.code[exit.at].kind is :leaves(_, :global(_)) {
@@ -116,6 +117,7 @@ fn note_for(kind: Kind, is_decision: Bool) -> Text? {
     :enters(callee, :global(name)) => "goes into {name_of(callee)} in {name}"
     :enters(callee, _) => "decides whether {name_of(callee)} is called"
     :leaves(callee, :global(name)) => "comes out of {name_of(callee)} in {name}"
+    :leaves(callee, :returning) => "decides whether {name_of(callee)} returns"
     :leaves(callee, _) => "comes back from {name_of(callee)}"
   }
 }

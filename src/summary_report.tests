@@ -48,6 +48,7 @@ fn printed_causes(source: Str) -> List<Text> {
   text = lines[2..].join("\n")
   for paragraph in text.split_text("\n\n") {
     rows = paragraph.lines()
+    expect not rows[2..].any(row => row.contains(" returns"))
     for row in rows[1..] {
       (target, inputs) = row.trim().cut_text(" <- ")
       for input in (inputs else "").replace("), ", ");").split(';') {
@@ -73,6 +74,7 @@ fn expected_causes(sample: Sample, paths: Trails, index: Int) -> List<Text> {
   }
 
   var causes = Map.of(exits.values(), target => (target, List<Text>()))
+  if not paths.plain.fates[index].may_return { causes["never returns"] = [""] }
   for (input, ends) in trails_by_input(paths, index) {
     var ways = Map<Text, List<Text>>()
     for end in ends {
@@ -80,6 +82,7 @@ fn expected_causes(sample: Sample, paths: Trails, index: Int) -> List<Text> {
       is_own = here.frame == 0 and not end.is_below
       target = match here.kind {
         :writes(output) => output
+        :leaves(_, :returning) if is_own and input != "being called" => "whether it returns"
         _ if is_own => exits.get(here.kind) else continue
         else => continue
       }
