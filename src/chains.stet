@@ -12,8 +12,8 @@ pub type Action =
   | tests
   | enters(function: Size, Slot)
   | leaves(function: Size, Slot)
-  | repeats(function: Size)  // Goes through a function by steps that the chain has already shown.
-  | masks                    // The result of the call that the step before left is cleared.
+  | repeats(function: Size, out_by: Slot)  // Goes through it by steps that the chain has shown.
+  | masks  // The result of the call that the step before left is cleared.
   | writes(output: Text)
 
 pub data Step { line: Int, action: Action }
@@ -104,7 +104,7 @@ pub fn Chains.steps(self, analysis: Analysis, route: Route) -> List<Step> {
           pending.push(:add(Step { line, action: :leaves(function, slot) }))
           pending.push(:whole_path(summary))
         } else {
-          steps.push(Step { line, action: :repeats(function) })
+          steps.push(Step { line, action: :repeats(function, slot) })
         }
       }
     }
@@ -116,7 +116,11 @@ pub fn Chains.steps(self, analysis: Analysis, route: Route) -> List<Step> {
 // Says what happens to the private value at one of the steps.
 pub fn describe(analysis: Analysis, steps: [Step], index: Size) -> Text {
   // These are the only steps that decide the next one, and they never feed it data.
-  is_decided = index > 0 and steps[index - 1].action is :tests | :enters(_, :call)
+  is_decided = index > 0
+    and steps[index - 1].action is :tests
+      | :enters(_, :call)
+      | :leaves(_, :returning)
+      | :repeats(_, :returning)
   match steps[index].action {
     :reads(input) => "{input} is read"
     :assigns(name) => if is_decided { "decides whether {name} is set" } else { "stored in {name}" }
@@ -128,8 +132,9 @@ pub fn describe(analysis: Analysis, steps: [Step], index: Size) -> Text {
     :leaves(function, :variable(name)) =>
       "comes out of {analysis.function_name(function)} in {name}"
     :leaves(function, :value) => "comes back from {analysis.function_name(function)}"
+    :leaves(function, :returning) => "decides whether {analysis.function_name(function)} returns"
     :enters(_, _) | :leaves(_, _) => panic("nothing else goes that way")
-    :repeats(function) => "goes through {analysis.function_name(function)} again, as above"
+    :repeats(function, _) => "goes through {analysis.function_name(function)} again, as above"
     :masks => "MASKED"
     :writes(name) => if is_decided {
       "decides whether {name} is written"

@@ -1,3 +1,4 @@
+import ./model
 import ./printed
 import ./replay
 import ./samples
@@ -97,6 +98,28 @@ test "in a condition of several lines, an operand is tested by the `and` or `or`
   ]
 }
 
+test "a call that may not return decides what follows, even the second time it's gone through" {
+  lines = [
+    `fn require(ok) { if not ok { while true {} } }`,
+    `mask fn m(x) { require(x); return 1; }`,
+    `fn main() { require(m(s));`,
+    `log(1); }`,
+  ]
+  report = printed.report_on("private input s; public output log; {lines.join("\n")}")
+  expect report.releases[0].steps.map(step => "{step.line} {step.note}") == [
+    "3 s is read",
+    "3 passed to m as x",
+    "2 passed to require as ok",
+    "1 tested",
+    "2 decides whether require returns",
+    "2 decides what is returned",
+    "3 comes back from m",
+    "3 MASKED",
+    "3 goes through require again, as above",
+    "4 decides whether log is written",
+  ]
+}
+
 test "a chain doesn't double in length with each level of calls" {
   var lines: List<Text> = [`fn main() { log(f0(s)); }`, `fn f100(x) { return x; }`]
   for level in 0..100 {
@@ -173,6 +196,19 @@ fn subjects(sample: samples.Sample, note: Str) -> List<Text> {
   }
 }
 
+// Whether these tokens call a routine that may not return, before their statement or condition
+// ends.
+fn may_stick_in(sample: samples.Sample, rest: [Str]) -> Bool {
+  end = rest.find_where(token => token is ";" | "\{") else panic("the program was parsed")
+  for routine, fate in model.build(sample).fates {
+    if fate.may_stick and rest[..end].any(token => token == samples.name_of(routine)) {
+      return true
+    }
+  }
+
+  false
+}
+
 // Gives each token a line of its own, so that a step's line says exactly what it points at.
 // Returns how many steps were at an `and` or an `or`.
 fn check_lines(seed: u64) -> Int {
@@ -186,14 +222,15 @@ fn check_lines(seed: u64) -> Int {
       token = lines[step.line - 1]
       var is_right = subjects(sample, step.note).any(subject => subject == token)
 
-      // An operator tests a value on its left, and decides a call on its right.
+      // An operator tests a value on its left, and decides a call on its right. If that call may
+      // not return, it also decides what comes afterward, wherever that's written.
       if is_right and token is "and" | "or" {
         operators += 1
         earlier = steps[index - 1]
         is_operand =
           earlier.note.words().list() is [_, "is", "read"] | ["comes", "back", ..] | ["MASKED"]
-        is_right =
-          step.line < steps[index + 1].line and (earlier.line < step.line or not is_operand)
+        is_right = (step.line < steps[index + 1].line or may_stick_in(sample, lines[step.line..]))
+          and (earlier.line < step.line or not is_operand)
       }
 
       if not is_right {

@@ -12,6 +12,7 @@ pub type Slot =
   | input(Text, Visibility)
   | variable(Text)  // A global one.
   | value           // What it returns.
+  | returning       // The fact that it returns at all, if it can lead to an endless loop.
 
 pub type Role =
   | junction  // Joins other nodes, and is no step of its own in the source.

@@ -1,6 +1,7 @@
 // Builds a program's dependency graph from its tree.
 import ./blocks { Block }
 import ./dependencies { Graph, Role, Signature, Slot }
+import ./endings { Ending, Endings }
 import ./flows { NodeId }
 import ./names { Names }
 import ./syntax { Branch, Call, Expression, Global, Name, Operand, Program, Statement }
@@ -9,10 +10,11 @@ import ./syntax { Branch, Call, Expression, Global, Name, Operand, Program, Stat
 const result_variable = "return"
 
 pub fn lower(program: Program, names: Names) -> Graph {
+  ends = endings.find(program, names)
   var graph = Graph {}
-  for index in 0..program.functions.size { add_signature(edit graph, program, names, index) }
+  for index, ending in ends.of_function { add_signature(edit graph, program, names, index, ending) }
   for index, function in program.functions {
-    var builder = Builder { program, names, graph, function: index }
+    var builder = Builder { program, names, endings: ends, graph, function: index }
     builder.function_body(function.body)
     graph = take builder.graph
   }
@@ -29,12 +31,13 @@ fn global_slot(global: Global) -> Slot {
 }
 
 // The first entry is the call itself, and the parameters follow it.
-fn add_signature(edit graph: Graph, program: Program, names: Names, index: Size) {
+fn add_signature(edit graph: Graph, program: Program, names: Names, index: Size, ending: Ending) {
   function = program.functions[index]
   usage = names.usages[index]
   var inward: List<Slot> = [:call], outward = List<Slot>()
   for parameter in function.parameters { inward.push(:parameter(parameter.text)) }
   for global in usage.touched.iter() { inward.push(global_slot(program.globals[global])) }
+  if ending == :may_return { outward.push(:returning) }
   if usage.returns_value { outward.push(:value) }
   for global in usage.assigned.iter() { outward.push(global_slot(program.globals[global])) }
 
@@ -55,14 +58,15 @@ data Jumps { breaks: List<Size> = [], continues: List<Size> = [] }
 type Builder {
   program: read Program,
   names: read Names,
+  endings: read Endings,
   graph: Graph,
   function: Size,
   blocks: List<Block> = [],
-  current: Size? = none,  // None after a jump, where code can never run.
+  current: Size? = none,  // None where code can never run, as after a jump.
   variables: Map<Text, Size> = Map(),
   loops: List<Jumps> = [],
   returns: List<Size> = [],
-  endless_loops: List<Size> = [],
+  stuck: List<Size> = [],  // The blocks that go into an endless loop, here or by a call.
 }
 
 fn Builder.function_body(edit self, body: [Statement]) {
@@ -73,11 +77,13 @@ fn Builder.function_body(edit self, body: [Statement]) {
   @statements(body)
   @join(@end_block() + @returns)
   if @current is not none {
-    for exit in signature.exits { @get(@variable_in(exit), exit) }
+    for exit in signature.exits {
+      if @graph.slot(exit) is :returning { @guard(exit) } else { @get(@variable_in(exit), exit) }
+    }
   }
 
   // Every block has to lead to the last. No value is read there, so an endless loop passes none on.
-  _ = @start_block(@end_block() + @endless_loops)
+  _ = @start_block(@end_block() + @stuck)
   blocks.link(edit @graph, @blocks, @variables.size)
 }
 
@@ -85,7 +91,7 @@ fn Builder.variable_in(self, entry_or_exit: NodeId) -> Text {
   match @graph.slot(entry_or_exit) {
     :parameter(name) | :input(name, _) | :variable(name) => name
     :value => result_variable
-    :call => panic("no variable holds a call")
+    :call | :returning => panic("no variable holds a call or its return")
   }
 }
 
@@ -156,13 +162,17 @@ fn Builder.statements(edit self, statements: [Statement]) {
 fn Builder.statement(edit self, statement: Statement) {
   match statement {
     // A `let` needs no guard, since whatever can read it is under all the same conditions.
-    :declare(name, value) => @set(name.text, @evaluate(value, :assignment(name.text), name.at.line))
+    :declare(name, value) => {
+      node = @evaluate(value, :assignment(name.text), name.at.line) else return
+      @set(name.text, node)
+    }
     :assign(name, value) => {
-      node = @evaluate(value, :assignment(name.text), name.at.line)
+      node = @evaluate(value, :assignment(name.text), name.at.line) else return
       if @kind_of(name) is none { @guard(node) } else { @guard_effect(node) }
       @set(name.text, node)
     }
     :call(call) => if @kind_of(call.callee) is some(:output(visibility)) {
+      if @abandon(call) { return }
       write = @graph.add(:write(call.callee.text, visibility), call.callee.at.line)
       for argument in call.arguments { @expression(argument, write) }
       @guard_effect(write)
@@ -172,7 +182,7 @@ fn Builder.statement(edit self, statement: Statement) {
     :choose(branches, otherwise) => {
       var ends = List<Size>()
       for branch in branches {
-        chooser = @test(branch)
+        chooser = @test(branch) else break
         @statements(branch.body)
         ends.append(@end_block())
         _ = @start_block([chooser])
@@ -183,7 +193,7 @@ fn Builder.statement(edit self, statement: Statement) {
     }
     :repeat_while(branch) => {
       head = @start_block(@end_block())
-      chooser = @test(branch)
+      chooser = @test(branch) else return
       @join(@loop_body(head, branch.body) + [chooser])
     }
     :repeat_forever(body) => {
@@ -191,7 +201,7 @@ fn Builder.statement(edit self, statement: Statement) {
       _ = @start_block([head])
       returns_before = @returns.size
       breaks = @loop_body(head, body)
-      if breaks.is_empty() and @returns.size == returns_before { @endless_loops.push(head) }
+      if breaks.is_empty() and @returns.size == returns_before { @stuck.push(head) }
       @join(breaks)
     }
     :break_loop | :continue_loop => {
@@ -205,7 +215,7 @@ fn Builder.statement(edit self, statement: Statement) {
     }
     :return_from(line, value) => {
       if value is some(expression) {
-        node = @evaluate(expression, :return_value, line)
+        node = @evaluate(expression, :return_value, line) else return
         @guard(node)
         @set(result_variable, node)
       }
@@ -215,8 +225,8 @@ fn Builder.statement(edit self, statement: Statement) {
   }
 }
 
-fn Builder.test(edit self, branch: Branch) -> Size {
-  @fork(@evaluate(branch.condition, :condition, branch.line))
+fn Builder.test(edit self, branch: Branch) -> Size? {
+  @fork(try @evaluate(branch.condition, :condition, branch.line))
 }
 
 // Returns the blocks that break out of the loop.
@@ -228,15 +238,29 @@ fn Builder.loop_body(edit self, head: Size, body: [Statement]) -> List<Size> {
   jumps.breaks
 }
 
-// Returns a new node that depends on the expression.
-fn Builder.evaluate(edit self, expression: Expression, take role: Role, line: Int) -> NodeId {
+// Returns a new node that depends on the expression, or none if its evaluation never finishes.
+fn Builder.evaluate(edit self, expression: Expression, take role: Role, line: Int) -> NodeId? {
   node = @graph.add(role, line)
   @expression(expression, node)
-  node
+  if @current is none { none } else { node }
+}
+
+// Lays out as much of an expression as runs, when nothing will get its value.
+fn Builder.discard(edit self, expression: Expression) {
+  @expression(expression, @graph.add_junction())
+}
+
+// A call or a write is never made if one of its arguments never finishes. Then this lays out what
+// does run, and returns true.
+fn Builder.abandon(edit self, call: Call) -> Bool {
+  if call.arguments.all(argument => @endings.can_finish(argument)) { return false }
+  for argument in call.arguments { @discard(argument) }
+  true
 }
 
 fn Builder.expression(edit self, expression: Expression, user: NodeId) {
   for term in expression.terms {
+    if @current is none { return }
     match term {
       :variable(name) => if @kind_of(name) is some(:input(_)) {
         reader = @graph.add(:input_read(name.text), name.at.line)
@@ -255,26 +279,28 @@ fn Builder.expression(edit self, expression: Expression, user: NodeId) {
 fn Builder.short_circuit(edit self, tested: [Operand], last: Expression, user: NodeId) {
   var choosers = List<Size>()
   for operand in tested {
-    value = @evaluate(operand.value, :junction, operand.line)
+    value = @evaluate(operand.value, :junction, operand.line) else break
     condition = @graph.add(:condition, operand.line)
     @graph.link(value, user, :copied)
     @graph.link(value, condition, :copied)
     choosers.push(@fork(condition))
   }
 
-  @expression(last, user)
+  if @endings.can_finish(last) { @expression(last, user) } else { @discard(last) }
   @join(choosers + @end_block())
 }
 
 // Returns the node for the call's value, unless the callee returns none.
 fn Builder.call(edit self, call: Call) -> NodeId? {
   some(:function(callee)) = @names.declared.get(call.callee.text) else panic("names were checked")
+  if @abandon(call) { return none }
   signature = copy @graph.signatures[callee]
   line = call.callee.at.line
   first_returned = @graph.nodes.size
   for exit in signature.exits { _ = @graph.add(:returned(exit), line) }
 
   // The parameters come before the globals, which an argument's own calls may change.
+  called = @graph.nodes.size
   for index, entry in signature.entries {
     argument = @graph.add(:argument(entry, first_returned), line)
     match @graph.slot(entry) {
@@ -284,12 +310,19 @@ fn Builder.call(edit self, call: Call) -> NodeId? {
     }
   }
 
+  @guard(called)  // Again, since it also waits for the calls in its arguments to return.
+
   var value: NodeId? = none
   for index, exit in signature.exits {
     returned = first_returned + index
-    if @graph.slot(exit) is :variable(name) { @set(name, returned) } else { value = returned }
+    match @graph.slot(exit) {
+      :returning => @stuck.push(@fork(returned))
+      :variable(name) => @set(name, returned)
+      else => value = returned
+    }
   }
 
+  if @endings.of_function[callee] == :never_returns { @stuck.append(@end_block()) }
   if not @program.functions[callee].is_mask { return value }
 
   // These are the only edges that clear a value, and only the mask's result passes along them.

@@ -56,5 +56,7 @@ test "a condition decides nothing if both its ways do the same" {
 test "`while true` always runs its body, and may never end" {
   expect affected_lines(["let x = s;", "while true \{ x = 0; break; }", "log(x);"]) == [1]
   expect affected_lines(["while true \{", "if s \{", "log(1); }", "log(2); }", "log(s);"]) == [2, 3]
-  expect affected_lines(["if s \{ while true \{} }", "log(1);"]) == [1, 2]
+
+  // Line 0 is main's own, and stands for whether it returns.
+  expect affected_lines(["if s \{ while true \{} }", "log(1);"]) == [0, 1, 2]
 }

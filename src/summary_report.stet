@@ -44,11 +44,12 @@ pub fn write<E>(analysis: Analysis, print: fn(Str) fails E) {
   }
 }
 
-// The two labels that aren't names have a space in them, so that no name can be the same.
+// The labels that aren't names have a space in them, so that no name can be the same.
 fn label(slot: Slot) -> Str {
   match slot {
     :call => "being called"
     :value => "its result"
+    :returning => "whether it returns"
     :parameter(name) | :input(name, _) | :variable(name) => name
   }
 }

@@ -55,6 +55,30 @@ test "a mask clears only its own result" {
   expect leaks_in([`fn main() { m(s); }`, `mask fn m(x) { log(x); return 0; }`]) == ["s data 2"]
 }
 
+const halting = `fn halt() { while true {} } fn require(ok) { if not ok { halt(); } }`
+
+test "a value goes nowhere if a call that never returns comes before it's used" {
+  show = `fn show(a, b) { log(a); }`
+  expect leaks_in([`fn main() { log(s, halt()); }`, halting]) == []
+  expect leaks_in([`fn main() { show(s, halt()); }`, show, halting]) == []
+  expect leaks_in([`fn main() { log(p and s + halt()); }`, halting]) == []
+  expect leaks_in([`fn main() { log(p or s + halt() or t); }`, halting]) == []
+  expect leaks_in([`fn main() { log(s and halt()); }`, halting]) == ["s data 1"]
+  expect leaks_in([`fn main() { log(show(s, 1), halt()); }`, show, halting]) == ["s data 2"]
+}
+
+test "a call that may not return decides all that follows it, even in the same statement" {
+  show = `fn show(a) { log(1); }`
+  expect leaks_in([`fn main() { show(require(s)); }`, show, halting]) == ["s decision 2"]
+  expect leaks_in([`fn main() { log(show(1), require(s)); }`, show, halting]) == ["s decision 1"]
+  expect leaks_in([`fn main() { while p { log(1); require(s); } }`, halting]) == ["s decision 1"]
+}
+
+test "so does any condition that it's under" {
+  expect leaks_in([`fn main() { if s { require(p); } log(1); }`, halting]) == ["s decision 1"]
+  expect leaks_in([`fn main() { let x = s or require(p); log(1); }`, halting]) == ["s decision 1"]
+}
+
 test "a leak names every call that feeds it, and no other" {
   lines = [
     `fn info(x) { emit(x); } fn emit(x) { log(x); } mask fn m(x) { return x; }`,
