@@ -30,7 +30,7 @@ pub type Role =
 
 pub data Edge { to: NodeId, flow: Flow }
 pub data Node { role: Role, line: Int, edges: List<Edge> = [] }
-pub data Signature { entries: List<NodeId>, exits: List<NodeId> }
+pub data Signature { entries: List<NodeId>, exits: List<NodeId>, never_returns: Bool }
 
 // `signatures` has one for each of the program's functions.
 pub data Graph { nodes: List<Node> = [], signatures: List<Signature> = [] }

@@ -42,7 +42,7 @@ fn add_signature(edit graph: Graph, program: Program, names: Names, index: Size,
   for global in usage.assigned.iter() { outward.push(global_slot(program.globals[global])) }
 
   line = function.name.at.line
-  var signature = Signature { entries: [], exits: [] }
+  var signature = Signature { entries: [], exits: [], never_returns: ending == :never_returns }
   for slot in inward { signature.entries.push(graph.add(:entry(index, slot), line)) }
   for at, slot in outward {
     signature.exits.push(graph.add(:exit(index, slot, at), line))
@@ -322,7 +322,7 @@ fn Builder.call(edit self, call: Call) -> NodeId? {
     }
   }
 
-  if @endings.of_function[callee] == :never_returns { @stuck.append(@end_block()) }
+  if signature.never_returns { @stuck.append(@end_block()) }
   if not @program.functions[callee].is_mask { return value }
 
   // These are the only edges that clear a value, and only the mask's result passes along them.

@@ -6,7 +6,7 @@ import ./dependencies { Slot }
 import ./flows { Flow, NodeId }
 import ./summaries { Fact }
 
-// Something that a function's entry affects: what it returns, a global variable or an output.
+// Something that a function's entry affects: whether and what it returns, a global or an output.
 data Effect { entry: NodeId, target: Text, flow: Flow }
 
 const flow_words: List<(Flow, Text)> = [
@@ -30,13 +30,21 @@ pub fn write<E>(analysis: Analysis, print: fn(Str) fails E) {
     for exit in signature.exits { causes[label(analysis.graph.slot(exit))] = [] }
     for entry in signature.entries {
       for target in Set.of((targets_of.get(entry) else continue).map(effect => effect.target)) {
+        // A function has to be called in order to return, so that goes without saying.
+        if target == label(:returning) and analysis.graph.slot(entry) is :call { continue }
         ways = flow_words.filter(((flow, _)) => effects.has(Effect { entry, target, flow }))
         words = ways.map(((_, word)) => word).join(", ")
         causes.get_or_insert(target, []).push("{label(analysis.graph.slot(entry))} ({words})")
       }
     }
 
-    if causes.is_empty() { print("  has no result and no effect") }
+    causes.retain((target, inputs) => target != label(:returning) or not inputs.is_empty())
+    if signature.never_returns {
+      print("  never returns")
+    } else if causes.is_empty() {
+      print("  has no result and no effect")
+    }
+
     for target, inputs in causes {
       note = if function.is_mask and target == label(:value) { ", before it's cleared" } else { "" }
       print("  {target}{note} <- {if inputs.is_empty() { "no input" } else { inputs.join(", ") }}")

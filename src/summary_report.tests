@@ -41,6 +41,44 @@ test "each result is listed with the inputs that affect it, and how" {
   expect lines.join("\n") == expected
 }
 
+test "the first line says whether a function returns, if anything decides that" {
+  source = `
+    public output log; var g = 0;
+    fn serve(x) { while true { log(x); } }
+    fn flip() { if 1 { while true {} } }
+    fn reset() { g = 1; if g { while true {} } }
+    mask fn m(x, y) { if y { while true {} } return x; }
+    fn check(x) { if m(x, 0) { flip(); } }
+    fn main() {}
+    `
+  expected = `
+    SUMMARIES
+
+    fn serve(x), line 2
+      never returns
+      log <- being called (decision), x (data)
+
+    fn flip(), line 3
+      has no result and no effect
+
+    fn reset(), line 4
+      g <- being called (decision)
+
+    mask fn m(x, y), line 5
+      whether it returns <- y (decision)
+      its result, before it's cleared <- x (data), y (decision)
+
+    fn check(x), line 6
+      whether it returns <- x (masked)
+
+    fn main(), line 7
+      has no result and no effect
+    `
+  var lines = List<Text>()
+  write(analysis.analyze(source), line => lines.push(line))
+  expect lines.join("\n") == expected
+}
+
 // A line for each input of each result of each function, in no particular order.
 fn printed_causes(source: Str) -> List<Text> {
   var lines = List<Text>(), causes = List<Text>()
@@ -82,7 +120,8 @@ fn expected_causes(sample: Sample, paths: Trails, index: Int) -> List<Text> {
       is_own = here.frame == 0 and not end.is_below
       target = match here.kind {
         :writes(output) => output
-        :leaves(_, :returning) if is_own and input != "being called" => "whether it returns"
+        :leaves(callee, :returning) if is_own and callee == index and input != "being called" =>
+          "whether it returns"
         _ if is_own => exits.get(here.kind) else continue
         else => continue
       }
