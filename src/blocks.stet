@@ -37,6 +37,12 @@ fn link_decisions(edit graph: Graph, blocks: [Block], order: graphs.Graph) {
 // Stands for a variable at the start of a block that different values of it can reach.
 data Merge { variable: Size, node: NodeId }
 
+// Each call that may not return leads to such a block. Merging every variable there, from every one
+// of those calls, would take quadratic time.
+fn needs_no_values(block: Block) -> Bool {
+  block.accesses.is_empty() and block.successors.is_empty()
+}
+
 // Returns each block's merges, which are the phi functions of static single assignment form.
 fn place_merges(
   edit graph: Graph,
@@ -56,7 +62,7 @@ fn place_merges(
     edit pending = setters[variable]
     while pending.pop() is some(setter) {
       for join in frontiers[setter] {
-        if merges[join].last()?.variable == variable { continue }
+        if merges[join].last()?.variable == variable or needs_no_values(blocks[join]) { continue }
         merges[join].push(Merge { variable, node: graph.add_junction() })
         pending.push(join)
       }

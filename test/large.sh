@@ -58,3 +58,32 @@ expect_found() {
   repeat 998 ')'
   echo '); }'
 } | expect_found 'the deepest nesting of calls' '1 leak and no approved releases'
+
+halting='fn halt() { while true {} } fn require(ok) { if not ok { halt(); } }'
+
+{
+  echo "$halting fn main() { require(s);"
+  repeat 100000 'let v\1 = p; require(v\1);'
+  echo 'log(1); }'
+} | expect_found 'many calls that may not return' '1 leak and no approved releases'
+
+{
+  echo "$halting fn main() { f0(s); log(1); } fn f100000(x) { require(x); }"
+  repeat 100000 'fn f\1(x) { f\2(x); }'
+} | expect_found 'a long chain of calls that may not return' '1 leak and no approved releases'
+
+{
+  echo "$halting fn main() { if s { f0(); log(s); } log(1); } fn f100000() { all(); halt(); }"
+  repeat 100000 'fn f\1() { f\2(); }'
+  echo 'fn all() {'
+  repeat 100000 'if p { f\1(); }'
+  echo '}'
+} | expect_found 'a long cycle of calls that never return' '1 leak and no approved releases'
+
+{
+  echo "$halting fn same(x) { return x; } fn main() { if s { log(s,"
+  repeat 997 'same(s +'
+  echo 'halt()'
+  repeat 997 ')'
+  echo '); } log(1); }'
+} | expect_found 'the deepest call that never returns' '1 leak and no approved releases'
