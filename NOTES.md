@@ -1,49 +1,47 @@
 # Notes
 
 ## Open questions about the spec
-- **Does it count as a leak if a private value only decides whether a loop or a call ever ends?**
-  The spec speaks of writes under a private condition, so it doesn't. A write that follows
-  `while secret > 0 { … }` isn't reported, and nor is timing. This can give a whole value away:
-
-      fn halt() { while true {} }
-      fn main() { let i = 0; while true { log(i); if i == secret { halt(); } i = i + 1; } }
-
-  That's called clean, though it's a leak once `halt`'s loop is written in place of the call. One
-  alternative is to treat a call that may reach such a loop like the loop itself, which catches this
-  but not `while secret > 0 { … }`. Another is to let every private loop decide all that follows it,
-  which catches both, and reports many loops that always end.
-- **How large may a program be?** The spec doesn't say, so nothing is refused. Work grows with the
-  square of the size if many inputs, or many calls of masks, flow into the same code. With 1,000
-  handlers that each add a masked value to one global, it takes 1.5 s and 0.4 GB, and with 3,000 it
-  takes 14 s and 3.5 GB. To do much better, releases would have to be traced outside the summaries.
-- **How real is a "real dependency"?** It's taken to mean one in the source's structure. Values
-  aren't worked out, so `secret * 0` depends on `secret`, and either side of an `if` may run.
-- **Is a leak each route, or each place?** Routes can be endless, so a leak is one private input
-  and one write that it reaches.
+- **Does a function never return if each way through it meets either an endless loop or a call of
+  itself?** An example is `fn serve() { if done { halt(); } serve(); }`. Recursion is taken to end,
+  so it counts as one that may return, and the code after its call is traced. That can report a
+  leak in code that never runs, but can't hide one.
 
 ## Rules that must always hold
 1. If a private input can change what a public output gets, and no mask is on the way, I'm told.
-   The exception is a change that comes only from a loop or a call that never ends, as above.
+   The exception is a change that comes only from timing, or from recursion or a loop that never
+   ends, where that loop isn't an endless one as README.md defines it.
 2. Writing even a constant to a public output under a private condition is a leak.
-3. A mask clears its own result and nothing else: not its arguments, what it writes or stores, or
-   the condition that it's called under.
+3. A mask clears its own result and nothing else: not its arguments, what it writes or stores,
+   whether it returns, or the condition that it's called under.
 4. Every step of a chain is a real dependency. A chain never uses a value that was overwritten, and
    never goes into a function by one call and comes out of another.
 5. Every mask that a private input passes through is in the inventory, with where the result goes.
 6. A program that couldn't be read or understood is never called clean.
+7. Moving an endless loop into a helper, with or without the conditions around it, never hides a
+   leak.
 
 ## Other rules
+- A leak is one private input and one write that it reaches, however many routes there are.
+- A dependency is one in the source's structure, so either side of an `if` may run. `while true`,
+  with any number of brackets around `true`, is the only condition whose value is used.
 - Only code that main can reach is traced. The report names the functions that it can't reach, and
   the calls of masks that release nothing private, which include those in such functions. Code after
-  a jump or an endless loop is checked for names only, and a call there doesn't count.
+  a jump, an endless loop or a call that never returns is checked for names only. A call there
+  doesn't count, and a `break` or a `return` there leaves no loop.
+- That goes for the rest of a statement too, so `log(secret, halt())` writes nothing. A call of a
+  mask that never returns is still made, and is named as releasing nothing.
 - A leak's other calls are given by line, and leave out any line on which its chain goes into a call
   and stays there. A call doesn't count as passing an input that its callee reads for itself, nor
   if the value comes back out of it before it's written.
 - A leak is reported `as data` if any path to it has no condition on it, and then shows such a path.
-- `while true`, with any number of brackets around `true`, is the only condition whose value is
-  used. If such a loop has no `break` or `return`, a condition that leads into it decides all that
-  the function does afterward.
-- A call is assumed to return, so the code after it is traced. If it never can, the globals that it
+- A condition that leads into an endless loop, or into a call that can lead to one, decides all that
+  its function does afterward, and whether it returns. Each call is judged by its own arguments.
+- A chain that goes into such a call and comes out by whether it returns has the step `decides
+  whether f returns`, on the line of the call. A condition that the call is under has no such step.
+- In a summary, `never returns` or `whether it returns` comes first. The second leaves out `being
+  called`, and isn't printed if nothing else decides it. The function's other lines follow as usual,
+  so one that never returns may still have `its result <- no input`.
+- If only recursion keeps a call from returning, the code after it is traced. The globals that it
   assigns anywhere in its text, or its callees', hold nothing private afterward. The others are kept.
 - A write, a call and an assignment to a global depend on every condition that they run under,
   including their callers'. A `return` and an assignment to a local depend only on those in their own

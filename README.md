@@ -37,7 +37,9 @@ public write that the input goes on to reach from there, and its chain leads to 
       last_seen <- being called (decision), number (data)
 
 With `--summaries`, each function's **summary** says what affects its result, the globals that it
-sets and the outputs that it writes: as `data`, through a `decision`, or `masked`.
+sets and the outputs that it writes: as `data`, through a `decision`, or `masked`. If the function
+can lead to an endless loop, its first line is `never returns`, or says what decides `whether it
+returns`, if anything does.
 
 ## The language
     private input patient.ssn, patient.age;   // Confidential. A name may have dots in it.
@@ -72,9 +74,27 @@ A mask clears its result and nothing else. Its arguments stay private, what it w
 traced like any other code, and `if secret { log(last_four(1)); }` is a leak. Masks are trusted, so
 one that returns its argument unchanged passes, and it's for the reviewer to read them.
 
-The checker doesn't work out values, so it may report `secret * 0`. It doesn't look for leaks through
-timing, or through whether a loop or a call ever ends. So `if secret { halt(); } log(1);` is called
-clean even if `halt` never returns. [NOTES.md](NOTES.md) has the finer rules.
+A program gives up by entering an **endless loop**, which is a `while true` or `while (true)` that no
+`break` or `return` leaves. Whatever decides that also decides all that would have come afterward. A
+call that can lead to such a loop, however many calls down, counts as the loop would in its place.
+
+    fn halt() { while true { } }                // Never returns, so code after its call is dead.
+    fn require(ok) { if not ok { halt(); } }    // May return or not, and `ok` decides.
+    fn main() { require(secret > 0); log(1); }  // A leak.
+
+Any other loop, and recursion by itself, is taken to end. The checker doesn't look for leaks through
+whether they really do, or through timing, so `while secret > 0 { } log(1);` is called clean. It
+doesn't work out values either, so `secret * 0` leaks. [NOTES.md](NOTES.md) has the finer rules.
+
+## Large programs
+There's no limit on size. A program of 100,000 functions or lines takes a few seconds at most, if it
+has two inputs and no globals. But work grows with the square of the size if many inputs, globals or
+calls of masks flow into the same code.
+
+| Program | With 1,000 | With 3,000 |
+|-|-|-|
+| Handlers that each add a masked value to one global | 1.5 s, 0.4 GB | 14 s, 3.5 GB |
+| Calls in a row like `require(m(secret));`, where `m` is a mask | 0.4 s, 0.2 GB | 3 s, 1.3 GB |
 
 ## What's proved, and what's tested
 The checker turns the source into a graph of direct dependencies, and finds paths in that graph.
@@ -103,14 +123,18 @@ It isn't proved that a valid program is accepted, or that a run finishes and nev
 
 **Only tested:** parsing, and building the graph. So it's only tested that the edges are the
 source's real dependencies, that main has an entry for each input that it can read, and that a mask's
-edges are on each mask's result and nowhere else. Spelling a route out as a chain is only tested too,
-as are the order of the findings, that none is listed twice, and all that's printed.
+edges are on each mask's result and nowhere else. The same goes for which functions can lead to an
+endless loop, and what their calls decide or leave dead. Spelling a route out as a chain is only
+tested too, as are the order of the findings, that none is listed twice, and all that's printed.
 
 Besides examples, the tests draw random programs. They have recursion, endless loops, public and
 private outputs, every kind of statement, and unbracketed mixes of `and`, `or`, `not` and `+`. Each
-has four functions and one statement to a line.
+has four functions.
 - They're run with different secrets. Whatever differs in their public outputs has to be at a
-  reported leak or release, and at a leak if the masks' results are held fixed.
+  reported leak or release, and at a leak if the masks' results are held fixed. A run that's going
+  round an endless loop in silence counts as having written all that it ever will.
+- Moving each empty endless loop into a helper, with or without its condition, has to leave the same
+  leaks and releases. Brackets around the conditions have to change nothing that's found.
 - The printed leaks, other calls, releases, closing remarks and summaries have to be exactly those
   of a plain model, which shares no code with the checker but follows the same rules in NOTES.md.
 - Each printed chain is replayed in that model, note by note, and has to come out of each call that
@@ -118,6 +142,4 @@ has four functions and one statement to a line.
 - They're also spread out with one token to a line, where each step has to point at the name or
   keyword that it's about. And any mix of line endings has to give the same report.
 
-The built command also checks programs of 100,000 functions or lines, in a few seconds at most, but
-those have two inputs and no globals. Where hundreds of inputs, globals or calls of masks flow into
-the same code, time and memory grow much faster than the program. [NOTES.md](NOTES.md) has figures.
+The built command is also tried on programs of 100,000 functions or lines, and on the deepest nesting.
