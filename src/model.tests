@@ -135,6 +135,10 @@ fn Layout.value(edit self, site: Site, value: Value, sets: Str, next: Int) -> In
       @add(site, Instruction { kind: :reads(name), sets }, [next])
     :name(name) => @add(site, Instruction { sets, reads: [variable(site, name)] }, [next])
     :bracketed(inner) | :opposite(inner) => @value(site, inner, sets, next)
+
+    // With no brackets, an operand that settles a run of `and`s or `or`s skips all the rest of it.
+    :both(:both(a, b), c) => @value(site, :both(a, :both(b, c)), sets, next)
+    :either(:either(a, b), c) => @value(site, :either(a, :either(b, c)), sets, next)
     :sum(left, right) | :both(left, right) | :either(left, right) => {
       (a, b) = ("{@fresh()}", "{@fresh()}")
       end = @add(site, Instruction { sets, reads: [a, b] }, [next])

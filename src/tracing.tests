@@ -63,6 +63,7 @@ test "a value goes nowhere if a call that never returns comes before it's used" 
   expect leaks_in([`fn main() { show(s, halt()); }`, show, halting]) == []
   expect leaks_in([`fn main() { log(p and s + halt()); }`, halting]) == []
   expect leaks_in([`fn main() { log(p or s + halt() or t); }`, halting]) == []
+  expect leaks_in([`fn main() { log(p and halt() and s); }`, halting]) == []
   expect leaks_in([`fn main() { log(s and halt()); }`, halting]) == ["s data 1"]
   expect leaks_in([`fn main() { log(show(s, 1), halt()); }`, show, halting]) == ["s data 2"]
 }
