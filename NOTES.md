@@ -37,7 +37,7 @@
 - A condition that leads into an endless loop, or into a call that can lead to one, decides all that
   its function does afterward, and whether it returns. Each call is judged by its own arguments.
 - A chain that goes into such a call and comes out by whether it returns has the step `decides
-  whether f returns`, on the line of the call. A condition that the call is under has no such step.
+  whether f returns`, on the line of the call. A condition around the call needs no such step.
 - In a summary, `never returns` or `whether it returns` comes first. The second leaves out `being
   called`, and isn't printed if nothing else decides it. The function's other lines follow as usual,
   so one that never returns may still have `its result <- no input`.
