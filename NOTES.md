@@ -1,10 +1,7 @@
 # Notes
 
 ## Open questions about the spec
-- **Does a function never return if each way through it meets either an endless loop or a call of
-  itself?** An example is `fn serve() { if done { halt(); } serve(); }`. Recursion is taken to end,
-  so it counts as one that may return, and the code after its call is traced. That can report a
-  leak in code that never runs, but can't hide one.
+None.
 
 ## Rules that must always hold
 1. If a private input can change what a public output gets, and no mask is on the way, I'm told.
@@ -15,13 +12,27 @@
    whether it returns, or the condition that it's called under.
 4. Every step of a chain is a real dependency. A chain never uses a value that was overwritten, and
    never goes into a function by one call and comes out of another.
-5. Every mask that a private input passes through is in the inventory, with where the result goes.
+5. Every mask that a private input passes through is accounted for, by a release or a remark, with
+   where the result goes.
 6. A program that couldn't be read or understood is never called clean.
 7. Moving an endless loop into a helper, with or without the conditions around it, never hides a
    leak.
+8. If a restricted input, which is one that any allow names, can affect any output in a way that no
+   allow permits, I'm told of a leak. The only exceptions are those of rule 1.
+9. Adding allows to a program that had none never hides a leak.
 
 ## Other rules
 - A leak is one private input and one write that it reaches, however many routes there are.
+- For a restricted input and one output, a mask that isn't approved is an ordinary function. That
+  settles `as data`, the chain and the other calls. A release's chain says `MASKED` at every mask.
+- For a restricted input, the inventory leaves out writes to outputs that it may reach in any way. A
+  call of a mask that reaches no other write is a release `to no public output`. One that reaches
+  only writes that it isn't approved for gets a remark, and not a release.
+- An allow is unused if none of its inputs reaches any of its outputs, by way of its mask if it has
+  one. Each is judged by itself, so a repeat is used if the first is. One with no `to` is unused if
+  its mask's result takes its inputs to no output at all.
+- The closing remarks are on masks that aren't approved, in the order of releases, then on unused
+  allows, in source order, and then the rest. None changes the exit code.
 - A dependency is one in the source's structure, so either side of an `if` may run. `while true`,
   with any number of brackets around `true`, is the only condition whose value is used.
 - Only code that main can reach is traced. The report names the functions that it can't reach, and
@@ -41,6 +52,8 @@
 - In a summary, `never returns` or `whether it returns` comes first. The second leaves out `being
   called`, and isn't printed if nothing else decides it. The function's other lines follow as usual,
   so one that never returns may still have `its result <- no input`.
+- A function may return if each way through it meets either an endless loop or a call of itself, as
+  in `fn serve() { if done { halt(); } serve(); }`, since recursion is taken to end.
 - If only recursion keeps a call from returning, the code after it is traced. The globals that it
   assigns anywhere in its text, or its callees', hold nothing private afterward. The others are kept.
 - A write, a call and an assignment to a global depend on every condition that they run under,
