@@ -268,3 +268,24 @@ test "any other loop, and recursion, is taken to end" with scenarios {
   expected = "Found no leaks and no approved releases."
   expect_report(source, 0, expected)
 }
+
+test "an allow that names the wrong kind of thing is a mistake" with scenarios {
+  to_public = `
+    private input pin;
+    public output console;
+    allow pin to console;
+    fn main() { console(pin); }
+    `
+  through_plain = `
+    private input pin;
+    public output log;
+    allow pin through shorten to log;
+    fn shorten(n) { return n % 10; }
+    fn main() { log(shorten(pin)); }
+    `
+  with_tool(() => {
+    expect run_command("-", input: to_public)
+      == refusal("-:3:14: `console` is a public output, so it can only be allowed through a mask")
+    expect run_command("-", input: through_plain) == refusal("-:3:19: `shorten` isn't a mask")
+  })
+}

@@ -38,7 +38,7 @@ pub fn resolve(program: Program) -> Names {
   Names { declared, usages, main }
 }
 
-fn mistake(name: Name, complaint: Str) -> Mistake {
+pub fn mistake(name: Name, complaint: Str) -> Mistake {
   Mistake { at: name.at, message: "`{name.text}` {complaint}" }
 }
 

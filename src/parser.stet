@@ -1,6 +1,6 @@
 // Turns a program's text into its tree. README.md has the grammar.
 import ./syntax {
-  Branch, Call, Expression, Function, Global, Name, Operand, Program, Statement, Term,
+  Allow, Branch, Call, Expression, Function, Global, Name, Operand, Program, Statement, Term,
 }
 import ./tokens { Mistake, Token }
 
@@ -13,7 +13,7 @@ type Parser { tokens: List<Token>, next: Size = 0 }
 
 pub fn parse(source: Str) -> Program {
   var parser = Parser { tokens: tokens.split(source) }
-  var program = Program { globals: [], functions: [] }
+  var program = Program { globals: [], functions: [], allows: [] }
   while parser.peek().kind != :end {
     parser.declaration(edit program) catch TooDeep(_) {
       fail Mistake { at: parser.peek().at, message: "this is nested over {max_nesting} deep" }
@@ -67,6 +67,7 @@ fn Parser.names(edit self) -> List<Name> {
 
 fn Parser.declaration(edit self, edit program: Program) {
   match @peek().text {
+    "allow" => program.allows.push(@allow())
     "fn" | "mask" => program.functions.push(@function())
     "private" | "public" => {
       kind = @input_or_output()
@@ -81,8 +82,23 @@ fn Parser.declaration(edit self, edit program: Program) {
       if not @eat_literal() { fail @expected("a constant") }
       @need(";")
     }
-    else => fail @expected("`private`, `public`, `var`, `mask` or `fn`")
+    else => fail @expected("`allow`, `private`, `public`, `var`, `mask` or `fn`")
   }
+}
+
+// Its words aren't keywords, so only their places tell them from names.
+fn Parser.allow(edit self) -> Allow {
+  line = @peek().at.line
+  @need("allow")
+  inputs = @names()
+  mask: Name? = if @eat("through") { @name() } else { none }
+  outputs = if @eat("to") { @names() } else { List<Name>() }
+  if mask is none and outputs.is_empty() {
+    fail @expected("`through` or `to` after `{inputs[inputs.size - 1].text}`")
+  }
+
+  @need(";")
+  Allow { line, inputs, mask, outputs }
 }
 
 fn Parser.input_or_output(edit self) -> syntax.Kind {

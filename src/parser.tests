@@ -27,6 +27,20 @@ test "every kind of declaration" {
   expect program.functions[0].is_mask and program.functions[0].parameters.size == 2
 }
 
+test "`allow`, `through` and `to` are names too" {
+  source = `
+    allow allow, to to to, through;
+    allow through through through to to;
+    allow to through to;
+    fn allow(through) { let to = allow(through); allow(to); }
+    `
+  shapes = parse(source).allows.map(allow => {
+    (allow.inputs.size, allow.mask?.text else "", allow.outputs.size)
+  })
+
+  expect shapes == [(2, "", 2), (1, "through", 1), (1, "to", 0)]
+}
+
 test "every kind of statement" {
   source = `
     fn f() {
@@ -63,8 +77,12 @@ fn mistake_in(source: Str) -> Text {
 }
 
 expect mistake_in("input a;")
-  == "1:1: expected `private`, `public`, `var`, `mask` or `fn`, but found `input`"
+  == "1:1: expected `allow`, `private`, `public`, `var`, `mask` or `fn`, but found `input`"
 
+expect mistake_in("allow a, b;") == "1:11: expected `through` or `to` after `b`, but found `;`"
+expect mistake_in("allow a through m to;") == "1:21: expected a name, but found `;`"
+expect mistake_in("allow a through m, n;") == "1:18: expected `;`, but found `,`"
+expect mistake_in("allow a to b through m;") == "1:14: expected `;`, but found `through`"
 expect mistake_in("private a;") == "1:9: expected `input` or `output`, but found `a`"
 expect mistake_in("var a = b;") == "1:9: expected a constant, but found `b`"
 expect mistake_in(`fn f() { a = 1 }`) == "1:16: expected `;`, but found `}`"

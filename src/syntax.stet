@@ -40,4 +40,7 @@ pub data Global { name: Name, kind: Kind }
 
 pub data Function { name: Name, is_mask: Bool, parameters: List<Name>, body: List<Statement> }
 
-pub data Program { globals: List<Global>, functions: List<Function> }
+// It has a mask, some outputs or both. The line is that of its keyword.
+pub data Allow { line: Int, inputs: List<Name>, mask: Name?, outputs: List<Name> }
+
+pub data Program { globals: List<Global>, functions: List<Function>, allows: List<Allow> }

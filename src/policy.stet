@@ -1,0 +1,61 @@
+// Says where a program's allows let each private input go.
+import ./names { Names, mistake }
+import ./syntax { Allow, Name, Program }
+
+// One thing that an allow permits. With no mask, the input may reach the output in any way. With no
+// output, the mask is approved for every one.
+pub data Grant { input: Text, mask: Size?, output: Text? }
+
+// An allow, as the line of its keyword and all that it permits.
+pub data Rule { line: Int, grants: List<Grant> }
+
+pub type Policy { pub readonly rules: List<Rule> = [] }
+
+pub fn resolve(program: Program, names: Names) -> Policy {
+  Policy { rules: program.allows.map(allow => rule_of(program, names, allow)) }
+}
+
+fn rule_of(program: Program, names: Names, allow: Allow) -> Rule {
+  for input in allow.inputs {
+    if kind_of(program, names, input) != :input(:private) {
+      fail mistake(input, "isn't a private input")
+    }
+  }
+
+  mask = allow.mask.map(name => mask_named(program, names, name))
+  for output in allow.outputs {
+    some(:output(visibility)) =
+      kind_of(program, names, output) else fail mistake(output, "isn't an output")
+
+    if visibility == :public and mask is none {
+      fail mistake(output, "is a public output, so it can only be allowed through a mask")
+    }
+  }
+
+  var grants = List<Grant>()
+  for input in allow.inputs {
+    if allow.outputs.is_empty() { grants.push(Grant { input: input.text, mask, output: none }) }
+    for output in allow.outputs {
+      grants.push(Grant { input: input.text, mask, output: output.text })
+    }
+  }
+
+  Rule { line: allow.line, grants }
+}
+
+fn meaning_of(names: Names, name: Name) -> names.Declared {
+  names.declared.get(name.text) else fail mistake(name, "isn't declared")
+}
+
+// Returns none for a function.
+fn kind_of(program: Program, names: Names, name: Name) -> syntax.Kind? {
+  :global(index) = meaning_of(names, name) else return none
+  program.globals[index].kind
+}
+
+fn mask_named(program: Program, names: Names, name: Name) -> Size {
+  match meaning_of(names, name) {
+    :function(index) if program.functions[index].is_mask => index
+    else => fail mistake(name, "isn't a mask")
+  }
+}

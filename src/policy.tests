@@ -1,0 +1,48 @@
+import ./parser
+
+// The allows come before the names that they use.
+fn policy_of(allows: Str) -> Policy {
+  declarations = `
+    private input s, t; public input p; public output log; private output db; var g = 0;
+    mask fn m(x) { return x; } mask fn n(x) { return x; } fn main() {}
+    `
+  source = "{allows}\n{declarations}"
+  program = parser.parse(source)
+  resolve(program, names.resolve(program))
+}
+
+fn mistake_in(allows: Str) -> Text {
+  _ = policy_of(allows) catch e { return "{e.at.line}:{e.at.column}: {e.message}" }
+  "none"
+}
+
+expect mistake_in("allow s, s to db, db; allow s to db; allow t through m to log, db;") == "none"
+expect mistake_in("allow s, x to db;") == "1:10: `x` isn't declared"
+expect mistake_in("allow s through x;") == "1:17: `x` isn't declared"
+expect mistake_in("allow s to db, x;") == "1:16: `x` isn't declared"
+
+expect mistake_in("allow s to db, log;")
+  == "1:16: `log` is a public output, so it can only be allowed through a mask"
+
+test "each name has to be of the kind that its place needs" {
+  name = each("s", "p", "log", "db", "g", "m", "main")
+  expect mistake_in("allow {name} through m;")
+    == if name == "s" { "none" } else { "1:7: `{name}` isn't a private input" }
+  expect mistake_in("allow s through {name};")
+    == if name == "m" { "none" } else { "1:17: `{name}` isn't a mask" }
+  expect mistake_in("allow s through m to {name};")
+    == if name is "log" | "db" { "none" } else { "1:22: `{name}` isn't an output" }
+}
+
+test "an allow permits each of its inputs to each of its outputs" {
+  rules = policy_of("allow s, t to db;\nallow\ns through n to log, db; allow t through m;").rules
+  expect rules.map(rule => rule.line) == [1, 2, 3]
+  expect rules.map(rule => rule.grants) == [
+    [
+      Grant { input: "s", mask: none, output: "db" },
+      Grant { input: "t", mask: none, output: "db" },
+    ],
+    [Grant { input: "s", mask: 1, output: "log" }, Grant { input: "s", mask: 1, output: "db" }],
+    [Grant { input: "t", mask: 0, output: none }],
+  ]
+}
