@@ -1,5 +1,6 @@
 // Runs the passes that every report is drawn from.
 import ./dependencies { Graph }
+import ./flows { NodeId, Trust }
 import ./lowering
 import ./names { Names }
 import ./parser
@@ -7,23 +8,50 @@ import ./policy { Policy }
 import ./summaries { Summaries }
 import ./syntax { Program }
 
+// All but the table is shared with the analyses that `trusting` makes from this one.
 pub type Analysis {
-  pub readonly program: Program,
-  pub readonly names: Names,
-  pub readonly policy: Policy,
-  pub readonly graph: Graph,
+  pub readonly program: Frozen<Program>,
+  pub readonly names: Frozen<Names>,
+  pub readonly policy: Frozen<Policy>,
+  pub readonly graph: Frozen<Graph>,
   pub readonly summaries: Summaries,
 }
   // So what's proved about this table is proved about the paths in this graph.
-  claim @summaries.is_table_of(@graph)
+  claim @summaries.is_table_of(@graph.value)
 
 pub fn analyze(source: Str) -> Analysis {
+  claim if succeeds { result.is_whole() }
+
   program = parser.parse(source)
   resolved = names.resolve(program)
   allowed = policy.resolve(program, resolved)
   graph = lowering.lower(program, resolved)
-  table = summaries.summarize(graph)
-  Analysis { program, names: resolved, policy: allowed, graph, summaries: table }
+  table = summaries.summarize(graph, :every_mask, graph.entries())
+  Analysis {
+    program: Frozen.of(program),
+    names: Frozen.of(resolved),
+    policy: Frozen.of(allowed),
+    graph: Frozen.of(graph),
+    summaries: table,
+  }
+}
+
+// Its table trusts every mask, and covers every entry of every function.
+pub spec fn Analysis.is_whole(self) -> Bool {
+  @summaries.trust == :every_mask and every id in 0..@graph.nodes.size {
+    if @graph.nodes[id].role is :entry(_, _) { summaries.has_entry(@summaries.facts, id) }
+  }
+}
+
+// The same program from these entries on, with other masks to clear its values.
+pub fn Analysis.trusting(self, trust: Trust, starts: [NodeId]) -> Analysis {
+  Analysis {
+    program: @program,
+    names: @names,
+    policy: @policy,
+    graph: @graph,
+    summaries: summaries.summarize(@graph.value, trust, starts),
+  }
 }
 
 pub fn Analysis.function_name(self, function: Size) -> Str {

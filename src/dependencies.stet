@@ -2,7 +2,7 @@
 // for each direct dependency. Edges stay inside one function. A call is crossed by way of its
 // `argument` and `returned` nodes, so that a path can be made to leave by the call that it entered.
 import graph as graphs
-import ./flows { Flow, NodeId }
+import ./flows { Flow, NodeId, Trust }
 import ./syntax { Visibility }
 
 // Something that goes into a function or comes out of it.
@@ -46,6 +46,29 @@ pub fn Graph.link(edit self, from: NodeId, to: NodeId, flow: Flow) {
   edge = Edge { to, flow }
   edit edges = @nodes[from].edges
   if edges.last() != edge { edges.push(edge) }  // A repeat would be harmless, but they're common.
+}
+
+pub fn Graph.entries(self) -> List<NodeId> {
+  claim every id in 0..@nodes.size {
+    if @nodes[id].role is :entry(_, _) { result.has(id) }
+  }
+
+  var entries = List<NodeId>()
+  for id, node in @nodes {
+    if node.role is :entry(_, _) { entries.push(id) }
+  }
+
+  entries
+}
+
+// When only some masks are trusted, we're looking for what they don't clear, so the result of one
+// of those goes nowhere. That of any other goes straight to where it's used, as a function's does.
+pub fn Graph.edges_from(self, node: NodeId, trust: Trust) -> [Edge] {
+  edges = @nodes[node].edges
+  :only(masks) = trust else return edges
+  [Edge { flow: :masked, .. }, Edge { to, flow: :released(call) }] = edges else return edges
+  :release(mask) = @nodes[call].role else panic("it's a call of a mask")
+  if masks.has(mask) { [] } else { @nodes[to].edges }
 }
 
 pub fn Graph.slot(self, node: NodeId) -> read Slot {

@@ -9,6 +9,9 @@ pub type Flow =
   | masked            // through the result of at least one mask
   | released(NodeId)  // through the result of this call of a mask, and perhaps of others
 
+// Which masks clear their results. Any other is an ordinary function.
+pub type Trust = every_mask | only(masks: List<Size>)
+
 // Whether a private value that flows in this way still has to be kept from public outputs.
 pub fn Flow.is_exposed(self) -> Bool { self is :copied | :decided }
 

@@ -4,7 +4,7 @@
 part summaries_spec
 
 import ./dependencies { Edge, Graph, Role }
-import ./flows { Flow, NodeId }
+import ./flows { Flow, NodeId, Trust }
 
 // A position in the list of facts.
 pub type FactId = Size
@@ -19,30 +19,33 @@ pub type Reason = start | edge(previous: FactId) | call(argument: FactId, summar
 type Index = Map<NodeId, List<FactId>>
 
 pub type Summaries {
+  pub readonly trust: Trust,
   pub readonly facts: List<Fact>,
   pub readonly reasons: List<Reason>,  // One for each fact.
   arguments: Index,
   exits: Index,
 }
 
-pub fn summarize(graph: Graph) -> Summaries {
-  // No path is missed: the facts include each entry, and whatever follows from any of them.
-  claim has_entries(graph, result.facts, graph.nodes.size)
-  claim has_edges(graph, result.facts, result.facts.size)
+// Covers the entries in `starts`, and any that something is passed to from there.
+pub fn summarize(graph: Graph, trust: Trust, starts: [NodeId]) -> Summaries {
+  claim result.trust == trust
+
+  // No path is missed: the facts include each of those entries, and whatever follows from them.
+  claim every entry in starts { has_entry(result.facts, entry) }
+  claim has_callees(graph, result.facts, result.facts.size)
+  claim has_edges(graph, trust, result.facts, result.facts.size)
   claim has_calls(graph, result.facts, result.facts.size)
 
   // None is invented: each fact is one real step beyond earlier ones.
-  claim are_justified(graph, result.facts, result.reasons)
+  claim are_justified(graph, trust, result.facts, result.reasons)
   claim lists_arguments(graph, result.facts, result.facts.size, result.arguments)
   claim lists_exits(graph, result.facts, result.facts.size, result.exits)
 
   var table = Table {}, arguments = Index(), exits = Index()
-  for id, node in graph.nodes {
-    invariant has_entries(graph, table.facts, id)
+  for at, entry in starts {
+    invariant every done in starts[..at] { has_entry(table.facts, done) }
 
-    if node.role is :entry(_, _) {
-      table.add(graph, Fact { entry: id, node: id, flow: :copied }, :start)
-    }
+    table.start(graph, trust, entry)
   }
 
   // The list is its own queue, so the path that's kept for a fact is among the short ones.
@@ -50,80 +53,106 @@ pub fn summarize(graph: Graph) -> Summaries {
   while next < table.facts.size {
     // All that follows from the facts before `next` is in the list, so at its end nothing is
     // missing.
-    invariant has_edges(graph, table.facts, next), has_calls(graph, table.facts, next)
+    invariant has_edges(graph, trust, table.facts, next), has_calls(graph, table.facts, next)
+    invariant has_callees(graph, table.facts, next)
 
-    table.follow(graph, next, edit arguments, edit exits)
+    table.follow(graph, trust, next, edit arguments, edit exits)
     next += 1
   }
 
-  Summaries { facts: table.facts, reasons: table.reasons, arguments, exits }
+  Summaries { trust, facts: table.facts, reasons: table.reasons, arguments, exits }
 }
 
 type Table { facts: List<Fact> = [], reasons: List<Reason> = [], known: Set<Fact> = Set() }
   claim every fact: Fact { @known.has(fact) == @facts.has(fact) }
 
-fn Table.add(edit self, graph: Graph, fact: Fact, reason: Reason) {
-  proved require are_justified(graph, @facts, @reasons)
-  proved require justifies(graph, @facts, @facts.size, reason, fact)
+fn Table.add(edit self, graph: Graph, trust: Trust, fact: Fact, reason: Reason) {
+  proved require are_justified(graph, trust, @facts, @reasons)
+  proved require justifies(graph, trust, @facts, @facts.size, reason, fact)
   claim (old @facts).is_prefix_of(@facts) and @facts.has(fact)
-  claim are_justified(graph, @facts, @reasons)
+  claim are_justified(graph, trust, @facts, @reasons)
 
   if not @known.add(fact) { return }
   @facts.push(fact)
   @reasons.push(reason)
 }
 
+fn Table.start(edit self, graph: Graph, trust: Trust, entry: NodeId) {
+  proved require are_justified(graph, trust, @facts, @reasons)
+  claim (old @facts).is_prefix_of(@facts) and are_justified(graph, trust, @facts, @reasons)
+  claim has_entry(@facts, entry)
+
+  if graph.nodes[entry].role is not :entry(_, _) { panic("paths start at entries") }
+  @add(graph, trust, Fact { entry, node: entry, flow: :copied }, :start)
+}
+
 // An argument and an exit are joined when the later of the two is followed.
-fn Table.follow(edit self, graph: Graph, id: FactId, edit arguments: Index, edit exits: Index) {
-  proved require id < @facts.size and are_justified(graph, @facts, @reasons)
-  proved require has_edges(graph, @facts, id) and has_calls(graph, @facts, id)
+fn Table.follow(
+  edit self,
+  graph: Graph,
+  trust: Trust,
+  id: FactId,
+  edit arguments: Index,
+  edit exits: Index,
+) {
+  proved require id < @facts.size and are_justified(graph, trust, @facts, @reasons)
+  proved require has_edges(graph, trust, @facts, id) and has_calls(graph, @facts, id)
+  proved require has_callees(graph, @facts, id)
   proved require lists_arguments(graph, @facts, id, arguments)
   proved require lists_exits(graph, @facts, id, exits)
-  claim (old @facts).is_prefix_of(@facts) and are_justified(graph, @facts, @reasons)
-  claim has_edges(graph, @facts, id + 1)
+  claim (old @facts).is_prefix_of(@facts) and are_justified(graph, trust, @facts, @reasons)
+  claim has_edges(graph, trust, @facts, id + 1)
   claim has_calls(graph, @facts, id + 1)
+  claim has_callees(graph, @facts, id + 1)
   claim lists_arguments(graph, @facts, id + 1, arguments)
   claim lists_exits(graph, @facts, id + 1, exits)
 
-  @follow_edges(graph, id)
+  @follow_edges(graph, trust, id)
   fact = @facts[id]
   match graph.nodes[fact.node].role {
     :argument(entry, _) => {
+      @start(graph, trust, entry)
       arguments.get_or_insert(entry, []).push(id)
-      @cross_calls(graph, [id], listed(exits, entry))
+      @cross_calls(graph, trust, [id], listed(exits, entry))
     }
     :exit(_, _, _) => {
       exits.get_or_insert(fact.entry, []).push(id)
-      @cross_calls(graph, listed(arguments, fact.entry), [id])
+      @cross_calls(graph, trust, listed(arguments, fact.entry), [id])
     }
     else => {}
   }
 }
 
-fn Table.follow_edges(edit self, graph: Graph, id: FactId) {
-  proved require id < @facts.size and are_justified(graph, @facts, @reasons)
-  claim (old @facts).is_prefix_of(@facts) and are_justified(graph, @facts, @reasons)
-  claim every edge in edges_of(graph, @facts[id]) { @facts.has(along(@facts[id], edge)) }
+fn Table.follow_edges(edit self, graph: Graph, trust: Trust, id: FactId) {
+  proved require id < @facts.size and are_justified(graph, trust, @facts, @reasons)
+  claim (old @facts).is_prefix_of(@facts) and are_justified(graph, trust, @facts, @reasons)
+  claim every edge in edges_of(graph, trust, @facts[id]) { @facts.has(along(@facts[id], edge)) }
 
   fact = @facts[id]
-  edges = graph.nodes[fact.node].edges
+  edges = graph.edges_from(fact.node, trust)
   for at, edge in edges {
     invariant every done in edges[..at] { @facts.has(along(fact, done)) }
 
     next = Fact { entry: fact.entry, node: edge.to, flow: fact.flow.then(edge.flow) }
-    @add(graph, next, :edge(id))
+    @add(graph, trust, next, :edge(id))
   }
 }
 
-fn Table.cross_calls(edit self, graph: Graph, arguments: [FactId], summaries: [FactId]) {
-  proved require are_justified(graph, @facts, @reasons)
+fn Table.cross_calls(
+  edit self,
+  graph: Graph,
+  trust: Trust,
+  arguments: [FactId],
+  summaries: [FactId],
+) {
+  proved require are_justified(graph, trust, @facts, @reasons)
   proved require every a in arguments {
     every s in summaries {
       a < @facts.size and s < @facts.size and fits(graph, @facts[a], @facts[s])
     }
   }
 
-  claim (old @facts).is_prefix_of(@facts) and are_justified(graph, @facts, @reasons)
+  claim (old @facts).is_prefix_of(@facts) and are_justified(graph, trust, @facts, @reasons)
   claim every a in arguments {
     every s in summaries { @facts.has(across(graph, @facts[a], @facts[s])) }
   }
@@ -138,6 +167,7 @@ fn Table.cross_calls(edit self, graph: Graph, arguments: [FactId], summaries: [F
       flow = outer.flow.then(inner.flow)
       @add(
         graph,
+        trust,
         Fact { entry: outer.entry, node: first_returned + index, flow },
         :call(argument, summary),
       )

@@ -3,12 +3,13 @@ import ./names
 import ./parser
 
 // For each parameter of the first function, the ways in which its value affects the result.
-fn result_flows(functions: Str) -> List<Text> {
+fn result_flows(functions: Str, trust: Trust = :every_mask) -> List<Text> {
   source = "{functions} fn main() \{}"
   program = parser.parse(source)
   graph = lowering.lower(program, names.resolve(program))
-  table = summarize(graph)
-  graph.signatures[0].entries[1..].map(entry => {
+  parameters = graph.signatures[0].entries[1..]
+  table = summarize(graph, trust, parameters)
+  parameters.map(entry => {
     flows = table.exits_from(entry).map(id => match table.facts[id].flow {
       :released(_) => "released"
       :masked => "masked"
@@ -39,4 +40,16 @@ test "recursion is followed until nothing new is found" {
 test "a mask clears its result, and not what's beside it" {
   source = `fn f(a, b) { return m(a + b) + b; } mask fn m(x) { return x; }`
   expect result_flows(source) == ["masked released", "copied masked released"]
+}
+
+test "a mask that isn't trusted is an ordinary function, and one that is ends the path" {
+  source = `
+    fn f(a, b, c, d) { return m(a) + n(b) + m(n(c)) + n(m(d)); }
+    mask fn m(x) { return x; }
+    mask fn n(x) { if x { return 1; } }
+    `
+  expect result_flows(source, :only([])) == ["copied", "decided", "decided", "decided"]
+  expect result_flows(source, :only([1])) == ["", "decided", "", ""]
+  expect result_flows(source, :only([2])) == ["copied", "", "", ""]
+  expect result_flows(source, :only([1, 2])) == ["", "", "", ""]
 }

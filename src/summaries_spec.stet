@@ -5,8 +5,21 @@ spec fn role_of(graph: Graph, fact: Fact) -> Role {
   if fact.node < graph.nodes.size { graph.nodes[fact.node].role } else { :junction }
 }
 
-spec fn edges_of(graph: Graph, fact: Fact) -> [Edge] {
-  if fact.node < graph.nodes.size { graph.nodes[fact.node].edges } else { [] }
+spec fn edges_at(graph: Graph, node: NodeId) -> [Edge] {
+  if node < graph.nodes.size { graph.nodes[node].edges } else { [] }
+}
+
+// A node's own edges, unless they're the two that lead to the result of a mask which may not be
+// trusted. Then there are none if it is, and otherwise those that lead on from that result.
+spec fn edges_of(graph: Graph, trust: Trust, fact: Fact) -> [Edge] {
+  own = edges_at(graph, fact.node)
+  :only(masks) = trust else return own
+  [Edge { flow: :masked, .. }, Edge { to, flow: :released(call) }] = own else return own
+  if graph.nodes.get(call)?.role is some(:release(mask)) and not masks.has(mask) {
+    edges_at(graph, to)
+  } else {
+    []
+  }
 }
 
 // The fact that follows from one more edge.
@@ -39,19 +52,22 @@ spec fn across(graph: Graph, outer: Fact, inner: Fact) -> Fact {
   }
 }
 
-// Each entry among the first `count` nodes depends on itself.
-spec fn has_entries(graph: Graph, facts: [Fact], count: Int) -> Bool {
-  every id in 0..min(count, graph.nodes.size) {
-    if graph.nodes[id].role is :entry(_, _) {
-      facts.has(Fact { entry: id, node: id, flow: :copied })
-    }
+// The entry depends on itself, which is where every path from it starts.
+pub spec fn has_entry(facts: [Fact], entry: NodeId) -> Bool {
+  facts.has(Fact { entry, node: entry, flow: :copied })
+}
+
+// Whatever entry one of the first `count` facts is passed to is in the table.
+spec fn has_callees(graph: Graph, facts: [Fact], count: Int) -> Bool {
+  count <= facts.size and every id in 0..count {
+    if role_of(graph, facts[id]) is :argument(entry, _) { has_entry(facts, entry) }
   }
 }
 
 // Every edge has been followed from the first `count` facts.
-spec fn has_edges(graph: Graph, facts: [Fact], count: Int) -> Bool {
+spec fn has_edges(graph: Graph, trust: Trust, facts: [Fact], count: Int) -> Bool {
   count <= facts.size and every id in 0..count {
-    every edge in edges_of(graph, facts[id]) { facts.has(along(facts[id], edge)) }
+    every edge in edges_of(graph, trust, facts[id]) { facts.has(along(facts[id], edge)) }
   }
 }
 
@@ -65,12 +81,20 @@ spec fn has_calls(graph: Graph, facts: [Fact], count: Int) -> Bool {
 }
 
 // Whether the reason gives exactly this fact, from the first `count` facts.
-spec fn justifies(graph: Graph, facts: [Fact], count: Int, reason: Reason, fact: Fact) -> Bool {
+spec fn justifies(
+  graph: Graph,
+  trust: Trust,
+  facts: [Fact],
+  count: Int,
+  reason: Reason,
+  fact: Fact,
+) -> Bool {
   count <= facts.size and match reason {
     :start =>
       role_of(graph, fact) is :entry(_, _) and fact.entry == fact.node and fact.flow == :copied
-    :edge(previous) => previous < count
-      and any edge in edges_of(graph, facts[previous]) { fact == along(facts[previous], edge) }
+    :edge(previous) => previous < count and any edge in edges_of(graph, trust, facts[previous]) {
+      fact == along(facts[previous], edge)
+    }
     :call(a, s) => a < count
       and s < count
       and fits(graph, facts[a], facts[s])
@@ -78,9 +102,9 @@ spec fn justifies(graph: Graph, facts: [Fact], count: Int, reason: Reason, fact:
   }
 }
 
-spec fn are_justified(graph: Graph, facts: [Fact], reasons: [Reason]) -> Bool {
+spec fn are_justified(graph: Graph, trust: Trust, facts: [Fact], reasons: [Reason]) -> Bool {
   reasons.size == facts.size
-    and every id in 0..facts.size { justifies(graph, facts, id, reasons[id], facts[id]) }
+    and every id in 0..facts.size { justifies(graph, trust, facts, id, reasons[id], facts[id]) }
 }
 
 // These say that an index has all of the first `count` facts that belong in it, and no others.
@@ -104,10 +128,10 @@ spec fn lists_exits(graph: Graph, facts: [Fact], count: Int, index: Index) -> Bo
 pub spec fn Summaries.is_table_of(self, graph: Graph) -> Bool {
   opaque
 
-  has_entries(graph, @facts, graph.nodes.size)
-    and has_edges(graph, @facts, @facts.size)
+  has_callees(graph, @facts, @facts.size)
+    and has_edges(graph, @trust, @facts, @facts.size)
     and has_calls(graph, @facts, @facts.size)
-    and are_justified(graph, @facts, @reasons)
+    and are_justified(graph, @trust, @facts, @reasons)
     and lists_arguments(graph, @facts, @facts.size, @arguments)
     and lists_exits(graph, @facts, @facts.size, @exits)
 }

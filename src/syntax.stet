@@ -2,7 +2,7 @@
 // dependency, and leaves out constants and arithmetic.
 import ./tokens { Position }
 
-pub data Name { text: Str, at: Position }
+pub data Name { text: Text, at: Position }
 
 // The terms are in the order in which they're evaluated. A constant has none.
 pub data Expression { terms: List<Term> }
