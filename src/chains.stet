@@ -14,6 +14,7 @@ pub type Action =
   | leaves(function: Size, Slot)
   | repeats(function: Size, out_by: Slot)  // Goes through it by steps that the chain has shown.
   | masks  // The result of the call that the step before left is cleared.
+  | fails_to_mask  // That call is of a mask, which isn't approved here.
   | writes(output: Text)
 
 pub data Step { line: Int, action: Action }
@@ -99,6 +100,13 @@ pub fn Chains.steps(self, analysis: Analysis, route: Route) -> List<Step> {
         }
 
         :exit(function, slot, _) = node_of(analysis, summary).role else panic("it's a summary")
+
+        // Where only some masks are trusted, a path ends at those, and has no node for the others.
+        is_masks_result = slot is :value and analysis.program.functions[function].is_mask
+        if is_masks_result and analysis.summaries.trust is :only(_) {
+          pending.push(:add(Step { line, action: :fails_to_mask }))
+        }
+
         if shown.add(summary) {
           if step_into_call(analysis, argument) is some(step) { steps.push(step) }
           pending.push(:add(Step { line, action: :leaves(function, slot) }))
@@ -136,6 +144,7 @@ pub fn describe(analysis: Analysis, steps: [Step], index: Size) -> Text {
     :enters(_, _) | :leaves(_, _) => panic("nothing else goes that way")
     :repeats(function, _) => "goes through {analysis.function_name(function)} again, as above"
     :masks => "MASKED"
+    :fails_to_mask => "NOT APPROVED"
     :writes(name) => if is_decided {
       "decides whether {name} is written"
     } else {

@@ -120,6 +120,26 @@ test "a call that may not return decides what follows, even the second time it's
   ]
 }
 
+test "a mask that isn't approved is marked each time, even where its steps aren't repeated" {
+  lines = [
+    `private output db; allow s to db; mask fn m(x) { return x; }`,
+    `fn main() { let x = m(s);`,
+    `log(m(x)); }`,
+  ]
+  report = printed.report_on("private input s; public output log; {lines.join("\n")}")
+  expect report.leaks[0].steps.map(step => "{step.line} {step.note}") == [
+    "2 s is read",
+    "2 passed to m as x",
+    "1 returned",
+    "2 comes back from m",
+    "2 NOT APPROVED",
+    "2 stored in x",
+    "3 goes through m again, as above",
+    "3 NOT APPROVED",
+    "3 written to log",
+  ]
+}
+
 test "a chain doesn't double in length with each level of calls" {
   var lines: List<Text> = [`fn main() { log(f0(s)); }`, `fn f100(x) { return x; }`]
   for level in 0..100 {

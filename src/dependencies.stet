@@ -67,8 +67,12 @@ pub fn Graph.edges_from(self, node: NodeId, trust: Trust) -> [Edge] {
   edges = @nodes[node].edges
   :only(masks) = trust else return edges
   [Edge { flow: :masked, .. }, Edge { to, flow: :released(call) }] = edges else return edges
+  if masks.has(@mask_of(call)) { [] } else { @nodes[to].edges }
+}
+
+pub fn Graph.mask_of(self, call: NodeId) -> Size {
   :release(mask) = @nodes[call].role else panic("it's a call of a mask")
-  if masks.has(mask) { [] } else { @nodes[to].edges }
+  mask
 }
 
 pub fn Graph.slot(self, node: NodeId) -> read Slot {

@@ -289,3 +289,40 @@ test "an allow that names the wrong kind of thing is a mistake" with scenarios {
     expect run_command("-", input: through_plain) == refusal("-:3:19: `shorten` isn't a mask")
   })
 }
+
+test "a restricted input leaks to a private output that it isn't allowed" with scenarios {
+  source = `
+    private input cvv, email;
+    private output gateway, db;
+    allow cvv to gateway;
+    mask fn last_four(n) { return n % 10000; }
+    fn main() {
+      gateway(last_four(cvv));
+      db(email);
+      db(cvv);
+      if cvv == 0 {
+        db("no code");
+      }
+    }
+    `
+  expected = `
+    LEAKS
+
+    leak 1: cvv reaches db on line 8, as data
+       8 | db(cvv);  # cvv is read, written to db
+
+    leak 2: cvv reaches db on line 10, through a decision
+       9 | if cvv == 0 {   # cvv is read, tested
+      10 | db("no code");  # decides whether db is written
+
+    APPROVED RELEASES
+
+    release 1: last_four on line 6 releases cvv to no public output
+       6 | gateway(last_four(cvv));                    # cvv is read, passed to last_four as n
+       4 | mask fn last_four(n) { return n % 10000; }  # returned
+       6 | gateway(last_four(cvv));                    # comes back from last_four, MASKED
+
+    Found 2 leaks and 1 approved release.
+    `
+  expect_report(source, 1, expected)
+}

@@ -1,6 +1,7 @@
 // Says where a program's allows let each private input go.
+import ./flows { Trust }
 import ./names { Names, mistake }
-import ./syntax { Allow, Name, Program }
+import ./syntax { Allow, Name, Program, Visibility }
 
 // One thing that an allow permits. With no mask, the input may reach the output in any way. With no
 // output, the mask is approved for every one.
@@ -9,10 +10,42 @@ pub data Grant { input: Text, mask: Size?, output: Text? }
 // An allow, as the line of its keyword and all that it permits.
 pub data Rule { line: Int, grants: List<Grant> }
 
-pub type Policy { pub readonly rules: List<Rule> = [] }
+pub type Policy {
+  pub readonly rules: List<Rule>,
+  grants: Set<Grant>,
+  inputs: Set<Text>,  // Those that any grant names, and likewise the masks.
+  masks: Set<Size>,
+}
 
 pub fn resolve(program: Program, names: Names) -> Policy {
-  Policy { rules: program.allows.map(allow => rule_of(program, names, allow)) }
+  rules = program.allows.map(allow => rule_of(program, names, allow))
+  grants = rules.flat_map(rule => rule.grants)
+  Policy {
+    rules,
+    grants: Set.of(grants),
+    inputs: Set.of(grants.map(grant => grant.input)),
+    masks: Set.of(grants.filter_map(grant => grant.mask)),
+  }
+}
+
+pub fn Policy.restricts(self, input: Str) -> Bool { @inputs.has(input) }
+
+// Whether the input needs a mask on its way to this output.
+pub fn Policy.protects(self, input: Str, output: Str, visibility: Visibility) -> Bool {
+  visibility == :public
+    or (@restricts(input) and not @grants.has(Grant { input, mask: none, output }))
+}
+
+pub fn Policy.approves(self, mask: Size, input: Str, output: Str) -> Bool {
+  not @restricts(input)
+    or @grants.has(Grant { input, mask, output })
+    or @grants.has(Grant { input, mask, output: none })
+}
+
+// The masks that are approved for this input and output.
+pub fn Policy.trust(self, input: Str, output: Str) -> Trust {
+  if not @restricts(input) { return :every_mask }
+  :only(@masks.keys().filter(mask => @approves(mask, input, output)))
 }
 
 fn rule_of(program: Program, names: Names, allow: Allow) -> Rule {

@@ -46,3 +46,12 @@ test "an allow permits each of its inputs to each of its outputs" {
     [Grant { input: "t", mask: 0, output: none }],
   ]
 }
+
+test "allows add up, and say nothing about an input that none of them names" {
+  policy = policy_of("allow s through m to log; allow s to db; allow s through n;")
+  expect policy.trust("s", "log") == :only([0, 1]) and policy.trust("s", "db") == :only([1])
+  expect policy.protects("s", "log", :public) and not policy.protects("s", "db", :private)
+  expect policy.trust("t", "log") == :every_mask
+  expect policy.protects("t", "log", :public) and not policy.protects("t", "db", :private)
+  expect policy_of("allow t through m to log;").protects("t", "db", :private)
+}

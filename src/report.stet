@@ -2,10 +2,10 @@
 import printf
 import unicode
 import ./analysis { Analysis }
-import ./chains { Chains }
+import ./chains { Chains, Step }
 import ./flows { NodeId }
 import ./tokens
-import ./tracing { Findings, Leak, Release, Route }
+import ./tracing { Findings, Leak, Release }
 
 // A longer line of source is cut where it's quoted, and one over `aligned_width` pushes its own
 // note to the right, but no other.
@@ -55,7 +55,7 @@ fn Report.destination(self, write: NodeId) -> Text {
 fn Report.leak(self, number: Int, leak: Leak) -> Text {
   how = if leak.is_copied { "as data" } else { "through a decision" }
   var text = "leak {number}: {leak.input} reaches {@destination(leak.write)}, {how}\n"
-  text.add(@chain(leak.route))
+  text.add(@chain(leak.steps else @chains.steps(@analysis, leak.route)))
   if not leak.other_calls.is_empty() {
     calls = if leak.other_calls.size == 1 { "call on line" } else { "calls on lines" }
     lines = leak.other_calls.map(line => "{line}").join(", ")
@@ -66,9 +66,8 @@ fn Report.leak(self, number: Int, leak: Leak) -> Text {
 }
 
 fn Report.mask_call(self, call: NodeId) -> Text {
-  node = @analysis.graph.nodes[call]
-  :release(mask) = node.role else panic("it's a call of a mask")
-  "{@analysis.function_name(mask)} on line {node.line}"
+  graph = @analysis.graph
+  "{@analysis.function_name(graph.mask_of(call))} on line {graph.nodes[call].line}"
 }
 
 fn Report.release(self, number: Int, release: Release) -> Text {
@@ -79,7 +78,7 @@ fn Report.release(self, number: Int, release: Release) -> Text {
   }
 
   heading = "{@mask_call(release.call)} releases {release.input} to {destinations}"
-  "release {number}: {heading}\n{@chain(release.route)}"
+  "release {number}: {heading}\n{@chain(@chains.steps(@analysis, release.route))}"
 }
 
 // Accounts for the calls of masks and the functions that a reviewer won't find in any chain.
@@ -109,8 +108,7 @@ fn Report.remarks(self, findings: Findings) -> List<Text> {
 // Steps that follow each other on one line of source share a row.
 data Row { line: Int, notes: List<Text> }
 
-fn Report.chain(self, route: Route) -> Text {
-  steps = @chains.steps(@analysis, route)
+fn Report.chain(self, steps: [Step]) -> Text {
   var rows = List<Row>(), width = 0
   for index, step in steps {
     if rows.last()?.line != step.line {

@@ -1,23 +1,27 @@
 // Follows each private input from main down into the functions that it's passed to. Calls that
 // return have been crossed already, by the summaries, so this search only ever goes into calls.
-part tracing_spec, tracing_lemmas
+part tracing_restricted, tracing_spec, tracing_lemmas
 
 import ./analysis { Analysis }
+import ./chains { Chains, Step }
 import ./dependencies { Role }
-import ./flows { Flow, NodeId }
+import ./flows { Flow, NodeId, Trust }
 import ./summaries { Fact, FactId }
 
 // A path from one of main's entries. Each fact but the last ends at an argument, and the next
 // starts at the entry that it's passed to.
 pub type Route = List<FactId>
 
-// A write to a public output that a private input reaches with no mask on the way.
+// A write that a private input reaches with no approved mask on the way, though it needs one.
 pub data Leak {
   input: Text,
   write: NodeId,
   is_copied: Bool,  // Otherwise every path passes through a condition.
   route: Route,
   other_calls: List<Int>,  // The lines of the calls off this route that also pass it on to there.
+
+  // A restricted input's route is in a table that isn't kept, so it's spelled out at once.
+  steps: List<Step>? = none,
 }
 
 // A call of a mask whose result a private input affects, even if it's been masked before.
@@ -52,7 +56,14 @@ pub fn find(analysis: Analysis) -> Findings {
 
     :input(input, :private) = graph.slot(entry) else continue
     found = search(analysis, stops, entry)
-    findings.leaks.append(found.leaks(analysis, input))
+    findings.leaks.append(
+      if analysis.policy.restricts(input) {
+        found.restricted_leaks(analysis, input)
+      } else {
+        found.leaks(analysis, input)
+      }
+    )
+
     findings.releases.append(found.releases(analysis, input))
   }
 
@@ -74,7 +85,9 @@ fn stops_by_entry(analysis: Analysis) -> Stops {
     invariant has_stops(analysis, stops, id)
 
     role = analysis.graph.nodes[fact.node].role
-    if role is :argument(_, _) | :write(_, :public) or fact.flow == :released(fact.node) {
+    if role is :argument(_, _) | :write(_, :public)
+        or (role is :write(_, :private) and not analysis.policy.rules.is_empty())
+        or fact.flow == :released(fact.node) {
       stops.get_or_insert(fact.entry, []).push(id)
     }
   }
@@ -94,8 +107,8 @@ type Search { places: Map<Place, List<Way>> = Map() }
 fn search(analysis: Analysis, stops: Stops, start: NodeId) -> Search {
   proved require has_stops(analysis, stops, analysis.summaries.facts.size)
 
-  // The input is followed into every call, and to every public write and release, that it reaches,
-  // and to nowhere else.
+  // The input is followed into every call, and to every write and release, that it reaches, and to
+  // nowhere else. Private writes only count in a program that has an allow.
   claim result.places.size > 0 and result.places.key_at(0) == Place { node: start, flow: :copied }
   claim is_finished(analysis, result)
 
@@ -167,6 +180,13 @@ fn Search.route_to(self, analysis: Analysis, place: Place) -> Route {
   route.reversed()
 }
 
+// Returns none unless the node is a write that the input needs a mask on its way to.
+fn protected_output(analysis: Analysis, input: Str, node: NodeId) -> Str? {
+  :write(output, visibility) = analysis.graph.nodes[node].role else return none
+  if analysis.policy.protects(input, output, visibility) { output } else { none }
+}
+
+// Covers the outputs for which the approved masks are just those that this analysis trusts.
 fn Search.leaks(self, analysis: Analysis, input: Str) -> List<Leak> {
   proved require is_finished(analysis, self)
 
@@ -188,10 +208,9 @@ fn Search.leaks(self, analysis: Analysis, input: Str) -> List<Leak> {
       }
     }
 
-    if not place.flow.is_exposed()
-        or analysis.graph.nodes[place.node].role is not :write(_, :public) {
-      continue
-    }
+    if not place.flow.is_exposed() { continue }
+    output = protected_output(analysis, input, place.node) else continue
+    if analysis.policy.trust(input, output) != analysis.summaries.trust { continue }
 
     // If it gets there both ways, the copy is the one to show.
     is_copied = place.flow == :copied

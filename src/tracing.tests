@@ -94,6 +94,52 @@ test "a leak names every call that feeds it, and no other" {
     == [[4, 5, 7]]
 }
 
+const two_masks = `mask fn m(x) { return x; } mask fn n(x) { return x; }`
+
+test "a restricted input leaks to a private output, unless it's allowed there in any way" {
+  main = `fn main() { vault(s, t); }`
+  expect leaks_in([`allow s through m;`, two_masks, main]) == ["s data 3"]
+  expect leaks_in([`allow s through m to vault;`, two_masks, main]) == ["s data 3"]
+  expect leaks_in([`allow s to vault;`, two_masks, main]) == []
+  expect leaks_in([`allow s to vault;`, two_masks, `fn main() { vault(m(s)); }`]) == []
+  expect leaks_in([`allow s through m;`, two_masks, `fn main() { if s { vault(); } }`])
+    == ["s decision 3"]
+}
+
+test "every path needs an approved mask, wherever on the path it comes" {
+  (body, expected) = each<(Str, List<Text>)>(
+    (`log(m(s), m(n(s)), n(m(s)), n(t));`, []),
+    (`log(n(s));`, ["s data 3"]),
+    (`log(m(s), n(s));`, ["s data 3"]),
+    (`vault(m(s));`, ["s data 3"]),
+    (`if n(s) { log(m(s)); }`, ["s decision 3"]),
+    (`if s { log(n(s)); }`, ["s data 3"]),
+    (`let x = n(s); while p { x = m(x); } log(x);`, ["s data 3"]),
+  )
+  expect leaks_in([`allow s through m to log;`, two_masks, "fn main() \{ {body} }"]) == expected
+}
+
+test "a mask in a shared helper is judged for each input and each output" {
+  lines = [
+    `allow s through m to log; allow t through m to vault; fn hide(x) { return m(x); }`,
+    `fn main() { g = hide(s + t); log(g);`,
+    `vault(g); }`,
+    two_masks,
+  ]
+  expect leaks_in(lines) == ["t data 2", "s data 3"]
+}
+
+test "a call that passes an input on through a mask counts unless that's approved" {
+  lines = [
+    `allow s through m to log; fn info(x) { log(x); }`,
+    `fn main() { info(s);`,
+    `info(m(s));`,
+    `info(n(s)); }`,
+    two_masks,
+  ]
+  expect findings_in(lines, (_, findings) => findings.leaks.map(leak => leak.other_calls)) == [[4]]
+}
+
 // Each release's input, the line of its call, and the lines of its writes.
 fn releases_in(lines: [Str]) -> List<Text> {
   findings_in(lines + [`mask fn m(x) { return x; }`], (checked, findings) => {

@@ -7,6 +7,7 @@ spec fn role_at(analysis: Analysis, node: NodeId) -> Role {
 
 spec fn is_stop(analysis: Analysis, fact: Fact) -> Bool {
   role_at(analysis, fact.node) is :argument(_, _) | :write(_, :public)
+    or (role_at(analysis, fact.node) is :write(_, :private) and analysis.policy.rules.size > 0)
     or fact.flow == :released(fact.node)
 }
 
