@@ -326,3 +326,147 @@ test "a restricted input leaks to a private output that it isn't allowed" with s
     `
   expect_report(source, 1, expected)
 }
+
+test "a mask clears only the inputs that it's approved for" with scenarios {
+  source = `
+    private input card.number, card.cvv;
+    public output receipt, analytics;
+    private output gateway;
+    allow card.number, card.cvv to gateway;
+    allow card.number through last_four to receipt;
+    mask fn last_four(n) { return n % 10000; }
+    fn main() {
+      gateway(card.number, card.cvv);
+      receipt(last_four(card.number));
+      analytics(last_four(card.cvv));
+    }
+    `
+  expected = `
+    LEAKS
+
+    leak 1: card.cvv reaches analytics on line 10, as data
+      10 | analytics(last_four(card.cvv));             # card.cvv is read, passed to last_four as n
+       6 | mask fn last_four(n) { return n % 10000; }  # returned
+      10 | analytics(last_four(card.cvv));             # comes back from last_four, NOT APPROVED, written to analytics
+
+    APPROVED RELEASES
+
+    release 1: last_four on line 9 releases card.number to receipt on line 9
+       9 | receipt(last_four(card.number));            # card.number is read, passed to last_four as n
+       6 | mask fn last_four(n) { return n % 10000; }  # returned
+       9 | receipt(last_four(card.number));            # comes back from last_four, MASKED, written to receipt
+
+    last_four on line 10 isn't approved to release card.cvv to analytics on line 10.
+    Found 1 leak and 1 approved release.
+    `
+  expect_report(source, 1, expected)
+}
+
+test "one call of a mask can be approved for some of its writes and not for others" with scenarios {
+  source = `
+    private input number;
+    public output log, receipt;
+    private output db;
+    allow number through last_four to receipt;
+    allow number through last_four to db;
+    mask fn last_four(n) { return n % 10000; }
+    fn info(msg) { log(msg); }
+    fn main() {
+      let tail = last_four(number);
+      info(tail);
+      db(tail);
+      receipt(tail);
+    }
+    `
+  expected = `
+    LEAKS
+
+    leak 1: number reaches log on line 7, as data
+       9 | let tail = last_four(number);               # number is read, passed to last_four as n
+       6 | mask fn last_four(n) { return n % 10000; }  # returned
+       9 | let tail = last_four(number);               # comes back from last_four, NOT APPROVED, stored in tail
+      10 | info(tail);                                 # passed to info as msg
+       7 | fn info(msg) { log(msg); }                  # written to log
+
+    APPROVED RELEASES
+
+    release 1: last_four on line 9 releases number to db on line 11, receipt on line 12
+       9 | let tail = last_four(number);               # number is read, passed to last_four as n
+       6 | mask fn last_four(n) { return n % 10000; }  # returned
+       9 | let tail = last_four(number);               # comes back from last_four, MASKED, stored in tail
+      11 | db(tail);                                   # written to db
+
+    last_four on line 9 isn't approved to release number to log on line 7.
+    Found 1 leak and 1 approved release.
+    `
+  expect_report(source, 1, expected)
+}
+
+test "a mask that isn't approved gets a remark, even if another prevents the leak" with scenarios {
+  source = `
+    private input email;
+    public output stats;
+    allow email through hash to stats;
+    mask fn domain(e) { return e % 100; }
+    mask fn hash(x) { return x * 31 % 997; }
+    fn main() {
+      let d = domain(email);
+      stats(hash(d));
+    }
+    `
+  expected = `
+    APPROVED RELEASES
+
+    release 1: hash on line 8 releases email to stats on line 8
+       7 | let d = domain(email);                    # email is read, passed to domain as e
+       4 | mask fn domain(e) { return e % 100; }     # returned
+       7 | let d = domain(email);                    # comes back from domain, MASKED, stored in d
+       8 | stats(hash(d));                           # passed to hash as x
+       5 | mask fn hash(x) { return x * 31 % 997; }  # returned
+       8 | stats(hash(d));                           # comes back from hash, MASKED, written to stats
+
+    domain on line 7 isn't approved to release email to stats on line 8.
+    Found no leaks and 1 approved release.
+    `
+  expect_report(source, 0, expected)
+}
+
+test "a mask that isn't approved passes a decision on as any function would" with scenarios {
+  source = `
+    private input age;
+    public output stats;
+    allow age through band to stats;
+    mask fn band(a) { return a / 10; }
+    mask fn adult(a) {
+      let yes = false;
+      if a >= 18 {
+        yes = true;
+      }
+      return yes;
+    }
+    fn main() {
+      stats(band(age), adult(age));
+    }
+    `
+  expected = `
+    LEAKS
+
+    leak 1: age reaches stats on line 13, through a decision
+      13 | stats(band(age), adult(age));  # age is read, passed to adult as a
+       7 | if a >= 18 {                   # tested
+       8 | yes = true;                    # decides whether yes is set
+      10 | return yes;                    # returned
+      13 | stats(band(age), adult(age));  # comes back from adult, NOT APPROVED, written to stats
+
+    APPROVED RELEASES
+
+    release 1: band on line 13 releases age to stats on line 13
+      13 | stats(band(age), adult(age));       # age is read, passed to band as a
+       4 | mask fn band(a) { return a / 10; }  # returned
+      13 | stats(band(age), adult(age));       # comes back from band, MASKED, written to stats
+
+    adult on line 13 isn't approved to release age to stats on line 13.
+    Found 1 leak and 1 approved release.
+    `
+  expect_report(source, 1, expected)
+}

@@ -23,14 +23,13 @@ pub fn write<E>(analysis: Analysis, findings: Findings, source: Str, print: fn(S
 
   if not findings.leaks.is_empty() { print("LEAKS\n") }
   for index, leak in findings.leaks { print(report.leak(index + 1, leak)) }
-  if not findings.releases.is_empty() { print("APPROVED RELEASES\n") }
-  for index, release in findings.releases { print(report.release(index + 1, release)) }
+  releases = findings.releases.filter(release => release.is_approved())
+  if not releases.is_empty() { print("APPROVED RELEASES\n") }
+  for index, release in releases { print(report.release(index + 1, release)) }
   for remark in report.remarks(findings) { print(remark) }
 
   leaks = count(findings.leaks.size, "leak", "leaks")
-  print(
-    "Found {leaks} and {count(findings.releases.size, "approved release", "approved releases")}."
-  )
+  print("Found {leaks} and {count(releases.size, "approved release", "approved releases")}.")
 }
 
 fn count(number: Int, one: Str, many: Str) -> Text {
@@ -50,6 +49,10 @@ fn Report.destination(self, write: NodeId) -> Text {
   node = @analysis.graph.nodes[write]
   :write(output, _) = node.role else panic("it's a write")
   "{output} on line {node.line}"
+}
+
+fn Report.destinations(self, writes: [NodeId]) -> Text {
+  writes.map(write => @destination(write)).join(", ")
 }
 
 fn Report.leak(self, number: Int, leak: Leak) -> Text {
@@ -74,7 +77,7 @@ fn Report.release(self, number: Int, release: Release) -> Text {
   destinations = if release.writes.is_empty() {
     "no public output"
   } else {
-    release.writes.map(write => @destination(write)).join(", ")
+    @destinations(release.writes)
   }
 
   heading = "{@mask_call(release.call)} releases {release.input} to {destinations}"
@@ -92,6 +95,12 @@ fn Report.remarks(self, findings: Findings) -> List<Text> {
   traced = @analysis.graph.functions_run_by(@analysis.names.main)
   for index, function in @analysis.program.functions {
     if not traced.has(index) { unused.push(function.name.text) }
+  }
+
+  for release in findings.releases {
+    if release.unapproved.is_empty() { continue }
+    what = "{release.input} to {@destinations(release.unapproved)}"
+    remarks.push("{@mask_call(release.call)} isn't approved to release {what}.")
   }
 
   if not idle.is_empty() {

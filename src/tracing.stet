@@ -28,9 +28,18 @@ pub data Leak {
 pub data Release {
   input: Text,
   call: NodeId,
-  writes: List<NodeId>,  // The public writes that the input reaches by way of this call.
-  route: Route,  // Through the call to the first of those, or just to the call if there are none.
+
+  // The writes that the input reaches by way of this call, and needs a mask for. They're split by
+  // whether this mask is approved for them.
+  writes: List<NodeId>,
+  unapproved: List<NodeId>,
+
+  // Through the call to the first of `writes`, or just to the call if there are none.
+  route: Route,
 }
+
+// A call that reaches only writes which it isn't approved for gets a remark and nothing more.
+pub fn Release.is_approved(self) -> Bool { not @writes.is_empty() or @unapproved.is_empty() }
 
 pub data Findings { leaks: List<Leak> = [], releases: List<Release> = [] }
 
@@ -186,6 +195,11 @@ fn protected_output(analysis: Analysis, input: Str, node: NodeId) -> Str? {
   if analysis.policy.protects(input, output, visibility) { output } else { none }
 }
 
+fn is_approved(analysis: Analysis, input: Str, call: NodeId, write: NodeId) -> Bool {
+  :write(output, _) = analysis.graph.nodes[write].role else panic("it's a write")
+  analysis.policy.approves(analysis.graph.mask_of(call), input, output)
+}
+
 // Covers the outputs for which the approved masks are just those that this analysis trusts.
 fn Search.leaks(self, analysis: Analysis, input: Str) -> List<Leak> {
   proved require is_finished(analysis, self)
@@ -237,7 +251,7 @@ fn Search.releases(self, analysis: Analysis, input: Str) -> List<Release> {
     release.input == input and is_real_release(analysis, @places.key_at(0), release)
   }
 
-  writes_by_call = @writes_by_call(analysis)
+  writes_by_call = @writes_by_call(analysis, input)
   var releases = List<Release>()
   for call, unsorted in writes_by_call {
     invariant every place, _ in @places {
@@ -246,15 +260,17 @@ fn Search.releases(self, analysis: Analysis, input: Str) -> List<Release> {
       }
     }
 
-    writes = unsorted.sorted_by(write => (analysis.graph.nodes[write].line, write))
+    reached = unsorted.sorted_by(write => (analysis.graph.nodes[write].line, write))
+    writes = reached.filter(write => is_approved(analysis, input, call, write))
+    unapproved = reached.filter(write => not is_approved(analysis, input, call, write))
     route = @route_to(analysis, Place { node: writes.first() else call, flow: :released(call) })
-    releases.push(Release { input, call, writes, route })
+    releases.push(Release { input, call, writes, unapproved, route })
   }
 
   releases
 }
 
-fn Search.writes_by_call(self, analysis: Analysis) -> Map<NodeId, List<NodeId>> {
+fn Search.writes_by_call(self, analysis: Analysis, input: Str) -> Map<NodeId, List<NodeId>> {
   claim every place, _ in @places { is_listed(analysis, result, place) }
   claim lists_only_found(analysis, self, result)
 
@@ -268,7 +284,7 @@ fn Search.writes_by_call(self, analysis: Analysis) -> Map<NodeId, List<NodeId>> 
 
     :released(call) = place.flow else continue
     edit writes = writes_by_call.get_or_insert(call, [])
-    if analysis.graph.nodes[place.node].role is :write(_, :public) { writes.push(place.node) }
+    if protected_output(analysis, input, place.node) is not none { writes.push(place.node) }
   }
 
   writes_by_call

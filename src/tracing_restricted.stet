@@ -28,7 +28,7 @@ fn Search.outputs_at_risk(self, analysis: Analysis, input: Str) -> Set<Text> {
     is_at_risk = match place.flow {
       :copied | :decided => true
       :masked => false  // There's a `released` place beside it for each of its masks.
-      :released(call) => not analysis.policy.approves(analysis.graph.mask_of(call), input, output)
+      :released(call) => not is_approved(analysis, input, call, place.node)
     }
 
     if is_at_risk { outputs.add(output) }
