@@ -470,3 +470,38 @@ test "a mask that isn't approved passes a decision on as any function would" wit
     `
   expect_report(source, 1, expected)
 }
+
+test "a mask can be approved for every output, and an unused allow gets a remark" with scenarios {
+  source = `
+    private input pin;
+    public input to;
+    public output log;
+    private output db;
+    allow pin through pin_ok;
+    allow pin through hash to log;
+    mask fn pin_ok(p) { return p == 1234; }
+    mask fn hash(x) { return x * 31 % 997; }
+    fn allow(through) { db(through); }
+    fn main() {
+      if pin_ok(pin) {
+        allow(to);
+        log("welcome");
+      }
+    }
+    `
+  expected = `
+    APPROVED RELEASES
+
+    release 1: pin_ok on line 11 releases pin to db on line 9, log on line 13
+      11 | if pin_ok(pin) {                         # pin is read, passed to pin_ok as p
+       7 | mask fn pin_ok(p) { return p == 1234; }  # returned
+      11 | if pin_ok(pin) {                         # comes back from pin_ok, MASKED, tested
+      12 | allow(to);                               # decides whether allow is called
+       9 | fn allow(through) { db(through); }       # decides whether db is written
+
+    Never used: the allow on line 6.
+    Never called from main, so not traced: hash.
+    Found no leaks and 1 approved release.
+    `
+  expect_report(source, 0, expected)
+}

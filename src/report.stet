@@ -84,7 +84,7 @@ fn Report.release(self, number: Int, release: Release) -> Text {
   "release {number}: {heading}\n{@chain(@chains.steps(@analysis, release.route))}"
 }
 
-// Accounts for the calls of masks and the functions that a reviewer won't find in any chain.
+// Accounts for the calls of masks, allows and functions that a reviewer won't find in any chain.
 fn Report.remarks(self, findings: Findings) -> List<Text> {
   releasing = Set.of(findings.releases.map(release => release.call))
   var idle = List<Text>(), unused = List<Str>(), remarks = List<Text>()
@@ -101,6 +101,12 @@ fn Report.remarks(self, findings: Findings) -> List<Text> {
     if release.unapproved.is_empty() { continue }
     what = "{release.input} to {@destinations(release.unapproved)}"
     remarks.push("{@mask_call(release.call)} isn't approved to release {what}.")
+  }
+
+  for rule in @analysis.policy.rules {
+    if not rule.grants.any(grant => findings.uses.has(grant)) {
+      remarks.push("Never used: the allow on line {rule.line}.")
+    }
   }
 
   if not idle.is_empty() {

@@ -79,6 +79,53 @@ test "every call of a mask is accounted for" {
   expect report_of(source) == expected
 }
 
+test "an allow is used if one of its inputs gets to one of its outputs, by way of any mask it has" {
+  (allow, is_used) = each<(Str, Bool)>(
+    ("t, s to cache, db", true),
+    ("s to cache", false),
+    ("t to db", false),
+    ("s through m to log, db", true),
+    ("s through m to log", false),
+    ("s through n to db", false),
+    ("s through n", true),
+    ("t through m", false),
+  )
+  source = `
+    private input s, t; public output log; private output db, cache;
+    mask fn m(x) { return x; } mask fn n(x) { return x; }
+    fn main() { db(m(s)); log(n(s)); m(t); return; cache(s); }
+    `
+  closing = printed.report_on("allow s to db;\nallow {allow};\n{source}").closing
+  expect closing.filter(line => line.starts_with("Never used"))
+    == if is_used { [] } else { ["Never used: the allow on line 2."] }
+}
+
+test "the remarks are on masks that aren't approved, then on unused allows, and then the rest" {
+  source = `
+    private input s, t; public output log; private output db, cache;
+    allow t to cache; allow t to cache;
+    allow
+      s through n;
+    mask fn m(x) { return x; } mask fn n(x) { return x; }
+    fn show(x) { db(x); log(x); }
+    fn main() {
+      log(m(t), m(1));
+      show(m(t + s));
+    }
+    `
+  expect printed.report_on(source).closing == [
+    "m on line 8 isn't approved to release t to log on line 8.",
+    "m on line 9 isn't approved to release s to db on line 6, log on line 6.",
+    "m on line 9 isn't approved to release t to db on line 6, log on line 6.",
+    "Never used: the allow on line 2.",
+    "Never used: the allow on line 2.",
+    "Never used: the allow on line 3.",
+    "Masks that release nothing private: m on line 8.",
+    "Never called from main, so not traced: n.",
+    "Found 5 leaks and no approved releases.",
+  ]
+}
+
 test "a function that's called only from code that can never run is named as not traced" {
   source = `
     private input s; public output log;

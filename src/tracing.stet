@@ -6,6 +6,7 @@ import ./analysis { Analysis }
 import ./chains { Chains, Step }
 import ./dependencies { Role }
 import ./flows { Flow, NodeId, Trust }
+import ./policy { Grant }
 import ./summaries { Fact, FactId }
 
 // A path from one of main's entries. Each fact but the last ends at an argument, and the next
@@ -41,7 +42,11 @@ pub data Release {
 // A call that reaches only writes which it isn't approved for gets a remark and nothing more.
 pub fn Release.is_approved(self) -> Bool { not @writes.is_empty() or @unapproved.is_empty() }
 
-pub data Findings { leaks: List<Leak> = [], releases: List<Release> = [] }
+pub data Findings {
+  leaks: List<Leak> = [],
+  releases: List<Release> = [],
+  uses: Set<Grant> = Set(),  // Where each restricted input gets to, at all and by way of each mask.
+}
 
 // The leaks are in the order of their writes, and the releases in the order of their calls.
 pub fn find(analysis: Analysis) -> Findings {
@@ -65,13 +70,12 @@ pub fn find(analysis: Analysis) -> Findings {
 
     :input(input, :private) = graph.slot(entry) else continue
     found = search(analysis, stops, entry)
-    findings.leaks.append(
-      if analysis.policy.restricts(input) {
-        found.restricted_leaks(analysis, input)
-      } else {
-        found.leaks(analysis, input)
-      }
-    )
+    if analysis.policy.restricts(input) {
+      findings.leaks.append(found.restricted_leaks(analysis, input))
+      findings.uses.add_all(found.uses(analysis, input))
+    } else {
+      findings.leaks.append(found.leaks(analysis, input))
+    }
 
     findings.releases.append(found.releases(analysis, input))
   }

@@ -42,3 +42,18 @@ fn spelled_leaks(view: Analysis, start: NodeId, input: Str) -> List<Leak> {
   speller = Chains(view)
   leaks.map(leak => Leak { ..leak, steps: speller.steps(view, leak.route) })
 }
+
+// The grants that the input makes use of, whether or not an allow gives them.
+fn Search.uses(self, analysis: Analysis, input: Str) -> Set<Grant> {
+  var uses = Set<Grant>()
+  for place, _ in @places {
+    :write(output, _) = analysis.graph.nodes[place.node].role else continue
+    uses.add(Grant { input, mask: none, output })
+    :released(call) = place.flow else continue
+    mask = analysis.graph.mask_of(call)
+    uses.add(Grant { input, mask, output })
+    uses.add(Grant { input, mask, output: none })
+  }
+
+  uses
+}
