@@ -16,6 +16,7 @@ pub type Route = List<FactId>
 // A write that a private input reaches with no approved mask on the way, though it needs one.
 pub data Leak {
   input: Text,
+  entry: NodeId,  // Main's entry for the input.
   write: NodeId,
   is_copied: Bool,  // Otherwise every path passes through a condition.
   route: Route,
@@ -60,7 +61,7 @@ pub fn find(analysis: Analysis) -> Findings {
 
   graph = analysis.graph
   stops = stops_by_entry(analysis)
-  var findings = Findings {}
+  var findings = Findings {}, retraces = Retraces()
   entries = graph.signatures[analysis.names.main].entries
   for at, entry in entries {
     invariant every done in entries[..at] { has_all_leaks(analysis, done, findings.leaks) }
@@ -71,7 +72,7 @@ pub fn find(analysis: Analysis) -> Findings {
     :input(input, :private) = graph.slot(entry) else continue
     found = search(analysis, stops, entry)
     if analysis.policy.restricts(input) {
-      findings.leaks.append(found.restricted_leaks(analysis, input))
+      found.plan_retraces(analysis, input, edit retraces)
       findings.uses.add_all(found.uses(analysis, input))
     } else {
       findings.leaks.append(found.leaks(analysis, input))
@@ -80,7 +81,8 @@ pub fn find(analysis: Analysis) -> Findings {
     findings.releases.append(found.releases(analysis, input))
   }
 
-  findings.leaks.sort_by(leak => (graph.nodes[leak.write].line, leak.write))
+  for trust, retrace in retraces { findings.leaks.append(retrace.leaks(analysis, trust)) }
+  findings.leaks.sort_by(leak => (graph.nodes[leak.write].line, leak.write, leak.entry))
   findings.releases.sort_by(release => (graph.nodes[release.call].line, release.call))
   findings
 }
@@ -235,7 +237,8 @@ fn Search.leaks(self, analysis: Analysis, input: Str) -> List<Leak> {
     if not is_copied and @places.has(Place { ..place, flow: :copied }) { continue }
     route = @route_to(analysis, place)
     other_calls = @other_calls(analysis, place.node, route)
-    leaks.push(Leak { input, write: place.node, is_copied, route, other_calls })
+    entry = @places.key_at(0).node
+    leaks.push(Leak { input, entry, write: place.node, is_copied, route, other_calls })
   }
 
   leaks

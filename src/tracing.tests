@@ -119,6 +119,16 @@ test "every path needs an approved mask, wherever on the path it comes" {
   expect leaks_in([`allow s through m to log;`, two_masks, "fn main() \{ {body} }"]) == expected
 }
 
+test "the leaks at one write are in the order of their inputs, restricted or not" {
+  allows = each(
+    `allow s to vault;`,
+    `allow t, s to vault;`,
+    `allow s through m to log; allow t through m;`,
+    `allow s through m to log; allow t to vault;`,
+  )
+  expect leaks_in([allows, two_masks, `fn main() { log(t, s); }`]) == ["s data 3", "t data 3"]
+}
+
 test "a mask in a shared helper is judged for each input and each output" {
   lines = [
     `allow s through m to log; allow t through m to vault; fn hide(x) { return m(x); }`,

@@ -2,22 +2,21 @@
 // for each set of masks that's approved for an output which it may leak to.
 part of tracing
 
-fn Search.restricted_leaks(self, analysis: Analysis, input: Str) -> List<Leak> {
-  proved require is_finished(analysis, self)
+// The inputs to trace again with one set of masks, so that they can share a table.
+data Retrace {
+  starts: Set<NodeId> = Set(),   // Main's entries for them.
+  entries: Set<NodeId> = Set(),  // All the entries that they reach.
+}
 
-  // With the entries in the graph's own order, a chain is the one that it would be if the other
-  // masks were written as plain functions.
-  nodes = Set.of(@places.keys().map(place => place.node)).keys()
-  entries = nodes.filter(node => analysis.graph.nodes[node].role is :entry(_, _)).sorted()
+type Retraces = Map<Trust, Retrace>
 
-  outputs = @outputs_at_risk(analysis, input)
-  var leaks = List<Leak>()
-  for trust in Set.of(outputs.map(output => analysis.policy.trust(input, output))) {
-    view = analysis.trusting(trust, entries)
-    leaks.append(spelled_leaks(view, @places.key_at(0).node, input))
+fn Search.plan_retraces(self, analysis: Analysis, input: Str, edit retraces: Retraces) {
+  nodes = Set.of(@places.keys().map(place => place.node))
+  entries = nodes.filter(node => analysis.graph.nodes[node].role is :entry(_, _))
+  for output in @outputs_at_risk(analysis, input) {
+    edit retrace = retraces.get_or_insert(analysis.policy.trust(input, output), Retrace {})
+    if retrace.starts.add(@places.key_at(0).node) { retrace.entries.add_all(entries) }
   }
-
-  leaks
 }
 
 // The input can only leak where it gets with no mask, or by way of one that isn't approved.
@@ -37,10 +36,20 @@ fn Search.outputs_at_risk(self, analysis: Analysis, input: Str) -> Set<Text> {
   outputs
 }
 
-fn spelled_leaks(view: Analysis, start: NodeId, input: Str) -> List<Leak> {
-  leaks = search(view, stops_by_entry(view), start).leaks(view, input)
+fn Retrace.leaks(self, analysis: Analysis, trust: Trust) -> List<Leak> {
+  // With the entries in the graph's own order, a chain is the one that it would be if the other
+  // masks were written as plain functions.
+  view = analysis.trusting(trust, @entries.keys().sorted())
+  stops = stops_by_entry(view)
   speller = Chains(view)
-  leaks.map(leak => Leak { ..leak, steps: speller.steps(view, leak.route) })
+  var leaks = List<Leak>()
+  for start in @starts {
+    :input(input, _) = view.graph.slot(start) else panic("it's an input's entry")
+    found = search(view, stops, start).leaks(view, input)
+    leaks.append(found.map(leak => Leak { ..leak, steps: speller.steps(view, leak.route) }))
+  }
+
+  leaks
 }
 
 // The grants that the input makes use of, whether or not an allow gives them.
