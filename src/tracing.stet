@@ -2,6 +2,7 @@
 // return have been crossed already, by the summaries, so this search only ever goes into calls.
 part tracing_restricted, tracing_spec, tracing_lemmas
 
+import parallel
 import ./analysis { Analysis }
 import ./chains { Chains, Step }
 import ./dependencies { Role }
@@ -81,7 +82,10 @@ pub fn find(analysis: Analysis) -> Findings {
     findings.releases.append(found.releases(analysis, input))
   }
 
-  for trust, retrace in retraces { findings.leaks.append(retrace.leaks(analysis, trust)) }
+  for leaks in take parallel.map(retraces.keys(), trust => retraces[trust].leaks(analysis, trust)) {
+    findings.leaks.append(leaks)
+  }
+
   findings.leaks.sort_by(leak => (graph.nodes[leak.write].line, leak.write, leak.entry))
   findings.releases.sort_by(release => (graph.nodes[release.call].line, release.call))
   findings

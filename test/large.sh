@@ -87,3 +87,22 @@ halting='fn halt() { while true {} } fn require(ok) { if not ok { halt(); } }'
   repeat 997 ')'
   echo '); } log(1); }'
 } | expect_found 'the deepest call that never returns' '1 leak and no approved releases'
+
+# Twenty inputs may each pass through any of ten masks, on their way to each of ten outputs. Every
+# input and output has its own set of approved masks, and half of those sets have the first mask.
+{
+  repeat 20 'private input r\1;'
+  repeat 10 'private output o\1; mask fn m\1(x) { return x; }'
+  seq 0 199 | awk '{
+    for (mask = 0; mask < 10; mask++) if (int(($1 * 5 + 1) / 2 ^ mask) % 2)
+      print "allow r" int($1 / 10) " through m" mask " to o" $1 % 10 ";"
+  }'
+  echo 'fn main() { let x = 0;'
+  repeat 20 'x = x + r\1;'
+  echo 'x = m0(f(x));'
+  repeat 9 'if p { x = m\2(x); }'
+  repeat 10 'o\1(x);'
+  echo '} fn f(x) {'
+  repeat 10000 'if p { x = x + 1; }'
+  echo 'return x; }'
+} | expect_found 'many sets of approved masks' '100 leaks and 172 approved releases'
