@@ -9,7 +9,8 @@ type Ending = normal | stopped | skipped | left(Int)
 
 type Machine {
   sample: read Sample,
-  masks_give_nothing: Bool,  // Each mask runs as usual, but its result is replaced with 1.
+  watched: List<Text>,  // The outputs that go in the log.
+  muted: List<Int>,     // Each of these masks runs as usual, but its result is replaced with 1.
   shared: Map<Text, Int>,
   log: List<Entry> = [],
   time_left: Int = 150,
@@ -35,7 +36,7 @@ fn Machine.value(edit self, locals: Map<Text, Int>, value: Value) -> Int {
       var inner = Map<Text, Int>()
       for at, name in routine.parameters { inner[name] = @value(locals, call.arguments[at]) }
       ending = @block(edit inner, routine.body)
-      if routine.is_mask and @masks_give_nothing { return 1 }
+      if @muted.has(call.function) { return 1 }
       if ending is :left(returned) { returned } else { 0 }
     }
   }
@@ -60,7 +61,7 @@ fn Machine.line(edit self, edit locals: Map<Text, Int>, line: Line) -> Ending {
     :write(output, arguments) => {
       var values = List<Int>()
       for argument in arguments { values.push(@value(locals, argument)) }
-      if output != samples.private_output { @log.push(Entry { line: line.number, values }) }
+      if @watched.has(output) { @log.push(Entry { line: line.number, values }) }
     }
     :run(call) => _ = @value(locals, call)
     :choose(condition, taken, otherwise) => {
@@ -96,9 +97,9 @@ fn has_exit(lines: [Line]) -> Bool {
 
 data Run { log: List<Entry>, is_complete: Bool }
 
-fn run(sample: Sample, masks_give_nothing: Bool, s: Int, others: Int) -> Run {
+fn run(sample: Sample, watched: [Text], muted: [Int], s: Int, others: Int) -> Run {
   shared = Map<Text, Int>.of_pairs([("s", s), ("t", others), ("p", others), ("g", 0), ("h", 0)])
-  var machine = Machine { sample, masks_give_nothing, shared }, locals = Map<Text, Int>()
+  var machine = Machine { sample, watched, muted, shared }, locals = Map<Text, Int>()
   _ = machine.block(edit locals, sample.routines[0].body) catch halt {
     return Run { log: machine.log, is_complete: halt == :stuck }
   }
@@ -118,8 +119,7 @@ fn look_different(first: Run, second: Run, reported: [Int]) -> Bool {
 }
 
 // Returns whether the secret did change the log.
-fn check_runs(seed: u64) -> Bool {
-  sample = samples.generate(seed, may_recurse: true)
+fn check_runs(sample: Sample, watched: [Text], masks: [Int]) -> Bool {
   checked = analyze(sample.source)
   findings = tracing.find(checked)
   nodes = checked.graph.nodes
@@ -131,10 +131,11 @@ fn check_runs(seed: u64) -> Bool {
   var did_change = false
   for masks_give_nothing in [true, false] {
     reported = if masks_give_nothing { leaks } else { leaks + releases }
+    muted: [Int] = if masks_give_nothing { masks } else { [] }
     for others in 0..3 {
-      first = run(sample, masks_give_nothing, 0, others)
+      first = run(sample, watched, muted, 0, others)
       for s in 1..3 {
-        second = run(sample, masks_give_nothing, s, others)
+        second = run(sample, watched, muted, s, others)
         if look_different(first, second, reported) { panic("unreported, in:\n{sample.source}") }
         if look_different(first, second, []) { did_change = true }
       }
@@ -144,13 +145,38 @@ fn check_runs(seed: u64) -> Bool {
   did_change
 }
 
+fn check_public_outputs(seed: u64) -> Bool {
+  sample = samples.generate(seed, may_recurse: true)
+  check_runs(sample, ["log", "metrics"], sample.approved("s", "log"))
+}
+
 test "whatever a secret changes in the log is a reported leak or release" (seed: u64) {
-  _ = check_runs(seed)
+  _ = check_public_outputs(seed)
 }
 
 test "the same, for a fixed series of programs, in many of which the secret shows" {
   set_time_limit(120s)
   var shown = 0
-  for seed in 0..1500 { shown += Int(check_runs(u64(seed))) }
+  for seed in 0..1500 { shown += Int(check_public_outputs(u64(seed))) }
   expect shown > 300
+}
+
+// Each output is watched by itself, since it has its own masks. Returns how many the secret
+// changed.
+fn check_each_output(seed: u64) -> Int {
+  sample = samples.generate_with_allows(seed, may_recurse: true)
+  samples.all_outputs.count(output => {
+    not sample.is_open("s", output) and check_runs(sample, [output], sample.approved("s", output))
+  })
+}
+
+test "whatever a secret changes in a way that no allow permits is a reported leak" (seed: u64) {
+  _ = check_each_output(seed)
+}
+
+test "the same, for a fixed series of programs with allows" {
+  set_time_limit(120s)
+  var shown = 0
+  for seed in 0..1000 { shown += check_each_output(u64(seed)) }
+  expect shown > 200
 }

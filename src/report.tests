@@ -237,6 +237,57 @@ test "the same, for a fixed series of programs" {
   for seed in 0..600 { check_moved_loops(u64(seed)) }
 }
 
+// Leaves out each NOT APPROVED step, and checks that one follows just where a mask's result is
+// back.
+fn as_if_unmasked(sample: samples.Sample, leak: printed.Finding) -> printed.Finding {
+  for at, step in leak.steps[1..] {
+    before = leak.steps[at]
+    is_back = sample.masks().any(mask => before.note == "comes back from {mask}")
+    may_be_back = sample.masks().any(mask => before.note.starts_with("goes through {mask} "))
+    is_marked = step == printed.Step { line: before.line, note: "NOT APPROVED" }
+    expect is_marked == is_back or may_be_back
+  }
+
+  printed.Finding { ..leak, steps: leak.steps.filter(step => step.note != "NOT APPROVED") }
+}
+
+// Returns how many leaks go through a mask.
+fn check_ordinary_masks(seed: u64) -> Int {
+  sample = samples.generate_with_allows(seed, may_recurse: true)
+  leaks = printed.report_on(sample.source).leaks
+  for input in samples.secrets {
+    for output in samples.all_outputs {
+      opening = "{input} reaches {output} "
+      found = leaks.filter(leak => leak.heading.starts_with(opening))
+      plain = printed.report_on(sample.with_only(sample.approved(input, output)).source).leaks
+      expect found.map(leak => as_if_unmasked(sample, leak)) == plain.filter(
+        leak => leak.heading.starts_with(opening) and not sample.is_open(input, output)
+      )
+    }
+  }
+
+  // No leak is hidden, though one that was through a decision may now be as data.
+  places = leaks.map(leak => leak.heading.cut(',').0)
+  for leak in printed.report_on(samples.generate(seed, may_recurse: true).source).leaks {
+    expect places.has(leak.heading.cut(',').0)
+  }
+
+  leaks.count(leak => leak.steps.any(step => step.note == "NOT APPROVED"))
+}
+
+test "leaks are as if the masks that aren't approved were functions, and allows hide none" (
+  seed: u64,
+) {
+  _ = check_ordinary_masks(seed)
+}
+
+test "the same, for a fixed series of programs, in which plenty goes through such masks" {
+  set_time_limit(120s)
+  var total = 0
+  for seed in 0..400 { total += check_ordinary_masks(u64(seed)) }
+  expect total > 100
+}
+
 expect report_of(`fn main() {}`) == "Found no leaks and no approved releases."
 
 test "a quoted line is safe to show, and short" {

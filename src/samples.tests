@@ -36,15 +36,18 @@ pub data Routine {
   text: Text = "",  // The source of the body.
 }
 
+pub data Allow { line: Int, inputs: List<Text>, mask: Int?, outputs: List<Text> }
+
 // The first routine is main. The others are f1, f2 and so on.
-pub data Sample { source: Text, routines: List<Routine> }
+pub data Sample { source: Text, routines: List<Routine>, allows: List<Allow> = [] }
 
 pub const secrets: List<Text> = ["s", "t"]
 pub const inputs: List<Text> = secrets + ["p"]
 pub const globals: List<Text> = ["g", "h"]
 pub const private_output = "vault"
 pub const giving_up = `while true {}`
-const outputs: List<Text> = ["log", "log", "metrics", private_output]
+pub const all_outputs: List<Text> = ["log", "metrics", private_output]
+const outputs: List<Text> = ["log"] + all_outputs
 const parameters: List<Text> = ["a", "b", "c"]
 const routine_count = 4
 
@@ -75,6 +78,76 @@ pub fn generate(seed: u64, may_recurse: Bool) -> Sample {
 
   for index in 0..routine_count { writer.define(index) }
   Sample { source: writer.lines.join("\n"), routines: writer.routines }
+}
+
+// The same program as `generate` draws, with a few allows at its end.
+pub fn generate_with_allows(seed: u64, may_recurse: Bool) -> Sample {
+  var sample = generate(seed, may_recurse), rng = random.new(~seed)
+  masks = sample.routines_where(routine => sample.routines[routine].is_mask)
+  for _ in 0..rng.between(1, 4) {
+    var allow = Allow {
+      line: sample.source.count("\n") + 2,
+      inputs: some_of(edit rng, secrets),
+      mask: if rng.below(5) == 0 { none } else { rng.choice(masks) },
+      outputs: [private_output],
+    }
+
+    sample.source.add("\nallow {allow.inputs.join(", ")}")
+    if allow.mask is some(mask) {
+      sample.source.add(" through {name_of(mask)}")
+      allow.outputs = if rng.below(4) == 0 { [] } else { some_of(edit rng, all_outputs) }
+    }
+
+    if not allow.outputs.is_empty() { sample.source.add(" to {allow.outputs.join(", ")}") }
+    sample.source.add(";")
+    sample.allows.push(allow)
+  }
+
+  sample
+}
+
+fn some_of(edit rng: random.Rng, names: [Text]) -> List<Text> {
+  List.filled_by(rng.between(1, 2), _ => names[rng.below(names.size)])
+}
+
+fn Sample.routines_where(self, is_wanted: fn(Int) -> Bool) -> List<Int> {
+  List.filled_by(@routines.size, at => Int(at)).filter(is_wanted)
+}
+
+pub fn Allow.covers(self, input: Str, output: Str) -> Bool {
+  @inputs.has(input) and (@outputs.is_empty() or @outputs.has(output))
+}
+
+pub fn Sample.restricts(self, input: Str) -> Bool { @allows.any(allow => allow.inputs.has(input)) }
+
+// Whether the input may reach the output in any way.
+pub fn Sample.is_open(self, input: Str, output: Str) -> Bool {
+  if not @restricts(input) { return output == private_output }
+  @allows.any(allow => allow.mask is none and allow.covers(input, output))
+}
+
+// The routines that are masks as far as this input and output go.
+pub fn Sample.approved(self, input: Str, output: Str) -> List<Int> {
+  @routines_where(routine => {
+    if not @restricts(input) { return @routines[routine].is_mask }
+    @allows.any(allow => allow.mask == routine and allow.covers(input, output))
+  })
+}
+
+// The same code with no allows, in which only these routines are masks, and every output is public.
+pub fn Sample.with_only(self, masks: [Int]) -> Sample {
+  code = @source.cut_text("\nallow ").0
+  var plain = Sample {
+    source: code.replace("private output", "public output"),
+    routines: @routines,
+  }
+
+  for routine in @routines_where(routine => not masks.has(routine)) {
+    plain.routines[routine].is_mask = false
+    plain.source = plain.source.replace("mask fn {name_of(routine)}(", "fn {name_of(routine)}(")
+  }
+
+  plain
 }
 
 pub fn name_of(routine: Int) -> Text {
