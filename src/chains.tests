@@ -172,7 +172,12 @@ fn check_chains(seed: u64, may_recurse: Bool) -> Int {
     expect ends_at_write(leak.steps, output, printed.numbers_in(leak.heading)[0])
   }
 
-  for release in report.releases {
+  check_releases(sample, paths, report.releases)
+  (report.leaks + report.releases).sum(finding => finding.steps.size)
+}
+
+fn check_releases(sample: samples.Sample, paths: Trails, releases: [printed.Finding]) {
+  for release in releases {
     steps = release.steps
     if not replay.is_real(paths, steps, :masked) {
       panic("{release} isn't real, in:\n{sample.source}")
@@ -189,8 +194,11 @@ fn check_chains(seed: u64, may_recurse: Bool) -> Int {
       steps.last() == masking
     }
   }
+}
 
-  (report.leaks + report.releases).sum(finding => finding.steps.size)
+test "with allows, a release's chain leads to the first write that it names" (seed: u64) {
+  sample = samples.generate_with_allows(seed, may_recurse: true)
+  check_releases(sample, Trails(sample), printed.report_on(sample.source).releases)
 }
 
 test "every printed chain is a path in the plain model" (seed: u64, may_recurse: Bool) {

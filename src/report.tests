@@ -301,13 +301,12 @@ fn remarked(shown: printed.Report, opening: Str) -> List<Text> {
   remark[opening.size..].trim_suffix(".").split_text(", ").map(item => "{item}").sorted()
 }
 
-data Tally { findings: Int = 0, other_calls: Int = 0 }
+data Tally { findings: Int = 0, other_calls: Int = 0, unapproved: Int = 0, unused: Int = 0 }
 
-fn compare_with_model(seed: u64, may_recurse: Bool, edit tally: Tally) {
-  sample = samples.generate(seed, may_recurse)
+fn compare_with_model(sample: samples.Sample, edit tally: Tally) {
   paths = Trails(sample)
   shown = printed.report_on(sample.source)
-  leaks = should.leaks(paths)
+  leaks = should.leaks(sample, paths)
   sample.expect_same(shown.leaks.map(leak => leak.heading), leaks.map(leak => leak.heading))
   for index, leak in shown.leaks {
     others = leaks[index].calls.difference(Set.of(leak.open_calls())).keys().sorted()
@@ -315,10 +314,18 @@ fn compare_with_model(seed: u64, may_recurse: Bool, edit tally: Tally) {
     tally.other_calls += others.size
   }
 
-  releases = should.releases(paths)
+  releases = should.releases(sample, paths)
   headings = shown.releases.map(release => release.heading)
-  sample.expect_same(headings.sorted(), releases.map(release => release.heading).sorted())
+  sample.expect_same(headings.sorted(), releases.filter_map(release => release.heading).sorted())
   expect headings.map(heading => printed.numbers_in(heading)[0]).is_sorted()
+
+  unapproved = shown.closing.filter(line => line.contains(" isn't approved "))
+  sample.expect_same(unapproved.sorted(), releases.filter_map(release => release.remark).sorted())
+  expect unapproved.map(remark => printed.numbers_in(remark)[0]).is_sorted()
+  never_used = shown.closing.filter(line => line.starts_with("Never used"))
+  sample.expect_same(never_used, should.unused_allows(sample, paths))
+  tally.unapproved += unapproved.size
+  tally.unused += never_used.size
 
   idle = remarked(shown, "Masks that release nothing private: ")
   sample.expect_same(idle, should.idle_masks(paths, releases).sorted())
@@ -329,13 +336,31 @@ fn compare_with_model(seed: u64, may_recurse: Bool, edit tally: Tally) {
 
 test "the report says exactly what the plain model finds" (seed: u64, may_recurse: Bool) {
   var tally = Tally {}
-  compare_with_model(seed, may_recurse, edit tally)
+  compare_with_model(samples.generate(seed, may_recurse), edit tally)
 }
 
 test "the same, for a fixed series of programs, which have plenty to find" {
   set_time_limit(5m)
   may_recurse = each(false, true)
   var tally = Tally {}
-  for seed in 0..400 { compare_with_model(u64(seed), may_recurse, edit tally) }
+  for seed in 0..400 {
+    compare_with_model(samples.generate(u64(seed), may_recurse), edit tally)
+  }
+
   expect tally.findings > 2000 and tally.other_calls > 500
+}
+
+test "so it does for a program with allows" (seed: u64, may_recurse: Bool) {
+  var tally = Tally {}
+  compare_with_model(samples.generate_with_allows(seed, may_recurse), edit tally)
+}
+
+test "the same, for a fixed series of programs with allows, which get plenty of remarks" {
+  set_time_limit(5m)
+  var tally = Tally {}
+  for seed in 0..300 {
+    compare_with_model(samples.generate_with_allows(u64(seed), seed % 2 == 0), edit tally)
+  }
+
+  expect tally.unapproved > 100 and tally.unused > 100
 }
