@@ -38,13 +38,19 @@ pub fn analyze(source: Str) -> Analysis {
 
 // Its table trusts every mask, and covers every entry of every function.
 pub spec fn Analysis.is_whole(self) -> Bool {
-  @summaries.trust == :every_mask and every id in 0..@graph.nodes.size {
-    if @graph.nodes[id].role is :entry(_, _) { summaries.has_entry(@summaries.facts, id) }
-  }
+  @summaries.trust == :every_mask and every node: NodeId { @summaries.covers(@graph.value, node) }
+}
+
+// The two differ in nothing that matters but their tables.
+pub spec fn Analysis.is_view_of(self, other: Analysis) -> Bool {
+  identical(@graph.value, other.graph.value) and identical(@policy.value, other.policy.value)
 }
 
 // The same program from these entries on, with other masks to clear its values.
 pub fn Analysis.trusting(self, trust: Trust, starts: [NodeId]) -> Analysis {
+  claim result.is_view_of(self) and result.summaries.trust == trust
+  claim every entry in starts { result.summaries.covers(@graph.value, entry) }
+
   Analysis {
     program: @program,
     names: @names,

@@ -16,6 +16,18 @@ pub type Policy {
   inputs: Set<Text>,  // Those that any grant names, and likewise the masks.
   masks: Set<Size>,
 }
+  // The sets are only a quick way to ask the rules.
+  claim every grant: Grant { @grants.has(grant) == gives(@rules, grant) }
+  claim every input: Text {
+    @inputs.has(input) == any grant in @grants { grant.input == input }
+  }
+  claim every grant in @grants {
+    if grant.mask is some(mask) { @masks.has(mask) }
+  }
+
+spec fn gives(rules: [Rule], grant: Grant) -> Bool {
+  any rule in rules { rule.grants.has(grant) }
+}
 
 pub fn resolve(program: Program, names: Names) -> Policy {
   rules = program.allows.map(allow => rule_of(program, names, allow))
@@ -28,15 +40,31 @@ pub fn resolve(program: Program, names: Names) -> Policy {
   }
 }
 
-pub fn Policy.restricts(self, input: Str) -> Bool { @inputs.has(input) }
+pub fn Policy.restricts(self, input: Str) -> Bool {
+  claim result == any rule in @rules {
+    any grant in rule.grants { grant.input == input }
+  }
+
+  @inputs.has(input)
+}
 
 // Whether the input needs a mask on its way to this output.
 pub fn Policy.protects(self, input: Str, output: Str, visibility: Visibility) -> Bool {
+  claim if visibility == :public { result }
+  claim if visibility == :private {
+    result == (@restricts(input) and not gives(@rules, Grant { input, mask: none, output }))
+  }
+
   visibility == :public
     or (@restricts(input) and not @grants.has(Grant { input, mask: none, output }))
 }
 
 pub fn Policy.approves(self, mask: Size, input: Str, output: Str) -> Bool {
+  claim result
+    == (not @restricts(input)
+      or gives(@rules, Grant { input, mask, output })
+      or gives(@rules, Grant { input, mask, output: none }))
+
   not @restricts(input)
     or @grants.has(Grant { input, mask, output })
     or @grants.has(Grant { input, mask, output: none })
@@ -44,6 +72,11 @@ pub fn Policy.approves(self, mask: Size, input: Str, output: Str) -> Bool {
 
 // The masks that are approved for this input and output.
 pub fn Policy.trust(self, input: Str, output: Str) -> Trust {
+  claim (result == :every_mask) == not @restricts(input)
+  claim if result is :only(masks) {
+    every mask: Size { masks.has(mask) == @approves(mask, input, output) }
+  }
+
   if not @restricts(input) { return :every_mask }
   :only(@masks.keys().filter(mask => @approves(mask, input, output)))
 }

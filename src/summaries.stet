@@ -1,7 +1,7 @@
 // Works out what depends on each entry of each function, by the tabulation algorithm of Reps,
 // Horwitz and Sagiv. A callee is never searched again for a caller: the facts about its exits are
 // its summary, and each call applies them to its own arguments. That covers recursion too.
-part summaries_spec
+part summaries_spec, summaries_lemmas
 
 import ./dependencies { Edge, Graph, Role }
 import ./flows { Flow, NodeId, Trust }

@@ -53,7 +53,7 @@ spec fn across(graph: Graph, outer: Fact, inner: Fact) -> Fact {
 }
 
 // The entry depends on itself, which is where every path from it starts.
-pub spec fn has_entry(facts: [Fact], entry: NodeId) -> Bool {
+spec fn has_entry(facts: [Fact], entry: NodeId) -> Bool {
   facts.has(Fact { entry, node: entry, flow: :copied })
 }
 
@@ -124,7 +124,12 @@ spec fn lists_exits(graph: Graph, facts: [Fact], count: Int, index: Index) -> Bo
   }
 }
 
-// All that `summarize` claims.
+// If the node is an entry, the table has the paths from it.
+pub spec fn Summaries.covers(self, graph: Graph, node: NodeId) -> Bool {
+  if graph.nodes.get(node)?.role is some(:entry(_, _)) { has_entry(@facts, node) }
+}
+
+// All that `summarize` claims, apart from where it starts.
 pub spec fn Summaries.is_table_of(self, graph: Graph) -> Bool {
   opaque
 

@@ -1,6 +1,6 @@
 // Follows each private input from main down into the functions that it's passed to. Calls that
 // return have been crossed already, by the summaries, so this search only ever goes into calls.
-part tracing_restricted, tracing_spec, tracing_lemmas
+part tracing_restricted, tracing_spec, tracing_lemmas, tracing_view_lemmas
 
 import parallel
 import ./analysis { Analysis }
@@ -52,9 +52,22 @@ pub data Findings {
 
 // The leaks are in the order of their writes, and the releases in the order of their calls.
 pub fn find(analysis: Analysis) -> Findings {
+  proved require analysis.is_whole()
+
   // No private input is skipped, and nothing that a route from one reaches is left out.
   claim every entry in main_entries(analysis) { has_all_leaks(analysis, entry, result.leaks) }
   claim every entry in main_entries(analysis) { has_all_releases(analysis, entry, result.releases) }
+
+  // The first claim holds whatever the allows say, so they hide nothing. And nothing gets past
+  // them.
+  claim every entry in main_entries(analysis) {
+    every trust: Trust { has_leaks_past(analysis, trust, entry, result.leaks) }
+  }
+
+  claim every grant: Grant {
+    result.uses.has(grant)
+      == any entry in main_entries(analysis) { makes_use_of(analysis, entry, grant) }
+  }
 
   // Nothing is invented: each finding has a route from the private input that it names.
   claim every leak in result.leaks { is_private_leak(analysis, leak) }
@@ -65,7 +78,17 @@ pub fn find(analysis: Analysis) -> Findings {
   var findings = Findings {}, retraces = Retraces()
   entries = graph.signatures[analysis.names.main].entries
   for at, entry in entries {
-    invariant every done in entries[..at] { has_all_leaks(analysis, done, findings.leaks) }
+    invariant every done in entries[..at] { is_seen_to(analysis, done, findings.leaks, retraces) }
+    invariant every trust: Trust {
+      every start: NodeId {
+        if is_planned(retraces, trust, start) { is_private_entry(analysis, start) }
+      }
+    }
+
+    invariant every grant: Grant {
+      findings.uses.has(grant) == any done in entries[..at] { makes_use_of(analysis, done, grant) }
+    }
+
     invariant every done in entries[..at] { has_all_releases(analysis, done, findings.releases) }
     invariant every leak in findings.leaks { is_private_leak(analysis, leak) }
     invariant every release in findings.releases { is_private_release(analysis, release) }
@@ -76,18 +99,31 @@ pub fn find(analysis: Analysis) -> Findings {
       found.plan_retraces(analysis, input, edit retraces)
       findings.uses.add_all(found.uses(analysis, input))
     } else {
-      findings.leaks.append(found.leaks(analysis, input))
+      own = found.leaks(analysis, input)
+      proof table_has_leaks(analysis, analysis, found, entry, own)
+      findings.leaks.append(own)
     }
 
     findings.releases.append(found.releases(analysis, input))
   }
 
-  for leaks in take parallel.map(retraces.keys(), trust => retraces[trust].leaks(analysis, trust)) {
-    findings.leaks.append(leaks)
+  findings.leaks.append(retraced_leaks(analysis, retraces))
+  prove every entry in entries {
+    every trust: Trust { has_leaks_past(analysis, trust, entry, findings.leaks) }
   }
 
+  spec unsorted = findings.leaks
   findings.leaks.sort_by(leak => (graph.nodes[leak.write].line, leak.write, leak.entry))
   findings.releases.sort_by(release => (graph.nodes[release.call].line, release.call))
+  prove every leak in unsorted { findings.leaks.has(leak) }
+  prove every entry in entries {
+    every trust: Trust { has_leaks_past(analysis, trust, entry, findings.leaks) }
+  }
+
+  prove every entry in entries { has_all_leaks(analysis, entry, findings.leaks) } by {
+    allows_hide_nothing(analysis, entry, findings.leaks)
+  }
+
   findings
 }
 
@@ -206,6 +242,8 @@ fn protected_output(analysis: Analysis, input: Str, node: NodeId) -> Str? {
 }
 
 fn is_approved(analysis: Analysis, input: Str, call: NodeId, write: NodeId) -> Bool {
+  claim result == may_release(analysis, input, call, write)
+
   :write(output, _) = analysis.graph.nodes[write].role else panic("it's a write")
   analysis.policy.approves(analysis.graph.mask_of(call), input, output)
 }
@@ -214,19 +252,22 @@ fn is_approved(analysis: Analysis, input: Str, call: NodeId, write: NodeId) -> B
 fn Search.leaks(self, analysis: Analysis, input: Str) -> List<Leak> {
   proved require is_finished(analysis, self)
 
-  // A public write is a leak if and only if the search reached it with no mask on the way.
+  // Such a write is a leak if and only if the search reached it with no mask on the way.
   claim every place, _ in @places {
-    if is_exposed_write(analysis, place) { result.any(leak => reports(leak, input, place)) }
+    if is_leak_here(analysis, input, place) { result.any(leak => reports(leak, input, place)) }
   }
 
   claim every leak in result {
-    leak.input == input and is_real_leak(analysis, @places.key_at(0), leak)
+    leak.input == input
+      and leak.entry == @places.key_at(0).node
+      and leak.steps is none
+      and is_real_leak(analysis, @places.key_at(0), leak)
   }
 
   var leaks = List<Leak>()
   for place, _ in @places {
     invariant every done, _ in @places {
-      if not _rest.has(done) and is_exposed_write(analysis, done) {
+      if not _rest.has(done) and is_leak_here(analysis, input, done) {
         leaks.any(leak => reports(leak, input, done))
           or (done.flow == :decided and _rest.has(Place { ..done, flow: :copied }))
       }
@@ -251,7 +292,7 @@ fn Search.leaks(self, analysis: Analysis, input: Str) -> List<Leak> {
 fn Search.releases(self, analysis: Analysis, input: Str) -> List<Release> {
   proved require is_finished(analysis, self)
 
-  // Each mask that the input passes is listed, with just the public writes that its result reaches.
+  // Each mask that the input passes is listed, with just the protected writes that it leads to.
   claim every place, _ in @places {
     if place.flow is :released(_) {
       result.any(release => inventories(analysis, release, input, place))
@@ -264,34 +305,53 @@ fn Search.releases(self, analysis: Analysis, input: Str) -> List<Release> {
 
   writes_by_call = @writes_by_call(analysis, input)
   var releases = List<Release>()
-  for call, unsorted in writes_by_call {
+  for call, writes in writes_by_call {
     invariant every place, _ in @places {
       if place.flow is :released(done) and not _rest.has(done) {
         releases.any(release => inventories(analysis, release, input, place))
       }
     }
 
-    reached = unsorted.sorted_by(write => (analysis.graph.nodes[write].line, write))
-    writes = reached.filter(write => is_approved(analysis, input, call, write))
-    unapproved = reached.filter(write => not is_approved(analysis, input, call, write))
-    route = @route_to(analysis, Place { node: writes.first() else call, flow: :released(call) })
-    releases.push(Release { input, call, writes, unapproved, route })
+    releases.push(@release(analysis, input, call, writes))
   }
 
   releases
 }
 
+fn Search.release(
+  self,
+  analysis: Analysis,
+  input: Str,
+  call: NodeId,
+  reached: [NodeId],
+) -> Release {
+  proved require is_finished(analysis, self)
+  proved require every node in reached {
+    is_protected(analysis, input, node) and @places.has(Place { node, flow: :released(call) })
+  }
+
+  claim result.input == input and result.call == call
+  claim every node in reached { result.writes.has(node) or result.unapproved.has(node) }
+  claim is_real_release(analysis, @places.key_at(0), result)
+
+  in_order = reached.sorted_by(write => (analysis.graph.nodes[write].line, write))
+  writes = in_order.filter(write => is_approved(analysis, input, call, write))
+  unapproved = in_order.filter(write => not is_approved(analysis, input, call, write))
+  route = @route_to(analysis, Place { node: writes.first() else call, flow: :released(call) })
+  Release { input, call, writes, unapproved, route }
+}
+
 fn Search.writes_by_call(self, analysis: Analysis, input: Str) -> Map<NodeId, List<NodeId>> {
-  claim every place, _ in @places { is_listed(analysis, result, place) }
-  claim lists_only_found(analysis, self, result)
+  claim every place, _ in @places { is_listed(analysis, input, result, place) }
+  claim lists_only_found(analysis, input, self, result)
 
   var writes_by_call = Map<NodeId, List<NodeId>>()
   for place, _ in @places {
     invariant every done, _ in @places {
-      _rest.has(done) or is_listed(analysis, writes_by_call, done)
+      _rest.has(done) or is_listed(analysis, input, writes_by_call, done)
     }
 
-    invariant lists_only_found(analysis, self, writes_by_call)
+    invariant lists_only_found(analysis, input, self, writes_by_call)
 
     :released(call) = place.flow else continue
     edit writes = writes_by_call.get_or_insert(call, [])

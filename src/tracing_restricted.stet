@@ -11,42 +11,113 @@ data Retrace {
 type Retraces = Map<Trust, Retrace>
 
 fn Search.plan_retraces(self, analysis: Analysis, input: Str, edit retraces: Retraces) {
+  proved require analysis.is_whole() and is_finished(analysis, self)
+  proved require @places.key_at(0).flow == :copied
+  spec start = @places.key_at(0).node
+
+  // No set of masks is left out if the input can get past it.
+  claim every trust: Trust {
+    every place: Place {
+      if leaks_past(analysis, trust, start, input, place) { is_planned(retraces, trust, start) }
+    }
+  }
+
+  claim only_adds(retraces, old retraces, start)
+
   nodes = Set.of(@places.keys().map(place => place.node))
   entries = nodes.filter(node => analysis.graph.nodes[node].role is :entry(_, _))
-  for output in @outputs_at_risk(analysis, input) {
+  outputs = @outputs_at_risk(analysis, input)
+  for output in outputs {
+    invariant only_adds(retraces, old retraces, start)
+    invariant every done in outputs {
+      _rest.has(done) or is_planned(retraces, analysis.policy.trust(input, done), start)
+    }
+
     edit retrace = retraces.get_or_insert(analysis.policy.trust(input, output), Retrace {})
     if retrace.starts.add(@places.key_at(0).node) { retrace.entries.add_all(entries) }
+  }
+
+  prove every trust: Trust {
+    every place: Place {
+      if leaks_past(analysis, trust, start, input, place) { is_planned(retraces, trust, start) }
+    }
+  } by {
+    leak_is_at_risk(analysis, trust, start, input, place)
   }
 }
 
 // The input can only leak where it gets with no mask, or by way of one that isn't approved.
 fn Search.outputs_at_risk(self, analysis: Analysis, input: Str) -> Set<Text> {
+  claim every place, _ in @places {
+    if is_at_risk(analysis, input, place) and role_at(analysis, place.node) is :write(output, _) {
+      result.has(output)
+    }
+  }
+
   var outputs = Set<Text>()
   for place, _ in @places {
     output = protected_output(analysis, input, place.node) else continue
-    is_at_risk = match place.flow {
+    may_leak = match place.flow {
       :copied | :decided => true
       :masked => false  // There's a `released` place beside it for each of its masks.
       :released(call) => not is_approved(analysis, input, call, place.node)
     }
 
-    if is_at_risk { outputs.add(output) }
+    if may_leak { outputs.add(output) }
   }
 
   outputs
 }
 
+fn retraced_leaks(analysis: Analysis, retraces: Retraces) -> List<Leak> {
+  proved require every _, retrace in retraces {
+    every start in retrace.starts { is_private_entry(analysis, start) }
+  }
+
+  claim every trust, retrace in retraces {
+    every start in retrace.starts { has_leaks_past(analysis, trust, start, result) }
+  }
+
+  claim every leak in result { is_private_leak(analysis, leak) }
+
+  trusts = retraces.keys()
+  var leaks = List<Leak>()
+  for at, found in parallel.map(trusts, trust => retraces[trust].leaks(analysis, trust)) {
+    invariant every trust in trusts[..at] {
+      every start in retraces[trust].starts { has_leaks_past(analysis, trust, start, leaks) }
+    }
+
+    invariant every leak in leaks { is_private_leak(analysis, leak) }
+
+    leaks.extend(found)
+  }
+
+  leaks
+}
+
 fn Retrace.leaks(self, analysis: Analysis, trust: Trust) -> List<Leak> {
+  proved require every start in @starts { is_private_entry(analysis, start) }
+  claim every start in @starts { has_leaks_past(analysis, trust, start, result) }
+  claim every leak in result { is_private_leak(analysis, leak) }
+
   // With the entries in the graph's own order, a chain is the one that it would be if the other
   // masks were written as plain functions.
-  view = analysis.trusting(trust, @entries.keys().sorted())
+  view = analysis.trusting(trust, @entries.union(@starts).keys().sorted())
   stops = stops_by_entry(view)
   speller = Chains(view)
   var leaks = List<Leak>()
   for start in @starts {
+    invariant every done in @starts {
+      _rest.has(done) or has_leaks_past(analysis, trust, done, leaks)
+    }
+
+    invariant every leak in leaks { is_private_leak(analysis, leak) }
+
     :input(input, _) = view.graph.slot(start) else panic("it's an input's entry")
-    found = search(view, stops, start).leaks(view, input)
-    leaks.append(found.map(leak => Leak { ..leak, steps: speller.steps(view, leak.route) }))
+    found = search(view, stops, start)
+    own = found.leaks(view, input)
+    proof table_has_leaks(analysis, view, found, start, own)
+    leaks.append(own.map(leak => Leak { ..leak, steps: speller.steps(view, leak.route) }))
   }
 
   leaks
@@ -54,8 +125,18 @@ fn Retrace.leaks(self, analysis: Analysis, trust: Trust) -> List<Leak> {
 
 // The grants that the input makes use of, whether or not an allow gives them.
 fn Search.uses(self, analysis: Analysis, input: Str) -> Set<Grant> {
+  claim every grant: Grant {
+    result.has(grant) == any place, _ in @places { is_use_of(analysis, input, place, grant) }
+  }
+
   var uses = Set<Grant>()
   for place, _ in @places {
+    invariant every grant: Grant {
+      uses.has(grant) == any done, _ in @places {
+        not _rest.has(done) and is_use_of(analysis, input, done, grant)
+      }
+    }
+
     :write(output, _) = analysis.graph.nodes[place.node].role else continue
     uses.add(Grant { input, mask: none, output })
     :released(call) = place.flow else continue

@@ -106,6 +106,60 @@ spec fn is_exposed_write(analysis: Analysis, place: Place) -> Bool {
   place.flow is :copied | :decided and is_public_write(analysis, place.node)
 }
 
+// A write that the input needs a mask on its way to.
+spec fn is_protected(analysis: Analysis, input: Str, node: NodeId) -> Bool {
+  role_at(analysis, node) is :write(output, visibility)
+    and analysis.policy.protects(input, output, visibility)
+}
+
+// Such a write, for which the approved masks are just those in `trust`.
+spec fn is_cleared_by(analysis: Analysis, input: Str, node: NodeId, trust: Trust) -> Bool {
+  is_protected(analysis, input, node)
+    and role_at(analysis, node) is :write(output, _)
+    and analysis.policy.trust(input, output) == trust
+}
+
+// Whether the mask that's called there is approved for this input and the write's output.
+spec fn may_release(analysis: Analysis, input: Str, call: NodeId, write: NodeId) -> Bool {
+  role_at(analysis, call) is :release(mask)
+    and role_at(analysis, write) is :write(output, _)
+    and analysis.policy.approves(mask, input, output)
+}
+
+// The place is a leak by this analysis's own table, which trusts the right masks for it.
+spec fn is_leak_here(analysis: Analysis, input: Str, place: Place) -> Bool {
+  place.flow is :copied | :decided
+    and is_cleared_by(analysis, input, place.node, analysis.summaries.trust)
+}
+
+// The input gets to this write with no mask on the way that `trust` has, and it has just the masks
+// that are approved. Any table of the graph can show that, if it trusts those masks, or all.
+spec fn leaks_past(
+  analysis: Analysis,
+  trust: Trust,
+  entry: NodeId,
+  input: Str,
+  place: Place,
+) -> Bool {
+  opaque
+
+  place.flow is :copied | :decided
+    and is_cleared_by(analysis, input, place.node, trust)
+    and any view: Analysis { shows(view, analysis, trust, entry, place) }
+}
+
+spec fn shows(
+  view: Analysis,
+  analysis: Analysis,
+  trust: Trust,
+  entry: NodeId,
+  place: Place,
+) -> Bool {
+  view.is_view_of(analysis)
+    and (view.summaries.trust == trust or view.summaries.trust == :every_mask)
+    and reaches(view, start_at(entry), place)
+}
+
 // A copy mustn't be played down as a decision.
 spec fn reports(leak: Leak, input: Str, place: Place) -> Bool {
   leak.input == input and leak.write == place.node and (leak.is_copied or place.flow != :copied)
@@ -156,10 +210,10 @@ spec fn are_other_calls(
   }
 }
 
-// Its route does lead to its write, which is public, and in the way that it says.
+// Its route does lead to its write, in the way that it says, and past no mask that's approved.
 spec fn is_real_leak(analysis: Analysis, start: Place, leak: Leak) -> Bool {
   flow: Flow = if leak.is_copied { :copied } else { :decided }
-  is_public_write(analysis, leak.write)
+  is_cleared_by(analysis, leak.input, leak.write, analysis.summaries.trust)
     and end_of(analysis, start, leak.route) == Place { node: leak.write, flow }
     and are_other_calls(analysis, start, leak.write, leak.route, leak.other_calls)
 }
@@ -168,16 +222,26 @@ spec fn is_real_leak(analysis: Analysis, start: Place, leak: Leak) -> Bool {
 spec fn inventories(analysis: Analysis, release: Release, input: Str, place: Place) -> Bool {
   release.input == input
     and place.flow == :released(release.call)
-    and if is_public_write(analysis, place.node) { release.writes.has(place.node) }
+    and if is_protected(analysis, input, place.node) {
+      release.writes.has(place.node) or release.unapproved.has(place.node)
+    }
 }
 
-// Its route passes through its mask, and so does a route to each of its writes, which are public.
+// Its route passes through its mask, and so does a route to each of its writes. Those all need a
+// mask, and are on the right side of whether this one is approved.
 spec fn is_real_release(analysis: Analysis, start: Place, release: Release) -> Bool {
   flow = Flow.released(release.call)
   end_of(analysis, start, release.route)
       == Place { node: release.writes.first() else release.call, flow }
     and every node in release.writes {
-      is_public_write(analysis, node) and reaches(analysis, start, Place { node, flow })
+      is_protected(analysis, release.input, node)
+        and reaches(analysis, start, Place { node, flow })
+        and may_release(analysis, release.input, release.call, node)
+    }
+    and every node in release.unapproved {
+      is_protected(analysis, release.input, node)
+        and reaches(analysis, start, Place { node, flow })
+        and not may_release(analysis, release.input, release.call, node)
     }
 }
 
@@ -203,6 +267,15 @@ spec fn has_all_leaks(analysis: Analysis, entry: NodeId, leaks: [Leak]) -> Bool 
   }
 }
 
+spec fn has_leaks_past(analysis: Analysis, trust: Trust, entry: NodeId, leaks: [Leak]) -> Bool {
+  input = private_input(analysis, entry) else return true
+  every place: Place {
+    if leaks_past(analysis, trust, entry, input, place) {
+      leaks.any(leak => reports(leak, input, place))
+    }
+  }
+}
+
 spec fn has_all_releases(analysis: Analysis, entry: NodeId, releases: [Release]) -> Bool {
   input = private_input(analysis, entry) else return true
   every place: Place {
@@ -213,8 +286,20 @@ spec fn has_all_releases(analysis: Analysis, entry: NodeId, releases: [Release])
 }
 
 spec fn is_private_leak(analysis: Analysis, leak: Leak) -> Bool {
-  any entry in main_entries(analysis) {
-    private_input(analysis, entry) == leak.input and is_real_leak(analysis, start_at(entry), leak)
+  main_entries(analysis).has(leak.entry)
+    and private_input(analysis, leak.entry) == leak.input
+    and if leak.steps is none {
+      is_real_leak(analysis, start_at(leak.entry), leak)
+    } else {
+      is_real_in_a_view(analysis, leak)
+    }
+}
+
+spec fn is_real_in_a_view(analysis: Analysis, leak: Leak) -> Bool {
+  opaque
+
+  any view: Analysis {
+    view.is_view_of(analysis) and is_real_leak(view, start_at(leak.entry), leak)
   }
 }
 
@@ -227,23 +312,83 @@ spec fn is_private_release(analysis: Analysis, release: Release) -> Bool {
 
 spec fn is_listed(
   analysis: Analysis,
+  input: Str,
   writes_by_call: Map<NodeId, List<NodeId>>,
   place: Place,
 ) -> Bool {
   if place.flow is :released(call) {
     writes_by_call.get(call) is some(writes)
-      and if is_public_write(analysis, place.node) { writes.has(place.node) }
+      and if is_protected(analysis, input, place.node) { writes.has(place.node) }
   }
 }
 
 spec fn lists_only_found(
   analysis: Analysis,
+  input: Str,
   found: Search,
   writes_by_call: Map<NodeId, List<NodeId>>,
 ) -> Bool {
   every call, writes in writes_by_call {
     every node in writes {
-      is_public_write(analysis, node) and found.places.has(Place { node, flow: :released(call) })
+      is_protected(analysis, input, node)
+        and found.places.has(Place { node, flow: :released(call) })
+    }
+  }
+}
+
+// The input gets to the place, which needs a mask, with none or by way of one that isn't approved.
+spec fn is_at_risk(analysis: Analysis, input: Str, place: Place) -> Bool {
+  is_protected(analysis, input, place.node)
+    and (place.flow is :copied | :decided
+      or (place.flow is :released(call) and not may_release(analysis, input, call, place.node)))
+}
+
+spec fn is_planned(retraces: Retraces, trust: Trust, entry: NodeId) -> Bool {
+  retraces.get(trust) is some(retrace) and retrace.starts.has(entry)
+}
+
+// Whatever leaks the input may have are either listed or will be looked for.
+spec fn is_seen_to(analysis: Analysis, entry: NodeId, leaks: [Leak], retraces: Retraces) -> Bool {
+  every trust: Trust {
+    is_planned(retraces, trust, entry) or has_leaks_past(analysis, trust, entry, leaks)
+  }
+}
+
+spec fn is_private_entry(analysis: Analysis, entry: NodeId) -> Bool {
+  main_entries(analysis).has(entry) and private_input(analysis, entry) is not none
+}
+
+// A path of the input's to this place is one that the grant would permit.
+spec fn is_use_of(analysis: Analysis, input: Str, place: Place, grant: Grant) -> Bool {
+  grant.input == input
+    and role_at(analysis, place.node) is :write(output, _)
+    and if grant.mask is some(mask) {
+      (grant.output is none or grant.output == output)
+        and place.flow is :released(call)
+        and role_at(analysis, call) is :release(called)
+        and called == mask
+    } else {
+      grant.output == output
+    }
+}
+
+spec fn makes_use_of(analysis: Analysis, entry: NodeId, grant: Grant) -> Bool {
+  private_input(analysis, entry) is some(input)
+    and analysis.policy.restricts(input)
+    and any place: Place {
+      reaches(analysis, start_at(entry), place) and is_use_of(analysis, input, place, grant)
+    }
+}
+
+// Nothing that was planned is dropped, and all that's new is for this entry.
+spec fn only_adds(retraces: Retraces, earlier: Retraces, entry: NodeId) -> Bool {
+  every trust: Trust {
+    every start: NodeId {
+      if is_planned(earlier, trust, start) {
+        is_planned(retraces, trust, start)
+      } else {
+        start == entry or not is_planned(retraces, trust, start)
+      }
     }
   }
 }
