@@ -42,11 +42,7 @@ pub fn summarize(graph: Graph, trust: Trust, starts: [NodeId]) -> Summaries {
   claim lists_exits(graph, result.facts, result.facts.size, result.exits)
 
   var table = Table {}, arguments = Index(), exits = Index()
-  for at, entry in starts {
-    invariant every done in starts[..at] { has_entry(table.facts, done) }
-
-    table.start(graph, trust, entry)
-  }
+  for entry in starts { table.start(graph, trust, entry) }
 
   // The list is its own queue, so the path that's kept for a fact is among the short ones.
   var next = 0

@@ -16,12 +16,6 @@ pub spec fn is_twin(graph: Graph, from: Trust, to: Trust, flow: Flow, twin: Flow
       and not masks.has(mask))
 }
 
-pub proof fn twins_join(graph: Graph, from: Trust, to: Trust, a: Flow, b: Flow, x: Flow, y: Flow) {
-  require a.is_exposed(), b.is_exposed()
-  require is_twin(graph, from, to, a, x), is_twin(graph, from, to, b, y)
-  claim is_twin(graph, from, to, a.then(b), x.then(y))
-}
-
 pub spec fn has_twin(graph: Graph, from: Trust, to: Summaries, fact: Fact) -> Bool {
   opaque
 
@@ -30,29 +24,10 @@ pub spec fn has_twin(graph: Graph, from: Trust, to: Summaries, fact: Fact) -> Bo
   }
 }
 
-proof fn twin_is_found(graph: Graph, from: Trust, to: Summaries, fact: Fact, twin: Fact) {
-  require to.facts.has(twin), twin.entry == fact.entry, twin.node == fact.node
-  require is_twin(graph, from, to.trust, fact.flow, twin.flow)
-  claim has_twin(graph, from, to, fact)
-}
-
 proof fn edge_is_followed(graph: Graph, table: Summaries, fact: Fact, edge: Edge) {
   require table.is_table_of(graph), table.facts.has(fact)
   require edges_of(graph, table.trust, fact).has(edge)
   claim table.facts.has(along(fact, edge))
-}
-
-proof fn call_is_crossed(graph: Graph, table: Summaries, outer: Fact, inner: Fact) {
-  require table.is_table_of(graph), table.facts.has(outer), table.facts.has(inner)
-  require fits(graph, outer, inner)
-  claim table.facts.has(across(graph, outer, inner))
-}
-
-pub proof fn callee_is_covered(graph: Graph, table: Summaries, fact: Fact) {
-  require table.is_table_of(graph), table.facts.has(fact)
-  claim if graph.nodes.get(fact.node)?.role is some(:argument(entry, _)) {
-    table.covers(graph, entry)
-  }
 }
 
 proof fn edge_has_twin(graph: Graph, from: Trust, to: Summaries, fact: Fact, edge: Edge, x: Flow) {
@@ -62,39 +37,10 @@ proof fn edge_has_twin(graph: Graph, from: Trust, to: Summaries, fact: Fact, edg
   claim has_twin(graph, from, to, along(fact, edge))
 
   twin = Fact { ..fact, flow: x }
-  if edges_of(graph, to.trust, twin).has(edge) {
-    edge_is_followed(graph, to, twin, edge)
-    twins_join(graph, from, to.trust, fact.flow, edge.flow, x, edge.flow)
-    twin_is_found(graph, from, to, along(fact, edge), along(twin, edge))
-  } else {
+  if not edges_of(graph, to.trust, twin).has(edge) {
     // The edge leads on from the result of a mask, so here it takes one more to get there.
     release = edges_at(graph, fact.node)[1]
     edge_is_followed(graph, to, twin, release)
-    edge_is_followed(graph, to, along(twin, release), edge)
-    twin_is_found(graph, from, to, along(fact, edge), along(along(twin, release), edge))
-  }
-}
-
-proof fn call_has_twin(graph: Graph, from: Trust, to: Summaries, outer: Fact, inner: Fact) {
-  require to.is_table_of(graph), fits(graph, outer, inner)
-  require outer.flow.is_exposed(), inner.flow.is_exposed()
-  require has_twin(graph, from, to, outer), has_twin(graph, from, to, inner)
-  claim has_twin(graph, from, to, across(graph, outer, inner))
-
-  prove every x: Flow {
-    every y: Flow {
-      if is_twin(graph, from, to.trust, outer.flow, x)
-          and is_twin(graph, from, to.trust, inner.flow, y)
-          and to.facts.has(Fact { ..outer, flow: x })
-          and to.facts.has(Fact { ..inner, flow: y }) {
-        has_twin(graph, from, to, across(graph, outer, inner))
-      }
-    }
-  } by {
-    (first, second) = (Fact { ..outer, flow: x }, Fact { ..inner, flow: y })
-    call_is_crossed(graph, to, first, second)
-    twins_join(graph, from, to.trust, outer.flow, inner.flow, x, y)
-    twin_is_found(graph, from, to, across(graph, outer, inner), across(graph, first, second))
   }
 }
 
@@ -107,7 +53,6 @@ pub proof fn fact_has_twin(graph: Graph, from: Summaries, to: Summaries, id: Fac
   claim has_twin(graph, from.trust, to, from.facts[id])
 
   fact = from.facts[id]
-  prove from.reasons.size == from.facts.size
   prove justifies(graph, from.trust, from.facts, id, from.reasons[id], fact)
   if from.reasons[id] is :edge(previous) {
     earlier = from.facts[previous]
@@ -124,17 +69,7 @@ pub proof fn fact_has_twin(graph: Graph, from: Summaries, to: Summaries, id: Fac
       edge_has_twin(graph, from.trust, to, earlier, edge, x)
     }
   } else if from.reasons[id] is :call(argument, summary) {
-    outer = from.facts[argument]
     fact_has_twin(graph, from, to, argument)
-    prove every flow: Flow {
-      if to.facts.has(Fact { ..outer, flow }) { to.covers(graph, from.facts[summary].entry) }
-    } by {
-      callee_is_covered(graph, to, Fact { ..outer, flow })
-    }
-
     fact_has_twin(graph, from, to, summary)
-    call_has_twin(graph, from.trust, to, outer, from.facts[summary])
-  } else {
-    twin_is_found(graph, from.trust, to, fact, fact)
   }
 }

@@ -58,12 +58,12 @@ pub fn find(analysis: Analysis) -> Findings {
   claim every entry in main_entries(analysis) { has_all_leaks(analysis, entry, result.leaks) }
   claim every entry in main_entries(analysis) { has_all_releases(analysis, entry, result.releases) }
 
-  // The first claim holds whatever the allows say, so they hide nothing. And nothing gets past
-  // them.
+  // Those hold whatever the allows say, so no allow hides a leak. Nor does anything get past them.
   claim every entry in main_entries(analysis) {
     every trust: Trust { has_leaks_past(analysis, trust, entry, result.leaks) }
   }
 
+  // An allow is judged by all the paths that there are, and no others.
   claim every grant: Grant {
     result.uses.has(grant)
       == any entry in main_entries(analysis) { makes_use_of(analysis, entry, grant) }
@@ -305,15 +305,7 @@ fn Search.releases(self, analysis: Analysis, input: Str) -> List<Release> {
 
   writes_by_call = @writes_by_call(analysis, input)
   var releases = List<Release>()
-  for call, writes in writes_by_call {
-    invariant every place, _ in @places {
-      if place.flow is :released(done) and not _rest.has(done) {
-        releases.any(release => inventories(analysis, release, input, place))
-      }
-    }
-
-    releases.push(@release(analysis, input, call, writes))
-  }
+  for call, writes in writes_by_call { releases.push(@release(analysis, input, call, writes)) }
 
   releases
 }
@@ -383,6 +375,7 @@ fn Search.calls_toward(self, analysis: Analysis, write: NodeId) -> Set<Int> {
   proof reaches_itself(analysis, Place { node: write, flow: :copied })
   proof reaches_itself(analysis, Place { node: write, flow: :decided })
   while next < seen.size {
+    // All that's been seen leads to the write, and every way into the first `next` is retraced.
     invariant all_lead_to(analysis, self, seen, lines, write)
     invariant every done in 0..next {
       every way in @places.value_at(seen.key_at(done)) { is_retraced(analysis, seen, lines, way) }

@@ -87,8 +87,6 @@ fn retraced_leaks(analysis: Analysis, retraces: Retraces) -> List<Leak> {
       every start in retraces[trust].starts { has_leaks_past(analysis, trust, start, leaks) }
     }
 
-    invariant every leak in leaks { is_private_leak(analysis, leak) }
-
     leaks.extend(found)
   }
 

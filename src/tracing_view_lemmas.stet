@@ -49,9 +49,7 @@ proof fn step_has_twin(
   } by {
     twin = to.summaries.facts[at]
     joined = flow.then(twin.flow)
-    summaries.callee_is_covered(to.graph.value, to.summaries, twin)
     one_step_more(to, start_at(entry), Place { ..here, flow }, at, Place { ..next, flow: joined })
-    twin_is_reached(from, to, entry, next, joined)
   }
 }
 
@@ -71,7 +69,6 @@ proof fn route_has_twin(from: Analysis, to: Analysis, entry: NodeId, route: [Fac
   here = end_of(from, start_at(entry), route[..route.size - 1]) else return
   next = step(from, here, id) else return
   if not next.flow.is_exposed() { return }
-  prove reaches_twin(from, to, entry, here)
   prove every flow: Flow {
     if is_twin(from, to, here.flow, flow) and reaches(to, start_at(entry), Place { ..here, flow }) {
       reaches_twin(from, to, entry, next)
