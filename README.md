@@ -2,7 +2,7 @@
 
 Tells a privacy reviewer whether a program's confidential fields can influence its logs. It prints
 each leak as a chain of source lines, including leaks through branch conditions, and lists every
-release through an approved masking function.
+release through an approved masking function. A program can also say where each input may go.
 
     stet release -o out/flowcheck
     out/flowcheck examples/clinic.flow
@@ -23,6 +23,7 @@ These are parts of [the report](examples/clinic.report) on [the example](example
 A **leak** is a private input and a public write that it reaches with no mask on the way. It gets
 one chain. If the write is in a helper that other calls pass the input to, their lines follow it.
 There may be more paths than these, so check the program again after you mend one.
+[Allows](#where-each-input-may-go) make this rule, and the next, stricter for the inputs they name.
 
     release 2: age_band on line 30 releases patient.age to metrics on line 30
       30 | metrics(age_band(patient.age));  # patient.age is read, passed to age_band as age
@@ -45,7 +46,7 @@ returns`, if anything does.
     private input patient.ssn, patient.age;   // Confidential. A name may have dots in it.
     public input ward;                        // Not confidential.
     public output log;                        // What gets here is checked.
-    private output chart;                     // Anything may be written here.
+    private output chart;                     // Takes any input that no allow names.
     var visits = 0;                           // A global variable, which starts as a constant.
 
     mask fn last_four(number) {               // Approved: its result counts as public.
@@ -86,6 +87,37 @@ Any other loop, and recursion by itself, is taken to end. The checker doesn't lo
 whether they really do, or through timing, so `while secret > 0 { } log(1);` is called clean. It
 doesn't work out values either, so `secret * 0` leaks. [NOTES.md](NOTES.md) has the finer rules.
 
+## Where each input may go
+By itself, any mask clears any input for any output, and a private output takes anything. An
+**allow** narrows that. It has three forms:
+
+    allow card.number, card.cvv to gateway;               // To private outputs, in any way.
+    allow card.number through last_four to receipt, log;  // By one mask, to these outputs.
+    allow user.password through password_ok;              // By one mask, to every output.
+
+Allows add up, in any order, and may repeat. `allow`, `through` and `to` can still be names.
+
+An input that any allow names is **restricted**. It leaks at each write that it reaches, public or
+private, unless the first form allows it that output, or every path there passes through the result
+of a mask that's approved for that input and output. Any other mask counts as an ordinary function.
+In [this example](examples/checkout.flow), card.cvv may only go to gateway, so
+[its report](examples/checkout.report) has:
+
+    leak 1: card.cvv reaches analytics on line 17, as data
+      17 | analytics(last_four(card.cvv));  # card.cvv is read, passed to last_four as n
+      11 | return n % 10000;                # returned
+      17 | analytics(last_four(card.cvv));  # comes back from last_four, NOT APPROVED, written to analytics
+
+    leak 2: card.cvv reaches db on line 18, as data
+      18 | db(card.cvv);  # card.cvv is read, written to db
+
+A release of a restricted input names just the writes, public or private, that its mask is approved
+for. Any others get a closing remark, even if another mask prevents the leak, and so does an allow
+that's never used. No remark changes the exit code.
+
+    last_four on line 17 isn't approved to release card.cvv to analytics on line 17.
+    Never used: the allow on line 8.
+
 ## Large programs
 There's no limit on size. A program of 100,000 functions or lines takes a few seconds at most, if it
 has two inputs and no globals. But work grows with the square of the size if many inputs, globals or
@@ -95,6 +127,12 @@ calls of masks flow into the same code.
 |-|-|-|
 | Handlers that each add a masked value to one global | 1.5 s, 0.4 GB | 14 s, 3.5 GB |
 | Calls in a row like `require(m(secret));`, where `m` is a mask | 0.4 s, 0.2 GB | 3 s, 1.3 GB |
+
+A restricted input is traced again for each set of masks that's approved for an output which it
+reaches with no mask, or by one that isn't approved. With 10,000 lines, 20 restricted inputs and 10
+masks, that took from 0.1 to 4 s on four cores. The exception was a program in which every input
+goes through 2,450 functions that mix ten globals, and then through all the masks. That took 4 s
+with 10 different sets of approved masks, 13 s with about 180, and 44 s and 1.5 GB with about 640.
 
 ## What's proved, and what's tested
 The checker turns the source into a graph of direct dependencies, and finds paths in that graph.
@@ -106,26 +144,35 @@ The checker turns the source into a graph of direct dependencies, and finds path
 - A path counts as cleared if and only if it has a mask's edge on it, and as data if and only if
   every edge is data.
 - Every private input at main's entry is traced through that table, and no other input is.
-- A write is a leak of an input if and only if it's public and the input gets there uncleared. It's
-  `as data` if and only if some route there is all data. The route that's kept for its chain does
-  lead there in that way. Its other calls are exactly the other lines on which the input is passed,
-  uncleared, into a call that the write is inside.
-- A call of a mask is a release of an input if and only if the input passes through it. It lists
-  every public write that the input reaches by way of that call, and no other write.
+- An input needs a mask for every public output. It needs one for a private output if and only if
+  it's restricted and the first form doesn't allow it there. A mask is approved for a restricted
+  input and an output if and only if an allow says so, and for any other input it always is.
+- A write is a leak of an input if and only if the input needs a mask there, and gets there past no
+  approved one. It's `as data` if and only if some such route is all data. The route that's kept for
+  its chain does lead there in that way. Its other calls are exactly the other lines on which the
+  input is passed, uncleared, into a call that the write is inside.
+- Whatever the allows say, a public write that an input reaches with no mask at all is a leak.
+- A call of a mask is in an input's inventory if and only if the input passes through it. It has
+  every write that the input reaches by way of that call and needs a mask for, and no other write.
+  They're split exactly by whether that mask is approved for them.
+- The uses that allows are judged by are exactly the outputs that each restricted input reaches, at
+  all and by way of each mask.
 - The effects behind `--summaries` are exactly the results and writes that the table gives for each
   function, including writes by the functions that it calls.
 - Apart from a request such as `--help`, the exit code is 0 only if the program was analyzed and no
   leak was found. It's 1 only if one was. If reading or analyzing it fails, the code is 2. Unless the
   run is cut short, an analyzed program gets 0, 1 or 3. It's only tested that 3 means a lost report.
 
-**Where the proofs stop.** They start at the graph, and end at the findings and effects as values.
-It isn't proved that a valid program is accepted, or that a run finishes and never panics.
+**Where the proofs stop.** They start at the graph and at the list of what each allow permits, and
+end at the findings and effects as values. It isn't proved that a valid program is accepted, or that
+a run finishes and never panics.
 
 **Only tested:** parsing, and building the graph. So it's only tested that the edges are the
 source's real dependencies, that main has an entry for each input that it can read, and that a mask's
 edges are on each mask's result and nowhere else. The same goes for which functions can lead to an
 endless loop, and what their calls decide or leave dead. Spelling a route out as a chain is only
-tested too, as are the order of the findings, that none is listed twice, and all that's printed.
+tested too, as are the order of the findings, that none is listed twice, and all that's printed,
+including which calls are shown as releases and which allows as unused. So is reading an allow.
 
 Besides examples, the tests draw random programs. They have recursion, endless loops, public and
 private outputs, every kind of statement, and unbracketed mixes of `and`, `or`, `not` and `+`. Each
@@ -137,9 +184,14 @@ has four functions.
   leaks and releases. Brackets around the conditions have to change nothing that's found.
 - The printed leaks, other calls, releases, closing remarks and summaries have to be exactly those
   of a plain model, which shares no code with the checker but follows the same rules in NOTES.md.
+- They're drawn with allows too, and go through the runs and the model above. In the runs, each
+  output is watched by itself, with just its approved masks held fixed. Each leak, with its chain,
+  has to be the one found when the other masks are written as plain functions. No leak that was
+  there without the allows may be missing.
 - Each printed chain is replayed in that model, note by note, and has to come out of each call that
   it goes through by that same call. Each row has to quote the line whose number it gives.
 - They're also spread out with one token to a line, where each step has to point at the name or
   keyword that it's about. And any mix of line endings has to give the same report.
 
-The built command is also tried on programs of 100,000 functions or lines, and on the deepest nesting.
+The built command is also tried on programs of 100,000 functions or lines, on the deepest nesting,
+and on 10,000 lines with 200 different sets of approved masks.

@@ -4,6 +4,8 @@ import server/scenarios { CommandResult, run_command, start_command, write_file 
 const clean = `private input s; public output log; fn main() { log(1); }`
 const clinic: [u8] = embed "../examples/clinic.flow"
 const clinic_report: [u8] = embed "../examples/clinic.report"
+const checkout: [u8] = embed "../examples/checkout.flow"
+const checkout_report: [u8] = embed "../examples/checkout.report"
 
 fn with_tool(scene: fn()) {
   scenarios.run(main, autostart: false, files: [("clean.flow", clean)], scene)
@@ -27,6 +29,14 @@ test "the clinic example gives the report that's kept beside it" with scenarios 
     write_file("clinic.flow", clinic)
     expect run_command("clinic.flow")
       == CommandResult { exit_code: 1, stdout: clinic_report.utf8_lossy() }
+  })
+}
+
+test "so does the checkout example" with scenarios {
+  with_tool(() => {
+    write_file("checkout.flow", checkout)
+    expect run_command("checkout.flow")
+      == CommandResult { exit_code: 1, stdout: checkout_report.utf8_lossy() }
   })
 }
 

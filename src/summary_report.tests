@@ -79,6 +79,11 @@ test "the first line says whether a function returns, if anything decides that" 
   expect lines.join("\n") == expected
 }
 
+test "allows don't change the summaries" (seed: u64) {
+  expect printed_causes(samples.generate_with_allows(seed, may_recurse: true).source)
+    == printed_causes(samples.generate(seed, may_recurse: true).source)
+}
+
 // A line for each input of each result of each function, in no particular order.
 fn printed_causes(source: Str) -> List<Text> {
   var lines = List<Text>(), causes = List<Text>()
