@@ -1,7 +1,11 @@
 # Notes
 
 ## Open questions about the spec
-None.
+- **Should a switch that the program turns on still be skipped?** The ticket on debug code calls
+  every global that's declared as `false` a switch. But in `debug = true; if debug { log(secret); }`
+  the branch runs, and skipping it would break rules 1 and 8. So the branches of a switch that may
+  be turned on are traced like any others, and the remark doesn't name them. That goes for all its
+  branches, even one that only runs before the assignment.
 
 ## Rules that must always hold
 1. If a private input can change what a public output gets, and no mask is on the way, I'm told.
@@ -20,6 +24,9 @@ None.
 8. If a restricted input, which is one that any allow names, can affect any output in a way that no
    allow permits, I'm told of a leak. The only exceptions are those of rule 1.
 9. Adding allows to a program that had none never hides a leak.
+10. No branch is skipped as switched off without the closing remark naming it.
+11. The leaks and releases are those that the program would have with the named branches taken out.
+12. Switches change nothing in the report on a program that has no switched-off branch.
 
 ## Other rules
 - A leak is one private input and one write that it reaches, however many routes there are.
@@ -32,9 +39,18 @@ None.
   one. Each is judged by itself, so a repeat is used if the first is. One with no `to` is unused if
   its mask's result takes its inputs to no output at all.
 - The closing remarks are on masks that aren't approved, in the order of releases, then on unused
-  allows, in source order, and then the rest. None changes the exit code.
+  allows, in source order, then the rest, and last on switched-off branches. None changes the exit
+  code.
 - A dependency is one in the source's structure, so either side of an `if` may run. `while true`,
-  with any number of brackets around `true`, is the only condition whose value is used.
+  and an `if` or an `else if` on a switch that stays off, are the only conditions whose values are
+  used. Each may have any number of brackets around it.
+- A switch stays off unless a run can get to an assignment that gives it anything but `false`, with
+  any brackets. So `debug = 0;` counts as turning it on. An assignment doesn't count in code that
+  isn't traced, after recursion that has no way out, or where only turning that switch on leads.
+- A switched-off branch is checked for names, and then counts as not written. So what it assigns or
+  returns isn't in its function's summary, and the remark on masks leaves out its calls.
+- The remark on switched-off branches includes those in code that isn't traced anyway, such as
+  another switched-off branch.
 - Only code that main can reach is traced. The report names the functions that it can't reach, and
   the calls of masks that release nothing private, which include those in such functions. Code after
   a jump, an endless loop or a call that never returns is checked for names only. A call there
