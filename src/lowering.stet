@@ -166,7 +166,7 @@ fn Builder.statement(edit self, statement: Statement) {
       node = @evaluate(value, :assignment(name.text), name.at.line) else return
       @set(name.text, node)
     }
-    :assign(name, value) => {
+    :assign(name, value, _) => {
       node = @evaluate(value, :assignment(name.text), name.at.line) else return
       if @kind_of(name) is none { @guard(node) } else { @guard_effect(node) }
       @set(name.text, node)

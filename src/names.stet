@@ -113,7 +113,7 @@ fn Walk.statement(edit self, statement: Statement) {
       @expression(value)
       @declare(name)
     }
-    :assign(name, value) => {
+    :assign(name, value, _) => {
       @assign(name)
       @expression(value)
     }

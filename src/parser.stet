@@ -76,8 +76,9 @@ fn Parser.declaration(edit self, edit program: Program) {
     }
     "var" => {
       @need("var")
-      program.globals.push(Global { name: @name(), kind: :variable })
+      name = @name()
       @need("=")
+      program.globals.push(Global { name, kind: :variable, is_switch: @peek().text == "false" })
       _ = @eat("-")
       if not @eat_literal() { fail @expected("a constant") }
       @need(";")
@@ -161,8 +162,21 @@ fn Parser.eat_lone_true(edit self) -> Bool {
 }
 
 fn Parser.branch(edit self, line: Int, is_in_loop: Bool) -> Branch {
+  start = @next
   condition = @expression()
-  Branch { line, condition, body: @block(is_in_loop) }
+  lone_name: Name? = match @lone_token_since(start) {
+    some(Token { kind: :name, text, at }) => Name { text, at }
+    else => none
+  }
+
+  Branch { line, condition, lone_name, body: @block(is_in_loop) }
+}
+
+// If the expression that was just read is one token in any number of brackets, returns that token.
+fn Parser.lone_token_since(self, start: Size) -> Token? {
+  var open = 0
+  while @tokens[start + open].text == "(" { open += 1 }
+  if @next - start == 2 * open + 1 { @tokens[start + open] } else { none }
 }
 
 fn Parser.choice(edit self, line: Int, is_in_loop: Bool) -> Statement {
@@ -195,7 +209,12 @@ fn Parser.simple_statement(edit self, is_in_loop: Bool) -> Statement {
   }
 
   name = @name("a statement")
-  if @eat("=") { return :assign(name, @expression()) }
+  if @eat("=") {
+    start = @next
+    value = @expression()
+    return :assign(name, value, @lone_token_since(start)?.text == "false")
+  }
+
   if not @eat("(") { fail @expected("`=` or `(`") }
   :call(Call { callee: name, arguments: @arguments() })
 }

@@ -12,7 +12,7 @@ fn outline(expression: Expression) -> Text {
 fn terms_of(expression: Str) -> Text {
   source = "fn f() \{ x = {expression}; }"
   program = parse(source)
-  [:assign(_, value)] = program.functions[0].body else panic("it's one assignment")
+  [:assign(_, value, _)] = program.functions[0].body else panic("it's one assignment")
   outline(value)
 }
 
@@ -69,6 +69,38 @@ test "only `true` itself, in any number of brackets, makes a loop run forever" {
   count = each(0, 1, 2, 5000)
   expect is_forever("{"(".repeat(count)}true{")".repeat(count)}")
   expect not is_forever(each("(true) and x", "(true or x)", "((true) + 1)", "not (true)", "(1)"))
+}
+
+test "only a global that's declared as `false` itself is a switch" {
+  program = parse(`var a = false; var b = 0; var c = true; var d = -false; var e = "false";`)
+  expect program.globals.map(global => global.is_switch) == [true, false, false, false, false]
+}
+
+fn lone_name_in(condition: Str) -> Text? {
+  source = "fn f() \{ if {condition} \{} }"
+  program = parse(source)
+  [:choose([branch], _)] = program.functions[0].body else panic("it's one `if`")
+  branch.lone_name?.text
+}
+
+test "a condition is a lone name only if it has nothing else but brackets" {
+  expect lone_name_in(each("a", "(a)", "(((a)))")) == "a"
+}
+
+test "an operator, a constant or a call keeps it from being one" {
+  condition = each("not a", "-a", "(not a)", "a == false", "(a) + 1", "(a) or (a)", "a()", "false")
+  expect lone_name_in(condition) is none
+}
+
+fn assigns_false(value: Str) -> Bool {
+  source = "fn f() \{ x = {value}; }"
+  program = parse(source)
+  program.functions[0].body is [:assign(_, _, true)]
+}
+
+test "an assignment notes whether its value is `false` itself, in any brackets" {
+  expect assigns_false("false") and assigns_false("((false))")
+  expect not assigns_false(each("not false", "false or a", "(false) + 1", `"false"`, "0", "true"))
 }
 
 fn mistake_in(source: Str) -> Text {

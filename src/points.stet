@@ -83,7 +83,7 @@ fn Walk.block(edit self, statements: [Statement]) {
 
 fn Walk.statement(edit self, statement: Statement) {
   match statement {
-    :declare(_, value) | :assign(_, value) => @expression(value)
+    :declare(_, value) | :assign(_, value, _) => @expression(value)
     :call(call) => @call(call)
     :choose(branches, otherwise) => {
       var ends = List<Point>()

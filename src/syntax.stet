@@ -1,5 +1,5 @@
 // A parsed program. The checker never works out a value, so the tree keeps only what can carry a
-// dependency, and leaves out constants and arithmetic.
+// dependency, and leaves out constants and arithmetic. It only notes a `false` that a switch needs.
 import ./tokens { Position }
 
 pub data Name { text: Text, at: Position }
@@ -19,11 +19,16 @@ pub data Operand { value: Expression, line: Int }
 // A write to an output is spelled as a call of it.
 pub data Call { callee: Name, arguments: List<Expression> }
 
-pub data Branch { line: Int, condition: Expression, body: List<Statement> }
+pub data Branch {
+  line: Int,
+  condition: Expression,
+  lone_name: Name?,  // The whole condition, if it's just a name in any brackets.
+  body: List<Statement>,
+}
 
 pub type Statement =
   | declare(Name, Expression)
-  | assign(Name, Expression)
+  | assign(Name, Expression, is_false: Bool)
   | call(Call)
   | choose(branches: List<Branch>, otherwise: List<Statement>)
   | repeat_while(Branch)
@@ -35,8 +40,9 @@ pub type Statement =
 pub type Visibility = private | public
 pub type Kind = input(Visibility) | output(Visibility) | variable
 
-// A name that's declared outside any function, other than a function's own.
-pub data Global { name: Name, kind: Kind }
+// A name that's declared outside any function, other than a function's own. A switch is a variable
+// that's declared as `false`.
+pub data Global { name: Name, kind: Kind, is_switch: Bool = false }
 
 pub data Function { name: Name, is_mask: Bool, parameters: List<Name>, body: List<Statement> }
 
