@@ -2,7 +2,7 @@
 // back to the top of a loop leads to nothing new, so it needs no link.
 import graph
 import ./names { Names }
-import ./syntax { Call, Expression, Program, Statement }
+import ./syntax { Call, Expression, Name, Program, Statement }
 import ./tokens { Position }
 
 // Point n is where function n returns.
@@ -14,17 +14,23 @@ pub data CallSite { at: Position, caller: Int, callee: Int, before: Point, after
 // A `while true`. Each of its `break`s and `return`s leads to `way_out`.
 pub data Loop { function: Size, head: Point, way_out: Point }
 
+// The switch is given by its position in the program's list of globals.
+pub data SwitchUse { global: Size, point: Point }
+
 pub data Layout {
   ways_in: List<Int>,  // One for each point.
   links: List<(Int, Int)> = [],
   calls: List<CallSite> = [],
   loops: List<Loop> = [],
+  starts: List<Point> = [],                 // Where each function begins.
+  switched_branches: List<SwitchUse> = [],  // Where each block under a lone switch begins.
+  switch_settings: List<SwitchUse> = [],    // Where a switch is assigned anything but `false`.
 }
 
 pub fn lay_out(program: Program, names: Names) -> Layout {
   count = program.functions.size
-  layout = Layout { ways_in: List.filled(count + 2, 1) }
-  var walk = Walk { names, layout, start: count, nowhere: count + 1 }
+  layout = Layout { ways_in: List.filled(count + 1, 1) }
+  var walk = Walk { program, names, layout, nowhere: count }
   walk.layout.ways_in[walk.nowhere] = 0
   for index, function in program.functions { walk.function_body(index, function.body) }
   walk.layout
@@ -49,9 +55,9 @@ pub fn count_down(take counts: List<Int>, links: [(Int, Int)]) -> List<Bool> {
 }
 
 type Walk {
+  program: read Program,
   names: read Names,
   layout: Layout,
-  start: Point,    // Where every function begins.
   nowhere: Point,  // What follows a jump.
   function: Size = 0,
   here: Point = 0,
@@ -71,7 +77,8 @@ fn Walk.after_all(edit self, points: [Point]) -> Point { @add(1, points) }
 
 fn Walk.function_body(edit self, function: Size, body: [Statement]) {
   @function = function
-  @here = @start
+  @here = @after_all([])
+  @layout.starts.push(@here)
   @block(body)
   end = @after_any(@returns.split_off(0) + [@here])
   @layout.links.push((end, function))
@@ -83,13 +90,23 @@ fn Walk.block(edit self, statements: [Statement]) {
 
 fn Walk.statement(edit self, statement: Statement) {
   match statement {
-    :declare(_, value) | :assign(_, value, _) => @expression(value)
+    :declare(_, value) | :assign(_, value, true) => @expression(value)
+    :assign(name, value, false) => {
+      @expression(value)
+      global = @switch_named(name) else return
+      @layout.switch_settings.push(SwitchUse { global, point: @here })
+    }
     :call(call) => @call(call)
     :choose(branches, otherwise) => {
       var ends = List<Point>()
       for branch in branches {
         @expression(branch.condition)
         tested = @here
+        if branch.lone_name is some(name) and @switch_named(name) is some(global) {
+          @here = @after_all([tested])
+          @layout.switched_branches.push(SwitchUse { global, point: @here })
+        }
+
         @block(branch.body)
         ends.push(replace(edit @here, tested))
       }
@@ -118,6 +135,11 @@ fn Walk.statement(edit self, statement: Statement) {
       @returns.push(replace(edit @here, @nowhere))
     }
   }
+}
+
+fn Walk.switch_named(self, name: Name) -> Size? {
+  some(:global(index)) = @names.declared.get(name.text) else return none
+  if @program.globals[index].is_switch { index } else { none }
 }
 
 // Returns the points that break out of the loop.

@@ -1,0 +1,38 @@
+// Finds the switches that stay off. A switch is a global that's declared as `false`.
+import ./names { Names }
+import ./points
+import ./syntax { Program }
+
+// The switches that no run can turn on. Skipping the branches of any other could hide a leak.
+//
+// This works forward from main, and goes into a switch's branch only once it has found a way to
+// turn that switch on. So an assignment that only the switch itself leads to doesn't count.
+pub fn staying_off(program: Program, names: Names) -> Set<Text> {
+  if not program.globals.any(global => global.is_switch) { return Set() }
+  var layout = points.lay_out(program, names)
+  var links = take layout.links
+
+  // A point is reached by any one of its links, unless it's told below to wait for two. There's one
+  // more point for each global, which stands for its being turned on.
+  turned_on = layout.ways_in.size
+  var waits = List.filled(turned_on + program.globals.size, 1)
+  waits[layout.starts[names.main]] = 0
+  for call in layout.calls {
+    links.push((call.before, layout.starts[call.callee]))
+    waits[call.after] = 2  // The call is made, and the callee returns.
+  }
+
+  for branch in layout.switched_branches {
+    links.push((turned_on + branch.global, branch.point))
+    waits[branch.point] = 2  // The switch is tested, and it's on.
+  }
+
+  for setting in layout.switch_settings { links.push((setting.point, turned_on + setting.global)) }
+  is_reached = points.count_down(waits, links)
+  var off = Set<Text>()
+  for index, global in program.globals {
+    if global.is_switch and not is_reached[turned_on + index] { off.add(global.name.text) }
+  }
+
+  off
+}
