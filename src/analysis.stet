@@ -6,11 +6,13 @@ import ./names { Names }
 import ./parser
 import ./policy { Policy }
 import ./summaries { Summaries }
-import ./syntax { Program }
+import ./switches
+import ./syntax { Name, Program }
 
 // All but the table is shared with the analyses that `trusting` makes from this one.
 pub type Analysis {
-  pub readonly program: Frozen<Program>,
+  pub readonly program: Frozen<Program>,          // Without its switched-off branches.
+  pub readonly switched_off: Frozen<List<Name>>,  // The conditions of those branches.
   pub readonly names: Frozen<Names>,
   pub readonly policy: Frozen<Policy>,
   pub readonly graph: Frozen<Graph>,
@@ -22,13 +24,18 @@ pub type Analysis {
 pub fn analyze(source: Str) -> Analysis {
   claim if succeeds { result.is_whole() }
 
-  program = parser.parse(source)
-  resolved = names.resolve(program)
+  var program = parser.parse(source)
+  var resolved = names.resolve(program)
+  switched_off = switches.take_out_branches(edit program, resolved)
+
+  // Those branches have had their names checked, but what they touch mustn't count.
+  if not switched_off.is_empty() { resolved = names.resolve(program) }
   allowed = policy.resolve(program, resolved)
   graph = lowering.lower(program, resolved)
   table = summaries.summarize(graph, :every_mask, graph.entries())
   Analysis {
     program: Frozen.of(program),
+    switched_off: Frozen.of(switched_off),
     names: Frozen.of(resolved),
     policy: Frozen.of(allowed),
     graph: Frozen.of(graph),
@@ -53,6 +60,7 @@ pub fn Analysis.trusting(self, trust: Trust, starts: [NodeId]) -> Analysis {
 
   Analysis {
     program: @program,
+    switched_off: @switched_off,
     names: @names,
     policy: @policy,
     graph: @graph,

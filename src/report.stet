@@ -84,7 +84,7 @@ fn Report.release(self, number: Int, release: Release) -> Text {
   "release {number}: {heading}\n{@chain(@chains.steps(@analysis, release.route))}"
 }
 
-// Accounts for the calls of masks, allows and functions that a reviewer won't find in any chain.
+// Accounts for the calls of masks, allows, functions and branches that are in no chain.
 fn Report.remarks(self, findings: Findings) -> List<Text> {
   releasing = Set.of(findings.releases.map(release => release.call))
   var idle = List<Text>(), unused = List<Str>(), remarks = List<Text>()
@@ -115,6 +115,11 @@ fn Report.remarks(self, findings: Findings) -> List<Text> {
 
   if not unused.is_empty() {
     remarks.push("Never called from main, so not traced: {unused.join(", ")}.")
+  }
+
+  skipped = @analysis.switched_off.map(name => "{name.text} on line {name.at.line}")
+  if not skipped.is_empty() {
+    remarks.push("Switched off, so not traced: {skipped.join(", ")}.")
   }
 
   remarks

@@ -143,6 +143,37 @@ test "a function that's called only from code that can never run is named as not
   expect report_of(source) == expected
 }
 
+test "each switched-off branch is named by its switch's line, even where nothing is traced" {
+  source = `
+    public input p; public output log; mask fn m(x) { return x; }
+    fn unused() { while p { if b {} } }
+    fn main() {
+      if (
+        a) { if b { m(1); } } else if p { if a {} } else if b {} else { if a {} }
+      m(2);
+      return;
+      while true { if b {} }
+    }
+    var a = false; var b = false;
+    `
+  in_main = "a on line 5, b on line 5, a on line 5, b on line 5, a on line 5, b on line 8"
+  expect printed.report_on(source).closing == [
+    "Masks that release nothing private: m on line 6.",
+    "Never called from main, so not traced: unused.",
+    "Switched off, so not traced: b on line 2, {in_main}.",
+    "Found no leaks and no approved releases.",
+  ]
+}
+
+test "what a switched-off branch assigns isn't forgotten after recursion" {
+  source = `
+    private input s; public output log; var debug = false; var g = 0;
+    fn recurse() { if debug { g = 0; } recurse(); }
+    fn main() { g = s; recurse(); log(g); }
+    `
+  expect headings_in(printed.report_on(source)) == ["s reaches log on line 3, as data"]
+}
+
 test "a line that ends in a lone CR is counted and quoted like any other" {
   remark = "// {"Nothing to see here. ".repeat(5)}"
   source = "private input s; public output log;\rfn main() \{\n{remark}\rlog(s);\n}"

@@ -1,13 +1,45 @@
-// Finds the switches that stay off. A switch is a global that's declared as `false`.
+// Takes out the branches that are switched off. A switch is a global that's declared as `false`.
 import ./names { Names }
 import ./points
-import ./syntax { Program }
+import ./syntax { Branch, Name, Program, Statement }
+
+// Returns the condition of each branch that it takes out, in source order.
+pub fn take_out_branches(edit program: Program, names: Names) -> List<Name> {
+  off = staying_off(program, names)
+  var taken = List<Name>()
+  for edit function in program.functions { take_out_of(edit function.body, off, edit taken) }
+  taken
+}
+
+fn take_out_of(edit block: [Statement], off: Set<Text>, edit taken: List<Name>) {
+  for edit statement in block {
+    match edit statement {
+      :choose(branches, otherwise) => {
+        for edit branch in branches {
+          if switched_off_by(branch, off) is some(name) { taken.push(name) }
+          take_out_of(edit branch.body, off, edit taken)
+        }
+
+        branches.retain(branch => switched_off_by(branch, off) is none)
+        take_out_of(edit otherwise, off, edit taken)
+      }
+      :repeat_while(branch) => take_out_of(edit branch.body, off, edit taken)
+      :repeat_forever(body) => take_out_of(edit body, off, edit taken)
+      else => {}
+    }
+  }
+}
+
+fn switched_off_by(branch: Branch, off: Set<Text>) -> Name? {
+  name = try branch.lone_name
+  if off.has(name.text) { name } else { none }
+}
 
 // The switches that no run can turn on. Skipping the branches of any other could hide a leak.
 //
 // This works forward from main, and goes into a switch's branch only once it has found a way to
 // turn that switch on. So an assignment that only the switch itself leads to doesn't count.
-pub fn staying_off(program: Program, names: Names) -> Set<Text> {
+fn staying_off(program: Program, names: Names) -> Set<Text> {
   if not program.globals.any(global => global.is_switch) { return Set() }
   var layout = points.lay_out(program, names)
   var links = take layout.links

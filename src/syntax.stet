@@ -30,6 +30,7 @@ pub type Statement =
   | declare(Name, Expression)
   | assign(Name, Expression, is_false: Bool)
   | call(Call)
+  // It has no branches left if they were all switched off.
   | choose(branches: List<Branch>, otherwise: List<Statement>)
   | repeat_while(Branch)
   | repeat_forever(List<Statement>)  // `while true`
