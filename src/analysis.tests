@@ -163,20 +163,37 @@ test "the same, for a fixed series of programs, in many of which the secret show
 
 // Each output is watched by itself, since it has its own masks. Returns how many the secret
 // changed.
-fn check_each_output(seed: u64) -> Int {
-  sample = samples.generate_with_allows(seed, may_recurse: true)
+fn check_each_output(sample: Sample) -> Int {
   samples.all_outputs.count(output => {
     not sample.is_open("s", output) and check_runs(sample, [output], sample.approved("s", output))
   })
 }
 
 test "whatever a secret changes in a way that no allow permits is a reported leak" (seed: u64) {
-  _ = check_each_output(seed)
+  _ = check_each_output(samples.generate_with_allows(seed, may_recurse: true))
 }
 
 test "the same, for a fixed series of programs with allows" {
   set_time_limit(120s)
   var shown = 0
-  for seed in 0..1000 { shown += check_each_output(u64(seed)) }
+  for seed in 0..1000 {
+    shown += check_each_output(samples.generate_with_allows(u64(seed), may_recurse: true))
+  }
+
+  expect shown > 200
+}
+
+// These runs take a switch for the variable that it is, and skip nothing.
+test "switches hide nothing that a secret changes, even if they're assigned" (seed: u64) {
+  _ = check_each_output(samples.generate_with_switches(seed))
+}
+
+test "the same, for a fixed series of programs with switches" {
+  set_time_limit(120s)
+  var shown = 0
+  for seed in 0..1000 {
+    shown += check_each_output(samples.generate_with_switches(u64(seed)))
+  }
+
   expect shown > 200
 }

@@ -3,6 +3,7 @@ import ./expected as should
 import ./printed
 import ./samples
 import ./trails { Trails }
+import ./unswitched
 
 fn report_of(source: Str) -> Text {
   checked = analysis.analyze(source)
@@ -394,4 +395,42 @@ test "the same, for a fixed series of programs with allows, which get plenty of 
   }
 
   expect tally.unapproved > 100 and tally.unused > 100
+}
+
+// Returns how many branches were switched off.
+fn compare_without_branches(seed: u64, edit tally: Tally) -> Int {
+  plain = unswitched.take_out(samples.generate_with_switches(seed))
+  compare_with_model(plain.sample, edit tally)
+  closing = printed.report_on(plain.sample.source).closing
+  remarks = closing.filter(line => line.starts_with("Switched off"))
+  remark = "Switched off, so not traced: {plain.branches.join(", ")}."
+  plain.sample.expect_same(remarks, if plain.branches.is_empty() { [] } else { [remark] })
+  plain.branches.size
+}
+
+test "with switches, it says what the model finds without the branches that it names" (seed: u64) {
+  var tally = Tally {}
+  _ = compare_without_branches(seed, edit tally)
+}
+
+test "the same, for a fixed series of programs, in which plenty is switched off" {
+  set_time_limit(5m)
+  var tally = Tally {}, skipped = 0
+  for seed in 0..300 { skipped += compare_without_branches(u64(seed), edit tally) }
+  expect skipped > 200 and tally.findings > 500
+}
+
+test "if no branch is switched off, it makes no difference that a global is a switch" {
+  set_time_limit(120s)
+  var compared = 0
+  for seed in 0..300 {
+    source = samples.generate_with_switches(u64(seed)).source
+    shown = report_of(source)
+    if shown.contains("Switched off") { continue }
+    ordinary = source.replace("var g = false; var h = false;", "var g = 0; var h = 0;")
+    expect ordinary != source and report_of(ordinary) == shown
+    compared += 1
+  }
+
+  expect compared > 50
 }

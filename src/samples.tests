@@ -61,6 +61,7 @@ type Writer {
   rng: random.Rng,
   may_recurse: Bool,
   gives_up: Bool,  // Whether endless loops are common. They decide so much that they hide the rest.
+  has_switches: Bool,
   lines: List<Text> = header,
   routines: List<Routine> = [Routine { is_mask: false, parameters: [] }],
   routine: Int = 0,
@@ -68,8 +69,9 @@ type Writer {
   calls: Int = 0,
 }
 
-pub fn generate(seed: u64, may_recurse: Bool) -> Sample {
-  var writer = Writer { rng: random.new(seed), may_recurse, gives_up: seed % 3 == 0 }
+// With switches, both globals are declared as `false`, and a 0 that's assigned is spelled that way.
+pub fn generate(seed: u64, may_recurse: Bool, has_switches: Bool = false) -> Sample {
+  var writer = Writer { rng: random.new(seed), may_recurse, gives_up: seed % 3 == 0, has_switches }
   for _ in 1..routine_count {
     is_mask = writer.rng.below(3) == 0
     count = writer.rng.between(0, parameters.size)
@@ -77,12 +79,14 @@ pub fn generate(seed: u64, may_recurse: Bool) -> Sample {
   }
 
   for index in 0..routine_count { writer.define(index) }
-  Sample { source: writer.lines.join("\n"), routines: writer.routines }
+  var source = writer.lines.join("\n")
+  if has_switches { source = source.replace(" = 0;", " = false;") }
+  Sample { source, routines: writer.routines }
 }
 
 // The same program as `generate` draws, with a few allows at its end.
-pub fn generate_with_allows(seed: u64, may_recurse: Bool) -> Sample {
-  var sample = generate(seed, may_recurse), rng = random.new(~seed)
+pub fn generate_with_allows(seed: u64, may_recurse: Bool, has_switches: Bool = false) -> Sample {
+  var sample = generate(seed, may_recurse, has_switches), rng = random.new(~seed)
   masks = sample.routines_where(routine => sample.routines[routine].is_mask)
   for _ in 0..rng.between(1, 4) {
     var allow = Allow {
@@ -104,6 +108,13 @@ pub fn generate_with_allows(seed: u64, may_recurse: Bool) -> Sample {
   }
 
   sample
+}
+
+// Half of these have allows.
+pub fn generate_with_switches(seed: u64) -> Sample {
+  may_recurse = seed % 4 < 2
+  if seed % 2 == 0 { return generate(seed, may_recurse, has_switches: true) }
+  generate_with_allows(seed, may_recurse, has_switches: true)
 }
 
 fn some_of(edit rng: random.Rng, names: [Text]) -> List<Text> {
@@ -269,6 +280,13 @@ fn Writer.value(edit self, depth: Int) -> Value {
   }
 }
 
+// With switches, this is often a lone one in place of what was drawn.
+fn Writer.condition(edit self, drawn: Value) -> Value {
+  if not @has_switches or @rng.below(2) == 0 { return drawn }
+  name = Value.name(globals[@rng.below(globals.size)])
+  if @rng.below(4) == 0 { :bracketed(name) } else { name }
+}
+
 // Private inputs are rare, or they'd reach everything and leave nothing to get wrong.
 fn Writer.bare_value(edit self, depth: Int) -> Value {
   match @rng.below(if depth == 0 { 12 } else { 20 }) {
@@ -324,7 +342,7 @@ fn Writer.command(edit self, depth: Int, is_in_loop: Bool) -> Command {
   }
 
   match @rng.below(21) {
-    0..=2 if depth < 3 => @choice("if", value, depth, is_in_loop)
+    0..=2 if depth < 3 => @choice("if", @condition(value), depth, is_in_loop)
     3 | 4 if depth < 2 => {
       is_forever = @rng.below(4) == 0
       _ = @emit("while {if is_forever { "true" } else { show(value) }} \{")
@@ -357,7 +375,9 @@ fn Writer.command(edit self, depth: Int, is_in_loop: Bool) -> Command {
     }
     else => {
       name = @variable()
-      @simple("{name} = {show(value)}", :assign(name, value))
+      is_reset = @has_switches and globals.has(name) and @rng.below(3) > 0
+      stored: Value = if is_reset { :number(0) } else { value }
+      @simple("{name} = {show(stored)}", :assign(name, stored))
     }
   }
 }
@@ -374,7 +394,7 @@ fn Writer.choice(
   taken = @inner_block(depth, is_in_loop)
   if @rng.below(4) == 0 {
     number = @lines.size + 1
-    command = @choice("} else if", @value(1), depth, is_in_loop)
+    command = @choice("} else if", @condition(@value(1)), depth, is_in_loop)
     return :choose(condition, taken, [Line { number, command }])
   }
 

@@ -1,6 +1,7 @@
 import ./model
 import ./samples { Sample }
 import ./trails { Trail, Trails }
+import ./unswitched
 
 test "each result is listed with the inputs that affect it, and how" {
   source = `
@@ -172,8 +173,7 @@ fn trails_by_input(paths: Trails, routine: Int) -> List<(Text, List<Trail>)> {
 }
 
 // Returns how many of the causes are masked, which is the rarest way.
-fn compare_with_model(seed: u64, may_recurse: Bool) -> Int {
-  sample = samples.generate(seed, may_recurse)
+fn compare_with_model(sample: Sample) -> Int {
   paths = Trails(sample)
   var expected = List<Text>()
   for index in 0..sample.routines.size { expected.append(expected_causes(sample, paths, index)) }
@@ -182,13 +182,20 @@ fn compare_with_model(seed: u64, may_recurse: Bool) -> Int {
 }
 
 test "the printed summaries are exactly the plain model's" (seed: u64, may_recurse: Bool) {
-  _ = compare_with_model(seed, may_recurse)
+  _ = compare_with_model(samples.generate(seed, may_recurse))
 }
 
 test "the same, for a fixed series of programs, in which plenty is masked" {
   set_time_limit(5m)
   may_recurse = each(false, true)
   var total = 0
-  for seed in 0..200 { total += compare_with_model(u64(seed), may_recurse) }
+  for seed in 0..200 {
+    total += compare_with_model(samples.generate(u64(seed), may_recurse))
+  }
+
   expect total > 1000
+}
+
+test "with switches, they're the model's without the branches that are switched off" (seed: u64) {
+  _ = compare_with_model(unswitched.take_out(samples.generate_with_switches(seed)).sample)
 }
