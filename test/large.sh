@@ -106,3 +106,29 @@ halting='fn halt() { while true {} } fn require(ok) { if not ok { halt(); } }'
   repeat 10000 'if p { x = x + 1; }'
   echo 'return x; }'
 } | expect_found 'many sets of approved masks' '100 leaks and 172 approved releases'
+
+{
+  echo 'var debug = false; fn main() { log(s);'
+  repeat 50000 'if debug { log(s); }'
+  repeat 50000 'if debug { log(s); } else'
+  echo '{ log(s); } }'
+} | expect_found 'many switched-off branches' '2 leaks and no approved releases'
+
+{
+  echo 'var debug = false; fn main() {'
+  repeat 999 'if debug { log(s); } else {'
+  echo 'log(s);'
+  repeat 999 '}'
+  echo '}'
+} | expect_found 'the deepest switched-off branch' '1 leak and no approved releases'
+
+# Each switch is turned on under the one before it, but further up in the source. They're all reset
+# first, since tracing so many of main's own inputs into each other takes quadratic time.
+{
+  repeat 50001 'var d\1 = false;'
+  echo 'fn main() {'
+  repeat 50001 'd\1 = false;'
+  echo 'while p { if d50000 { log(s); }'
+  repeat 50000 'if d\1 { d\2 = true; }' | sort -k 2.2 -n -r
+  echo 'd0 = p; } }'
+} | expect_found 'a long chain of switches' '1 leak and no approved releases'
