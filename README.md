@@ -87,6 +87,27 @@ Any other loop, and recursion by itself, is taken to end. The checker doesn't lo
 whether they really do, or through timing, so `while secret > 0 { } log(1);` is called clean. It
 doesn't work out values either, so `secret * 0` leaks. [NOTES.md](NOTES.md) has the finer rules.
 
+## Debug code that's switched off
+A **switch** is a global that's declared as `false`. A branch of an `if` or an `else if` is
+**switched off** if its whole condition is a switch's name, with any brackets around it, and the
+program can't turn that switch on.
+
+    var debug = false;
+    fn main() {
+      if debug { log(card.number); }  // Not a leak.
+    }
+
+Its block is checked for names only, and the program is traced as though the branch weren't written.
+So a call there doesn't count, a `break` or a `return` there leaves no loop, and an `else` that's
+left alone always runs. The last remark names each such branch, and doesn't change the exit code.
+
+    Switched off, so not traced: debug on line 3.
+
+If a run can get to an assignment that gives the switch anything but `false`, such as `debug = true;`
+or `debug = level > 2;`, its branches may run, so they're all traced like any others. Nothing else is
+worked out: `not debug`, `debug == false`, `debug and ready`, `if false` and `while debug` are
+ordinary conditions, and so is a local, a parameter or a global that's declared as `0`.
+
 ## Where each input may go
 By itself, any mask clears any input for any output, and a private output takes anything. An
 **allow** narrows that. It has three forms:
@@ -173,6 +194,8 @@ edges are on each mask's result and nowhere else. The same goes for which functi
 endless loop, and what their calls decide or leave dead. Spelling a route out as a chain is only
 tested too, as are the order of the findings, that none is listed twice, and all that's printed,
 including which calls are shown as releases and which allows as unused. So is reading an allow.
+Switched-off branches are taken out before the graph is built, so all that's said of switches is only
+tested.
 
 Besides examples, the tests draw random programs. They have recursion, endless loops, public and
 private outputs, every kind of statement, and unbracketed mixes of `and`, `or`, `not` and `+`. Each
@@ -188,10 +211,14 @@ has four functions.
   output is watched by itself, with just its approved masks held fixed. Each leak, with its chain,
   has to be the one found when the other masks are written as plain functions. No leak that was
   there without the allows may be missing.
+- They're drawn with switches too, some of which they assign. The runs skip nothing, and whatever
+  differs still has to be reported. The remark has to name just the branches that a plain model takes
+  out, and the leaks, releases, other remarks and summaries have to be the model's without them.
 - Each printed chain is replayed in that model, note by note, and has to come out of each call that
   it goes through by that same call. Each row has to quote the line whose number it gives.
 - They're also spread out with one token to a line, where each step has to point at the name or
   keyword that it's about. And any mix of line endings has to give the same report.
 
 The built command is also tried on programs of 100,000 functions or lines, on the deepest nesting,
-and on 10,000 lines with 200 different sets of approved masks.
+on 10,000 lines with 200 different sets of approved masks, and on 50,000 switches that turn each
+other on.
