@@ -157,45 +157,47 @@ with 10 different sets of approved masks, 13 s with about 180, and 44 s and 1.5 
 
 ## What's proved, and what's tested
 The checker turns the source into a graph of direct dependencies, and finds paths in that graph.
+Finding the paths is proved. Building the graph and printing the report are only tested, so a clean
+report isn't a proof that the source has no leak.
 
-**Proved,** for any graph, and any run that finishes:
-- The table behind the summaries misses no path from a function's input, even through recursion.
-  It invents none either: each entry follows from earlier ones by one edge, or by going into a call
-  and coming out of the same call.
-- A path counts as cleared if and only if it has a mask's edge on it, and as data if and only if
-  every edge is data.
-- Every private input at main's entry is traced through that table, and no other input is.
-- An input needs a mask for every public output. It needs one for a private output if and only if
-  it's restricted and the first form doesn't allow it there. A mask is approved for a restricted
-  input and an output if and only if an allow says so, and for any other input it always is.
-- A write is a leak of an input if and only if the input needs a mask there, and gets there past no
-  approved one. It's `as data` if and only if some such route is all data. The route that's kept for
-  its chain does lead there in that way. Its other calls are exactly the other lines on which the
-  input is passed, uncleared, into a call that the write is inside.
-- Whatever the allows say, a public write that an input reaches with no mask at all is a leak.
-- A call of a mask is in an input's inventory if and only if the input passes through it. It has
-  every write that the input reaches by way of that call and needs a mask for, and no other write.
-  They're split exactly by whether that mask is approved for them.
-- The uses that allows are judged by are exactly the outputs that each restricted input reaches, at
-  all and by way of each mask.
-- The effects behind `--summaries` are exactly the results and writes that the table gives for each
-  function, including writes by the functions that it calls.
-- Apart from a request such as `--help`, the exit code is 0 only if the program was analyzed and no
-  leak was found. It's 1 only if one was. If reading or analyzing it fails, the code is 2. Unless the
-  run is cut short, an analyzed program gets 0, 1 or 3. It's only tested that 3 means a lost report.
+**Proved,** of the graph that was built, in any run that finishes:
+- No path is missed, even through recursion, and none is invented. A path that comes out of a
+  function does so by the call that it went in by.
+- Every private input that the graph gives to main is traced, and no other input is.
+- An input needs a mask for every public output. It needs one for a private output just when it's
+  restricted and isn't allowed there without one.
+- For a restricted input and an output, a mask is approved just when an allow says so. For any other
+  input, every mask is.
+- A write is a leak just when the input needs a mask there, and some path gets there with no
+  approved mask on it. Nothing else clears a value. So whatever the allows say, a public write that
+  an input reaches with no mask at all is a leak.
+- A leak is `as data` just when one of those paths has no decision on it. The path that's kept for
+  its chain does lead to the write in that way.
+- A leak's other calls are exactly the other lines that pass the input, uncleared, into a call that
+  the write is inside.
+- Exactly the calls of masks that an input passes through are found. Each comes with exactly the
+  writes that the input goes on to reach and needs a mask for, split by whether that mask is approved.
+- The outputs that a restricted input reaches, and the masks that it reaches them by, are found
+  exactly. These are what an allow is judged by, to see if it's used.
+- What each function's inputs affect is found exactly: its result, its globals and the outputs that
+  it or its callees write. This is what `--summaries` prints from.
+- Once the command line is accepted, the exit code is 0 only if the program was checked and no leak
+  was found. It's 1 only if a leak was found. A program with a mistake that the checker finds gets 2,
+  and one that's checked gets 0, 1 or 3.
 
-**Where the proofs stop.** They start at the graph and at the list of what each allow permits, and
-end at the findings and effects as values. It isn't proved that a valid program is accepted, or that
-a run finishes and never panics.
-
-**Only tested:** parsing, and building the graph. So it's only tested that the edges are the
-source's real dependencies, that main has an entry for each input that it can read, and that a mask's
-edges are on each mask's result and nowhere else. The same goes for which functions can lead to an
-endless loop, and what their calls decide or leave dead. Spelling a route out as a chain is only
-tested too, as are the order of the findings, that none is listed twice, and all that's printed,
-including which calls are shown as releases and which allows as unused. So is reading an allow.
-Switched-off branches are taken out before the graph is built, so all that's said of switches is only
-tested.
+**Only tested:**
+- Reading the file, parsing it, and working out what each allow permits.
+- Everything about switches, since their branches are taken out before the graph is built.
+- That the graph has the source's real dependencies, with all the inputs that main can read, and the
+  right inputs and outputs marked as private. That includes which calls can lead to an endless loop,
+  and what they decide or leave dead.
+- That the graph marks each mask's result, and nothing else, in just the form that the search expects.
+  A wrong mark could let a mask that isn't approved clear a value, or leave a mask off the inventory.
+- All that's printed: the steps of a chain, the order of the findings, that none is listed twice,
+  which calls are shown as releases, and which allows as unused.
+- That a mistaken command line gets exit code 2, as does a file that can't be opened or isn't UTF-8,
+  and that 3 means a lost report.
+- That a valid program is accepted, and that a run finishes without a panic.
 
 Besides examples, the tests draw random programs. They have recursion, endless loops, public and
 private outputs, every kind of statement, and unbracketed mixes of `and`, `or`, `not` and `+`. Each
