@@ -114,6 +114,66 @@ test "brackets around the `true` of a loop make no difference" with scenarios {
   expect_report(source, 1, expected)
 }
 
+test "`while 1` is an endless loop too" with scenarios {
+  source = `
+    private input s;
+    public output log;
+    fn halt() { while 1 { } }
+    fn main() {
+      if s { halt(); }
+      log(1);
+    }
+    `
+  expected = `
+    SUMMARIES
+
+    fn halt(), line 3
+      never returns
+
+    fn main(), line 4
+      whether it returns <- s (decision)
+      log <- being called (decision), s (decision)
+
+    LEAKS
+
+    leak 1: s reaches log on line 6, through a decision
+      5 | if s { halt(); }  # s is read, tested
+      6 | log(1);           # decides whether log is written
+
+    Found 1 leak and no approved releases.
+    `
+  expect_report(source, 1, expected, options: "--summaries")
+}
+
+test "only a whole number other than zero counts as the `true` of a loop" with scenarios {
+  source = `
+    private input s;
+    public output log;
+    fn main() {
+      let x = s;
+      while ((10)) { x = 0; break; }
+      log(x);
+      while 00 { }
+      if s { while -1 { } }
+      if s { while not false { } }
+      log(2);
+      let y = s;
+      while 0 { y = 0; break; }
+      log(y);
+    }
+    `
+  expected = `
+    LEAKS
+
+    leak 1: s reaches log on line 13, as data
+      11 | let y = s;  # s is read, stored in y
+      13 | log(y);     # written to log
+
+    Found 1 leak and no approved releases.
+    `
+  expect_report(source, 1, expected)
+}
+
 test "a call that never returns is like the endless loop in its place" with scenarios {
   source = `
     private input secret;
