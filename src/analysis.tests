@@ -161,6 +161,14 @@ test "the same, for a fixed series of programs, in many of which the secret show
   expect shown > 300
 }
 
+test "whatever a secret changes by giving up is reported, however the loop is spelled" {
+  set_time_limit(120s)
+  for seed in 0..900 by 3 {
+    sample = samples.generate(u64(seed), may_recurse: true).with_numbered_loops(u64(seed))
+    _ = check_runs(sample, ["log", "metrics"], sample.approved("s", "log"))
+  }
+}
+
 // Each output is watched by itself, since it has its own masks. Returns how many the secret
 // changed.
 fn check_each_output(sample: Sample) -> Int {

@@ -234,6 +234,12 @@ test "brackets around its conditions change nothing that's found in a program" (
   expect printed.report_on(source) == printed.report_on(sample.source)
 }
 
+test "a number other than zero for the `true` of a loop changes nothing that's found" (seed: u64) {
+  sample = samples.generate_with_switches(seed)
+  expect printed.report_on(sample.with_numbered_loops(seed).source)
+    == printed.report_on(sample.source)
+}
+
 // Replaces each `if x { while true {} }` with a call of a helper that holds the whole of it.
 fn with_conditions_moved(source: Str) -> Text {
   lines = source.lines().map(line => {

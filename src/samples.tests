@@ -161,6 +161,22 @@ pub fn Sample.with_only(self, masks: [Int]) -> Sample {
   plain
 }
 
+// The same program, with a whole number other than zero, in any brackets, for each loop's `true`.
+pub fn Sample.with_numbered_loops(self, seed: u64) -> Sample {
+  var rng = random.new(seed), source = ""
+  for index, part in @source.split_text("while true") {
+    if index > 0 {
+      brackets = rng.below(3)
+      digits = "{"0".repeat(rng.below(3))}{rng.between(1, 12)}{"0".repeat(rng.below(3) * 10)}"
+      source.add("while {"(".repeat(brackets)}{digits}{")".repeat(brackets)}")
+    }
+
+    source.add(part)
+  }
+
+  Sample { ..self, source }
+}
+
 pub fn name_of(routine: Int) -> Text {
   if routine == 0 { "main" } else { "f{routine}" }
 }

@@ -85,6 +85,11 @@ test "allows don't change the summaries" (seed: u64) {
     == printed_causes(samples.generate(seed, may_recurse: true).source)
 }
 
+test "nor does a number other than zero for the `true` of a loop" (seed: u64) {
+  sample = samples.generate(seed, may_recurse: true)
+  expect printed_causes(sample.with_numbered_loops(seed).source) == printed_causes(sample.source)
+}
+
 // A line for each input of each result of each function, in no particular order.
 fn printed_causes(source: Str) -> List<Text> {
   var lines = List<Text>(), causes = List<Text>()
