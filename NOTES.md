@@ -27,6 +27,7 @@
 10. No branch is skipped as switched off without the closing remark naming it.
 11. The leaks and releases are those that the program would have with the named branches taken out.
 12. Switches change nothing in the report on a program that has no switched-off branch.
+13. Writing `while 1` for `while true` changes nothing that's found.
 
 ## Other rules
 - A leak is one private input and one write that it reaches, however many routes there are.
@@ -41,9 +42,10 @@
 - The closing remarks are on masks that aren't approved, in the order of releases, then on unused
   allows, in source order, then the rest, and last on switched-off branches. None changes the exit
   code.
-- A dependency is one in the source's structure, so either side of an `if` may run. `while true`,
-  and an `if` or an `else if` on a switch that stays off, are the only conditions whose values are
-  used. Each may have any number of brackets around it.
+- A dependency is one in the source's structure, so either side of an `if` may run. A `while` on
+  `true` or on a whole number other than zero, and an `if` or an `else if` on a switch that stays
+  off, are the only conditions whose values are used. Each may have any number of brackets around
+  it. The number may be of any length, so `while 007` counts, and `while 00` doesn't.
 - A switch stays off unless a run can get to an assignment that gives it anything but `false`, with
   any brackets. So `debug = 0;` counts as turning it on. An assignment doesn't count in code that
   isn't traced, after recursion that has no way out, or where only turning that switch on leads.

@@ -75,13 +75,16 @@ A mask clears its result and nothing else. Its arguments stay private, what it w
 traced like any other code, and `if secret { log(last_four(1)); }` is a leak. Masks are trusted, so
 one that returns its argument unchanged passes, and it's for the reviewer to read them.
 
-A program gives up by entering an **endless loop**, which is a `while true` or `while (true)` that no
-`break` or `return` leaves. Whatever decides that also decides all that would have come afterward. A
-call that can lead to such a loop, however many calls down, counts as the loop would in its place.
+A program gives up by entering an **endless loop**, which is a `while true` that no `break` or
+`return` leaves. Whatever decides that also decides all that would have come afterward. A call that
+can lead to such a loop, however many calls down, counts as the loop would in its place.
 
     fn halt() { while true { } }                // Never returns, so code after its call is dead.
     fn require(ok) { if not ok { halt(); } }    // May return or not, and `ok` decides.
     fn main() { require(secret > 0); log(1); }  // A leak.
+
+A loop counts as `while true` if its whole condition is `true` or a whole number other than zero, with
+any brackets, as in `while (1)`. `while 0`, `while -1`, `while not false` and `if 1` are ordinary.
 
 Any other loop, and recursion by itself, is taken to end. The checker doesn't look for leaks through
 whether they really do, or through timing, so `while secret > 0 { } log(1);` is called clean. It
@@ -206,7 +209,8 @@ has four functions.
   reported leak or release, and at a leak if the masks' results are held fixed. A run that's going
   round an endless loop in silence counts as having written all that it ever will.
 - Moving each empty endless loop into a helper, with or without its condition, has to leave the same
-  leaks and releases. Brackets around the conditions have to change nothing that's found.
+  leaks and releases. Brackets around the conditions have to change nothing that's found, and nor
+  may a number other than zero for the `true` of a loop.
 - The printed leaks, other calls, releases, closing remarks and summaries have to be exactly those
   of a plain model, which shares no code with the checker but follows the same rules in NOTES.md.
 - They're drawn with allows too, and go through the runs and the model above. In the runs, each

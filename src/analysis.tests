@@ -163,10 +163,13 @@ test "the same, for a fixed series of programs, in many of which the secret show
 
 test "whatever a secret changes by giving up is reported, however the loop is spelled" {
   set_time_limit(120s)
+  var shown = 0
   for seed in 0..900 by 3 {
     sample = samples.generate(u64(seed), may_recurse: true).with_numbered_loops(u64(seed))
-    _ = check_runs(sample, ["log", "metrics"], sample.approved("s", "log"))
+    shown += Int(check_runs(sample, ["log", "metrics"], sample.approved("s", "log")))
   }
+
+  expect shown > 40
 }
 
 // Each output is watched by itself, since it has its own masks. Returns how many the secret

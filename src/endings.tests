@@ -18,6 +18,7 @@ test "a function never returns if every way through it meets an endless loop" {
     `if a { halt(); } else { while true {} }`,
     `while true { halt(); break; }`,
     `while true { return halt(); }`,
+    `while 1 {}`,
     `while halt() or a {}`,
     `f(1 + halt());`,
     `f(a); halt();`,
@@ -38,7 +39,7 @@ test "it may return if only some ways do" {
 
 test "other loops, recursion and dead code don't keep it from returning" {
   body = each(
-    `while 1 {}`,
+    `while not false {}`,
     `while true { while true { if a { return; } } }`,
     `f(a);`,
     `return; halt();`,

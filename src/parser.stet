@@ -147,12 +147,14 @@ fn Parser.statement(edit self, is_in_loop: Bool) -> Statement {
   statement
 }
 
-// Eats a condition that's nothing but `true`, in any number of brackets.
+// Eats a condition that's nothing but `true` or a number other than zero, in any brackets.
 fn Parser.eat_lone_true(edit self) -> Bool {
   start = @next
   var open = 0
   while @eat("(") { open += 1 }
-  if @eat("true") {
+  token = @peek()
+  if token.text == "true" or (token.kind == :number and token.text.bytes.any(c => c != '0')) {
+    @next += 1
     while @eat(")") { open -= 1 }
     if open == 0 and @peek().text == "\{" { return true }
   }

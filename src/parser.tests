@@ -65,10 +65,15 @@ fn is_forever(condition: Str) -> Bool {
   program.functions[0].body is [:repeat_forever(_)]
 }
 
-test "only `true` itself, in any number of brackets, makes a loop run forever" {
+test "`true` or a number other than zero, in any number of brackets, makes a loop run forever" {
   count = each(0, 1, 2, 5000)
-  expect is_forever("{"(".repeat(count)}true{")".repeat(count)}")
-  expect not is_forever(each("(true) and x", "(true or x)", "((true) + 1)", "not (true)", "(1)"))
+  constant = each("true", "1", "10", "007", "18446744073709551616")
+  expect is_forever("{"(".repeat(count)}{constant}{")".repeat(count)}")
+}
+
+test "nothing else does" {
+  expect not is_forever(each("(true) and x", "(true or x)", "((true) + 1)", "not (true)"))
+  expect not is_forever(each("0", "(00)", "-1", "not false", "1 + 1", "(1) or x", `"1"`, "x1"))
 }
 
 test "only a global that's declared as `false` itself is a switch" {

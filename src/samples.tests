@@ -21,7 +21,7 @@ pub type Command =
   | write(output: Text, List<Value>)
   | run(Value)  // A call whose result isn't used.
   | choose(Value, List<Line>, List<Line>)
-  | repeat(Value?, List<Line>)  // `while true` has no value.
+  | repeat(Value?, List<Line>)  // `while true` has no value, and nor has `while 1`.
   | stop
   | skip
   | leave(Value?)
@@ -237,6 +237,15 @@ fn Writer.service_loop(edit self) -> Line {
   Line { number, command: :repeat(none, body) }
 }
 
+// Whether it's a whole number other than zero, with any brackets around it.
+fn counts_as_true(condition: Value) -> Bool {
+  match condition {
+    :number(number) => number != 0
+    :bracketed(inner) => counts_as_true(inner)
+    else => false
+  }
+}
+
 // Has only the brackets that are needed, and those that were drawn. A run of one operator means the
 // same however it's grouped, so it needs none.
 fn show(value: Value) -> Text {
@@ -364,7 +373,7 @@ fn Writer.command(edit self, depth: Int, is_in_loop: Bool) -> Command {
       _ = @emit("while {if is_forever { "true" } else { show(value) }} \{")
       body = @inner_block(depth, is_in_loop: true)
       _ = @emit("}")
-      :repeat(if is_forever { none } else { value }, body)
+      :repeat(if is_forever or counts_as_true(value) { none } else { value }, body)
     }
     0..=6 if is_in_loop => if @rng.below(3) == 0 {
       @simple("continue", :skip)

@@ -33,7 +33,7 @@ pub type Statement =
   // It has no branches left if they were all switched off.
   | choose(branches: List<Branch>, otherwise: List<Statement>)
   | repeat_while(Branch)
-  | repeat_forever(List<Statement>)  // `while true`
+  | repeat_forever(List<Statement>)  // `while true`, or `while 1` and the like
   | break_loop
   | continue_loop
   | return_from(line: Int, value: Expression?)
