@@ -75,6 +75,25 @@ test "a program that can't be read or understood is never called clean" with sce
   })
 }
 
+fn run_with_main(body: Str) -> CommandResult {
+  run_command("-", input: "private input s;\npublic output log;\nfn main() \{\n  {body}\n}\n")
+}
+
+test "a comment that some editors show as two lines is refused" with scenarios {
+  with_tool(() => {
+    expect run_with_main("// note\u{2028}log(s);") == refusal("-:4:10: unexpected character U+2028")
+    expect run_with_main("log(1); // done\u{b}log(s);\u{c}")
+      == refusal("-:4:18: unexpected character U+000B")
+  })
+}
+
+test "other characters may be in a comment, and those may be in a string" with scenarios {
+  with_tool(() => {
+    expect run_with_main("// café\tlog(s);\u{a0}\u{2027}\n  log(\"a // b\u{2028}c\");")
+      == CommandResult { stdout: "Found no leaks and no approved releases.\n" }
+  })
+}
+
 test "a reader that goes away ends the tool with 141" with scenarios {
   with_tool(() => {
     process = start_command("clean.flow")
