@@ -20,3 +20,36 @@ expect split("a\n b # c") fails Mistake {
 expect split("é") fails Mistake { message: "unexpected character U+00E9", .. }
 expect split("\"a\nb\"") fails Mistake { message: "this string isn't closed on its line", .. }
 expect split(`"\q"`) fails Mistake { at: Position { line: 1, column: 1 }, .. }
+
+// Unicode's mandatory line breaks: the classes BK, CR, LF and NL of UAX #14.
+const line_breaks: List<Int> = [0xa, 0xb, 0xc, 0xd, 0x85, 0x2028, 0x2029]
+
+// The tokens' texts, or the mistake.
+fn outcome(source: Str) -> Text {
+  texts(source) catch e { "{e.at.line}:{e.at.column}: {e.message}" }
+}
+
+// What follows a line break is read just as it would be with blanks in place of the comment.
+fn check_comment(before: [Char], character: Char) {
+  note = before.filter(each => not line_breaks.has(Int(each))).map(each => "{each}").join("")
+  blanked = "a   {" ".repeat(note.char_count())}{character}b"
+  if line_breaks.has(Int(character)) {
+    expect outcome("a //{note}{character}b") == outcome(blanked)
+  } else {
+    expect outcome("a //{note}{character}b") == "a"
+  }
+}
+
+test "a comment hides nothing that could be shown on another line" (
+  before: List<Char>,
+  last: Char,
+) {
+  check_comment(before, last)
+  for code in line_breaks {
+    check_comment(before, Char.of(u32(code)) else panic("it's a character"))
+  }
+}
+
+test "the same, for each character up to U+FFFF" {
+  for code in 0..=0xffff { check_comment(['é'], Char.of(u32(code)) else continue) }
+}
