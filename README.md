@@ -70,6 +70,8 @@ returns`, if anything does.
 - Arguments are passed by value, and functions may recurse. `return;`, or reaching the end, gives 0.
 - Inputs can't be assigned. Declarations may be in any order, a `let` lasts to the end of its
   block, and no name may hide another.
+- A comment runs from `//` to the end of its line. It's a mistake for one to hold U+000B, U+000C,
+  U+0085, U+2028 or U+2029, since some editors would show the rest of it as a line of code.
 
 A mask clears its result and nothing else. Its arguments stay private, what it writes or stores is
 traced like any other code, and `if secret { log(last_four(1)); }` is a leak. Masks are trusted, so

@@ -73,11 +73,15 @@ pub fn split(source: Str) -> List<Token> {
   tokens
 }
 
+// Only some editors start a new line at these, so there's no telling whether what follows one is
+// code. A comment stops there, and the character is refused as it is anywhere outside a string.
+fn may_break_line(c: Char) -> Bool { c is '\u{b}' | '\u{c}' | '\u{85}' | '\u{2028}' | '\u{2029}' }
+
 // Returns none if what it consumed was blank or a comment.
 fn eat_token(edit input: scan.Scanner, at: Position) -> Kind? {
   if not input.eat_while(blanks).is_empty() { return none }
   if input.eat("//") {
-    _ = input.eat_chars_while(_ => true)
+    _ = input.eat_chars_while(c => not may_break_line(c))
     return none
   }
 
