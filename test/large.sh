@@ -2,23 +2,7 @@
 # Runs the built program, $PROGRAM, on large programs of the shapes that could overflow its stack or
 # take quadratic time. Each takes about a second.
 set -eu
-
-# Prints a line so many times. In it, \1 stands for the line's index and \2 for the next.
-repeat() {
-  seq "$1" | awk '{ print $1 - 1, $1 }' | sed -E "s/(.*) (.*)/$2/"
-}
-
-# Checks the program on standard input, and compares the last line of the report.
-expect_found() {
-  echo 'private input s; public input p; public output log; mask fn m(x) { return x; }' > in.flow
-  cat >> in.flow
-  code=0
-  timeout 60 "$PROGRAM" --summaries in.flow > out || code=$?
-  if [ "$code" != 1 ] || [ "$(tail -n 1 out)" != "Found $2." ]; then
-    echo "$1: expected $2, but got exit code $code and: $(tail -n 1 out)"
-    exit 1
-  fi
-}
+. "$(dirname "$0")/helpers.sh"
 
 {
   echo 'fn main() { log(f0(s)); } fn f100000(x) { if p { return f0(x); } return x; }'
@@ -132,3 +116,21 @@ halting='fn halt() { while true {} } fn require(ok) { if not ok { halt(); } }'
   repeat 50000 'if d\1 { d\2 = true; }' | sort -k 2.2 -n -r
   echo 'd0 = p; } }'
 } | expect_found 'a long chain of switches' '1 leak and no approved releases'
+
+{
+  echo 'fn main() {'
+  repeat 100000 'let v\1 = p; if v\1 { return; }'
+  echo 'log(s); }'
+} | expect_found 'many locals and returns' '1 leak and no approved releases'
+
+{
+  echo 'fn main() { while p {'
+  repeat 100000 'let v\1 = p; if v\1 { continue; }'
+  echo '} log(s); }'
+} | expect_found 'many locals and continues' '1 leak and no approved releases'
+
+{
+  echo 'fn main() { while p {'
+  repeat 100000 'if p == \1 { let v\1 = p; log(v\1); } else'
+  echo '{} } log(s); }'
+} | expect_found 'a local in each of many branches' '1 leak and no approved releases'
