@@ -34,11 +34,10 @@ fn link_decisions(edit graph: Graph, blocks: [Block], order: graphs.Graph) {
   }
 }
 
-// Stands for a variable at the start of a block that different values of it can reach.
-data Merge { variable: Size, node: NodeId }
+// For each variable that can reach one block with different values, the node that stands for it.
+type Merges = Map<Size, NodeId>
 
-// Each call that may not return leads to such a block. Merging every variable there, from every one
-// of those calls, would take quadratic time.
+// Each call that may not return leads to such a block, where merges would be wasted.
 fn needs_no_values(block: Block) -> Bool {
   block.accesses.is_empty() and block.successors.is_empty()
 }
@@ -49,7 +48,7 @@ fn place_merges(
   blocks: [Block],
   frontiers: [List<u32>],
   variable_count: Size,
-) -> List<List<Merge>> {
+) -> List<Merges> {
   var setters = List.filled(variable_count, List<Int>())
   for index, block in blocks {
     for access in block.accesses {
@@ -57,13 +56,13 @@ fn place_merges(
     }
   }
 
-  var merges = List.filled(blocks.size, List<Merge>())
+  var merges = List.filled(blocks.size, Merges())
   for variable in 0..variable_count {
     edit pending = setters[variable]
     while pending.pop() is some(setter) {
       for join in frontiers[setter] {
-        if merges[join].last()?.variable == variable or needs_no_values(blocks[join]) { continue }
-        merges[join].push(Merge { variable, node: graph.add_junction() })
+        if merges[join].has(variable) or needs_no_values(blocks[join]) { continue }
+        merges[join][variable] = graph.add_junction()
         pending.push(join)
       }
     }
@@ -72,35 +71,56 @@ fn place_merges(
   merges
 }
 
+// The node that stands for each variable's current value.
+type Values {
+  nodes: List<NodeId?>,
+  changes: List<Size> = [],  // The variable that was changed each time.
+}
+
+// Returns the node that it had.
+fn Values.change(edit self, variable: Size, node: NodeId?) -> NodeId? {
+  @changes.push(variable)
+  replace(edit @nodes[variable], node)
+}
+
+// The merges already have the values from the first `done` changes. A block may have many merges
+// and many ways in, so it would take quadratic time to go through them all for each.
+fn Values.link_to(self, edit graph: Graph, merges: Merges, done: Size) {
+  recent = @changes[done..]
+  for variable in if recent.size < merges.size { copy recent } else { merges.keys() } {
+    if @nodes[variable] is some(value) and merges.get(variable) is some(merge) {
+      graph.link(value, merge, :copied)
+    }
+  }
+}
+
 type Visit = enter(block: Size) | restore(variable: Size, value: NodeId?)
 
-// Walks down the dominator tree, keeping the node that stands for each variable's current value.
+// Walks down the dominator tree, keeping track of each variable's current value.
 fn link_values(edit graph: Graph, blocks: [Block], order: graphs.Graph, variable_count: Size) {
   dominators = order.dominators(0)
   merges = place_merges(edit graph, blocks, dominators.frontiers(), variable_count)
-  var values: List<NodeId?> = List.filled(variable_count, none), pending: List<Visit> = [:enter(0)]
+  var values = Values { nodes: List.filled(variable_count, none) }
+  var changes_linked: List<Size> = List.filled(blocks.size, 0), pending: List<Visit> = [:enter(0)]
   while pending.pop() is some(visit) {
     match visit {
-      :restore(variable, value) => values[variable] = value
+      :restore(variable, value) => _ = values.change(variable, value)
       :enter(index) => {
-        starts = merges[index].map(merge => Access.set(merge.variable, merge.node))
+        starts = merges[index].map((variable, merge) => Access.set(variable, merge))
         for access in starts + blocks[index].accesses {
           match access {
             :get(variable, reader) => {
-              value = values[variable] else panic("a variable is set before it's read")
+              value = values.nodes[variable] else panic("a variable is set before it's read")
               graph.link(value, reader, :copied)
             }
-            :set(variable, value) => {
-              pending.push(:restore(variable, replace(edit values[variable], value)))
-            }
+            :set(variable, value) =>
+              pending.push(:restore(variable, values.change(variable, value)))
           }
         }
 
         for next in blocks[index].successors {
-          for merge in merges[next] {
-            // A variable has no value outside its scope.
-            if values[merge.variable] is some(value) { graph.link(value, merge.node, :copied) }
-          }
+          values.link_to(edit graph, merges[next], changes_linked[next])
+          changes_linked[next] = values.changes.size
         }
 
         for child in reverse dominators.tree.successors(index) { pending.push(:enter(child)) }

@@ -1,3 +1,5 @@
+import random
+
 // In these tests, block n's guard is node n, its condition is node 10 + n, and nodes from 20 on
 // are free for values.
 fn linked(shape: [(List<Int>, List<Access>)]) -> Graph {
@@ -45,4 +47,62 @@ test "a condition decides its branches, but not what follows them" {
 test "a condition that leaves a loop decides the code above it in the loop" {
   graph = linked([([1], []), ([2], []), ([1, 3], []), ([], [])])
   expect dependents(graph, 12, 0, 10) == [1, 2]
+}
+
+// The first block sets every variable. The others do little, and jump about.
+fn draw_blocks(edit graph: Graph, seed: u64, variable_count: Size) -> List<Block> {
+  var rng = random.new(seed), blocks = List<Block>()
+  last = 15
+  for index in 0..=last {
+    var block = Block { guard: graph.add_junction() }
+    if index == 0 {
+      for variable in 0..variable_count {
+        block.accesses.push(:set(variable, graph.add_junction()))
+      }
+    }
+
+    for _ in 0..rng.below(4) {
+      (variable, node) = (rng.below(variable_count), graph.add_junction())
+      block.accesses.push(
+        if rng.below(2) == 0 { :get(variable, node) } else { :set(variable, node) }
+      )
+    }
+
+    if index < last { block.successors.push(index + 1) }
+    if index < last and rng.below(3) > 0 { block.successors.push_unique(rng.between(1, 3) * 5) }
+    blocks.push(block)
+  }
+
+  blocks
+}
+
+// The reads of the variable that some way leads to from this access on, with no `set` of it before.
+fn reads_from(blocks: [Block], variable: Size, start: (Int, Int)) -> List<Int> {
+  places = graphs.reachable([start], ((block, at)) => match blocks[block].accesses.get(at) {
+    none => blocks[block].successors.map(next => (next, Int(0)))
+    some(:set(other, _)) if other == variable => List<(Int, Int)>()
+    else => [(block, at + 1)]
+  })
+
+  places.filter_map(((block, at)) => match blocks[block].accesses.get(at) {
+    some(:get(other, reader)) if other == variable => Int(reader)
+    else => none
+  })
+}
+
+test "among many variables, each value gets to just the reads that can see it" (seed: u64) {
+  var graph = Graph {}
+  blocks = draw_blocks(edit graph, seed, 8)
+  readers = blocks.flat_map(block => block.accesses.filter_map(access => {
+    if access is :get(_, reader) { Int(reader) } else { none }
+  }))
+
+  link(edit graph, blocks, 8)
+  for index, block in blocks {
+    for at, access in block.accesses {
+      :set(variable, value) = access else continue
+      expect dependents(graph, value, 0, graph.nodes.size).filter(node => readers.has(node))
+        == reads_from(blocks, variable, (index, at + 1)).sorted()
+    }
+  }
 }
