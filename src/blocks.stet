@@ -14,8 +14,8 @@ pub data Block {
   successors: List<Int> = [],
 }
 
-// Every block has to be reachable from the first, and has to lead to the last. A variable has to be
-// set before it's read.
+// Every block has to be reachable from the first, and has to lead to the last. A variable's first
+// `set` declares it, and has to be on every way to its other accesses.
 pub fn link(edit graph: Graph, blocks: [Block], variable_count: Size) {
   order = graphs.Graph.of(blocks, (edges, block) => edges.add_all(block.successors))
   link_decisions(edit graph, blocks, order)
@@ -46,7 +46,7 @@ fn needs_no_values(block: Block) -> Bool {
 fn place_merges(
   edit graph: Graph,
   blocks: [Block],
-  frontiers: [List<u32>],
+  dominators: graphs.Dominators,
   variable_count: Size,
 ) -> List<Merges> {
   var setters = List.filled(variable_count, List<Int>())
@@ -56,12 +56,17 @@ fn place_merges(
     }
   }
 
+  frontiers = dominators.frontiers()
   var merges = List.filled(blocks.size, Merges())
   for variable in 0..variable_count {
     edit pending = setters[variable]
+    declarer = pending.first() else continue
     while pending.pop() is some(setter) {
       for join in frontiers[setter] {
         if merges[join].has(variable) or needs_no_values(blocks[join]) { continue }
+
+        // Where its declaration may not have run, a variable has no value to merge.
+        if join == declarer or not dominators.dominates(declarer, join) { continue }
         merges[join][variable] = graph.add_junction()
         pending.push(join)
       }
@@ -99,7 +104,7 @@ type Visit = enter(block: Size) | restore(variable: Size, value: NodeId?)
 // Walks down the dominator tree, keeping track of each variable's current value.
 fn link_values(edit graph: Graph, blocks: [Block], order: graphs.Graph, variable_count: Size) {
   dominators = order.dominators(0)
-  merges = place_merges(edit graph, blocks, dominators.frontiers(), variable_count)
+  merges = place_merges(edit graph, blocks, dominators, variable_count)
   var values = Values { nodes: List.filled(variable_count, none) }
   var changes_linked: List<Size> = List.filled(blocks.size, 0), pending: List<Visit> = [:enter(0)]
   while pending.pop() is some(visit) {

@@ -62,8 +62,9 @@ type Builder {
   graph: Graph,
   function: Size,
   blocks: List<Block> = [],
-  current: Size? = none,  // None where code can never run, as after a jump.
-  variables: Map<Text, Size> = Map(),
+  current: Size? = none,               // None where code can never run, as after a jump.
+  variables: Map<Text, Size> = Map(),  // The latest that was declared with each name.
+  variable_count: Size = 0,
   loops: List<Jumps> = [],
   returns: List<Size> = [],
   stuck: List<Size> = [],  // The blocks that go into an endless loop, here or by a call.
@@ -72,8 +73,8 @@ type Builder {
 fn Builder.function_body(edit self, body: [Statement]) {
   signature = copy @graph.signatures[@function]
   _ = @start_block([])
-  for entry in signature.entries[1..] { @set(@variable_in(entry), entry) }
-  @set(result_variable, @graph.add_junction())  // It's 0 unless a value is returned.
+  for entry in signature.entries[1..] { @declare(@variable_in(entry), entry) }
+  @declare(result_variable, @graph.add_junction())  // It's 0 unless a value is returned.
   @statements(body)
   @join(@end_block() + @returns)
   if @current is not none {
@@ -84,7 +85,7 @@ fn Builder.function_body(edit self, body: [Statement]) {
 
   // Every block has to lead to the last. No value is read there, so an endless loop passes none on.
   _ = @start_block(@end_block() + @stuck)
-  blocks.link(edit @graph, @blocks, @variables.size)
+  blocks.link(edit @graph, @blocks, @variable_count)
 }
 
 fn Builder.variable_in(self, entry_or_exit: NodeId) -> Text {
@@ -123,17 +124,19 @@ fn Builder.fork(edit self, condition: NodeId) -> Size {
   chooser
 }
 
-fn Builder.variable(edit self, name: Str) -> Size {
-  @variables.get_or_insert(name, @variables.size)
+fn Builder.declare(edit self, name: Str, value: NodeId) {
+  @variables[name] = @variable_count
+  @variable_count += 1
+  @set(name, value)
 }
 
 fn Builder.get(edit self, name: Str, reader: NodeId) {
-  variable = @variable(name)
+  variable = @variables[name]
   @blocks[@here()].accesses.push(:get(variable, reader))
 }
 
 fn Builder.set(edit self, name: Str, value: NodeId) {
-  variable = @variable(name)
+  variable = @variables[name]
   @blocks[@here()].accesses.push(:set(variable, value))
 }
 
@@ -164,7 +167,7 @@ fn Builder.statement(edit self, statement: Statement) {
     // A `let` needs no guard, since whatever can read it is under all the same conditions.
     :declare(name, value) => {
       node = @evaluate(value, :assignment(name.text), name.at.line) else return
-      @set(name.text, node)
+      @declare(name.text, node)
     }
     :assign(name, value, _) => {
       node = @evaluate(value, :assignment(name.text), name.at.line) else return
