@@ -134,3 +134,21 @@ halting='fn halt() { while true {} } fn require(ok) { if not ok { halt(); } }'
   repeat 100000 'if p == \1 { let v\1 = p; log(v\1); } else'
   echo '{} } log(s); }'
 } | expect_found 'a local in each of many branches' '1 leak and no approved releases'
+
+# The rest may take longer with --summaries, which has to say what every global affects.
+options=
+
+for count in 200 300; do
+  {
+    repeat $count 'var g\1 = 0;'
+    echo 'fn check() { if 0'
+    repeat $count '+ g\1'
+    echo '> 100 {'
+    repeat $count 'g\1 = 0;'
+    echo '} }'
+    repeat $count 'fn h\1() { g\1 = g\1 + 1; check(); }'
+    echo 'fn main() { while true {'
+    repeat $count 'if p == \1 { h\1(); }'
+    echo 'log(s); } }'
+  } | expect_found "$count counters that one helper resets" '1 leak and no approved releases'
+done
