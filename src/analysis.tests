@@ -208,3 +208,12 @@ test "the same, for a fixed series of programs with switches" {
 
   expect shown > 200
 }
+
+// The sample's own inputs are made public, and main begins by writing a new private one.
+test "code that no private input gets to adds nothing to the table" (seed: u64) {
+  source = samples.generate(seed, may_recurse: false).source
+    .replace("private input", "public input")
+    .replace("fn main() \{", "private input z; fn main() \{ log(z);")
+  alone = `private input z; public output log; fn main() { log(z); }`
+  expect analyze(source).summaries.facts.size == analyze(alone).summaries.facts.size
+}
