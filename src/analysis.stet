@@ -5,6 +5,7 @@ import ./lowering
 import ./names { Names }
 import ./parser
 import ./policy { Policy }
+import ./reach
 import ./summaries { Summaries }
 import ./switches
 import ./syntax { Name, Program }
@@ -21,8 +22,12 @@ pub type Analysis {
   // So what's proved about this table is proved about the paths in this graph.
   claim @summaries.is_table_of(@graph.value)
 
-pub fn analyze(source: Str) -> Analysis {
-  claim if succeeds { result.is_whole() }
+// What the table has to cover. The findings and their chains are the same for both.
+pub type Scope = private_inputs | every_entry
+
+pub fn analyze(source: Str, scope: Scope = :private_inputs) -> Analysis {
+  claim if succeeds { result.is_traceable() }
+  claim if succeeds and scope == :every_entry { result.is_whole() }
 
   var program = parser.parse(source)
   var resolved = names.resolve(program)
@@ -32,7 +37,15 @@ pub fn analyze(source: Str) -> Analysis {
   if not switched_off.is_empty() { resolved = names.resolve(program) }
   allowed = policy.resolve(program, resolved)
   graph = lowering.lower(program, resolved)
-  table = summaries.summarize(graph, :every_mask, graph.entries())
+
+  // The table would add the callees' entries as it got to them, but the path that it keeps for a
+  // fact depends on the order. So they're all given from the start, in the graph's own order.
+  starts = match scope {
+    :private_inputs => reach.entries_from(graph, private_entries(graph, resolved.main))
+    :every_entry => graph.entries()
+  }
+
+  table = summaries.summarize(graph, :every_mask, starts)
   Analysis {
     program: Frozen.of(program),
     switched_off: Frozen.of(switched_off),
@@ -41,6 +54,22 @@ pub fn analyze(source: Str) -> Analysis {
     graph: Frozen.of(graph),
     summaries: table,
   }
+}
+
+fn private_entries(graph: Graph, function: Size) -> List<NodeId> {
+  graph.signatures[function].entries.filter(entry => graph.slot(entry) is :input(_, :private))
+}
+
+// Its table trusts every mask, and covers each of main's private inputs.
+pub spec fn Analysis.is_traceable(self) -> Bool {
+  @summaries.trust == :every_mask
+    and if @graph.signatures.get(@names.main) is some(main) {
+      every entry in main.entries {
+        if @graph.nodes.get(entry)?.role is some(:entry(_, :input(_, :private))) {
+          @summaries.covers(@graph.value, entry)
+        }
+      }
+    }
 }
 
 // Its table trusts every mask, and covers every entry of every function.

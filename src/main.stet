@@ -38,7 +38,7 @@ fn main() -> u8 {
 
   // A program that can be analyzed gets its verdict, unless the report is lost.
   claim if result != exit_output_lost {
-    after analysis.analyze(_) returned _ {
+    after analysis.analyze(_, _) returned _ {
       any tracing.find(_) returned found {
         result == if found.leaks.is_empty() { 0 } else { exit_leaks }
       }
@@ -56,7 +56,8 @@ fn main() -> u8 {
 
   text = bytes.utf8() else return complain(exit_unchecked, "{name}: it isn't UTF-8 text")
   source = text.trim_prefix("\u{feff}")
-  checked = analysis.analyze(source) catch e {
+  scope: analysis.Scope = if options.summaries { :every_entry } else { :private_inputs }
+  checked = analysis.analyze(source, scope) catch e {
     return complain(exit_unchecked, "{name}:{e.at.line}:{e.at.column}: {e.message}")
   }
 

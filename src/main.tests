@@ -827,3 +827,31 @@ test "a switch that the program turns on hides no leak" with scenarios {
     `
   expect_report(source, 1, expected)
 }
+
+fn numbered(count: Int, separator: Str, item: fn(Int) -> Text) -> Text {
+  List.filled_by(count, index => item(index)).join(separator)
+}
+
+test "many counters that no private input touches change nothing" with scenarios {
+  set_time_limit(120s)
+  source = """
+    private input s; public input p; public output log;
+    {numbered(200, "\n", n => "var g{n} = 0;")}
+    fn check() \{ if {numbered(200, " + ", n => "g{n}")} > 100 \{
+    {numbered(200, "\n", n => "g{n} = 0;")}
+    } }
+    {numbered(200, "\n", n => "fn h{n}() \{ g{n} = g{n} + 1; check(); }")}
+    fn main() \{ while true \{
+    {numbered(200, "\n", n => "if p == {n} \{ h{n}(); }")}
+    log(s); } }
+    """
+  expected = `
+    LEAKS
+
+    leak 1: s reaches log on line 805, as data
+      805 | log(s); } }  # s is read, written to log
+
+    Found 1 leak and no approved releases.
+    `
+  expect_report(source, 1, expected)
+}

@@ -5,8 +5,8 @@ import ./samples
 import ./trails { Trails }
 import ./unswitched
 
-fn report_of(source: Str) -> Text {
-  checked = analysis.analyze(source)
+fn report_of(source: Str, scope: analysis.Scope = :private_inputs) -> Text {
+  checked = analysis.analyze(source, scope)
   var lines = List<Text>()
   write(checked, tracing.find(checked), source, line => lines.push(line))
   lines.join("\n")
@@ -214,6 +214,11 @@ test "how its lines end changes nothing that's said about a program" (seed: u64)
   }
 
   panic("the stray character was accepted")
+}
+
+test "the report is the same from a table of every entry, chains and all" (seed: u64) {
+  source = samples.generate_with_switches(seed).source
+  expect report_of(source) == report_of(source, :every_entry)
 }
 
 // Puts the condition of an `if` or a `while` in so many brackets.

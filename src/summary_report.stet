@@ -16,6 +16,8 @@ const flow_words: List<(Flow, Text)> = [
 ]
 
 pub fn write<E>(analysis: Analysis, print: fn(Str) fails E) {
+  proved require analysis.is_whole()
+
   effects = all_effects(analysis)
   targets_of = effects.keys().group_by(effect => effect.entry)
   print("SUMMARIES")

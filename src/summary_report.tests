@@ -38,7 +38,7 @@ test "each result is listed with the inputs that affect it, and how" {
       log <- being called (decision), s (masked), p (decision)
     `
   var lines = List<Text>()
-  write(analysis.analyze(source), line => lines.push(line))
+  write(analysis.analyze(source, :every_entry), line => lines.push(line))
   expect lines.join("\n") == expected
 }
 
@@ -76,7 +76,7 @@ test "the first line says whether a function returns, if anything decides that" 
       has no result and no effect
     `
   var lines = List<Text>()
-  write(analysis.analyze(source), line => lines.push(line))
+  write(analysis.analyze(source, :every_entry), line => lines.push(line))
   expect lines.join("\n") == expected
 }
 
@@ -93,7 +93,7 @@ test "nor does a number other than zero for the `true` of a loop" (seed: u64) {
 // A line for each input of each result of each function, in no particular order.
 fn printed_causes(source: Str) -> List<Text> {
   var lines = List<Text>(), causes = List<Text>()
-  write(analysis.analyze(source), line => lines.push(line))
+  write(analysis.analyze(source, :every_entry), line => lines.push(line))
   text = lines[2..].join("\n")
   for paragraph in text.split_text("\n\n") {
     rows = paragraph.lines()

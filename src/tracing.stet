@@ -52,7 +52,7 @@ pub data Findings {
 
 // The leaks are in the order of their writes, and the releases in the order of their calls.
 pub fn find(analysis: Analysis) -> Findings {
-  proved require analysis.is_whole()
+  proved require analysis.is_traceable()
 
   // No private input is skipped, and nothing that a route from one reaches is left out.
   claim every entry in main_entries(analysis) { has_all_leaks(analysis, entry, result.leaks) }

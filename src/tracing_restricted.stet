@@ -11,8 +11,9 @@ data Retrace {
 type Retraces = Map<Trust, Retrace>
 
 fn Search.plan_retraces(self, analysis: Analysis, input: Str, edit retraces: Retraces) {
-  proved require analysis.is_whole() and is_finished(analysis, self)
+  proved require analysis.is_traceable() and is_finished(analysis, self)
   proved require @places.key_at(0).flow == :copied
+  proved require is_private_entry(analysis, @places.key_at(0).node)
   spec start = @places.key_at(0).node
 
   // No set of masks is left out if the input can get past it.

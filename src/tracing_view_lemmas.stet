@@ -125,7 +125,8 @@ proof fn leak_is_at_risk(
   input: Str,
   place: Place,
 ) {
-  require analysis.is_whole(), leaks_past(analysis, trust, entry, input, place)
+  require analysis.is_traceable(), is_private_entry(analysis, entry)
+  require leaks_past(analysis, trust, entry, input, place)
   claim any flow: Flow {
     reaches(analysis, start_at(entry), Place { ..place, flow })
       and is_at_risk(analysis, input, Place { ..place, flow })
@@ -145,7 +146,8 @@ proof fn leak_is_at_risk(
 
 // A public write that's reached with no mask at all is past whatever masks are approved for it.
 proof fn allows_hide_nothing(analysis: Analysis, entry: NodeId, leaks: [Leak]) {
-  require analysis.is_whole(), every trust: Trust { has_leaks_past(analysis, trust, entry, leaks) }
+  require analysis.is_traceable(),
+    every trust: Trust { has_leaks_past(analysis, trust, entry, leaks) }
   claim has_all_leaks(analysis, entry, leaks)
 
   input = private_input(analysis, entry) else return
