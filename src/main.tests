@@ -358,6 +358,40 @@ test "any other loop, and recursion, is taken to end" with scenarios {
   expect_report(source, 0, expected)
 }
 
+test "a value that's masked again and again gets a release for each call" with scenarios {
+  source = `
+    private input s; public input p; public output log;
+    var digest = 0; mask fn hash(x) { return x % 97; }
+    fn h0() { digest = hash(digest + s); }
+    fn h1() { digest = hash(digest + s); }
+    fn handle() {
+    if p == 0 { h0(); }
+    if p == 1 { h1(); }
+    }
+    fn main() { while true { handle(); log(digest); } }
+    `
+  expected = `
+    APPROVED RELEASES
+
+    release 1: hash on line 3 releases s to log on line 9
+       3 | fn h0() { digest = hash(digest + s); }               # s is read, passed to hash as x
+       2 | var digest = 0; mask fn hash(x) { return x % 97; }   # returned
+       3 | fn h0() { digest = hash(digest + s); }               # comes back from hash, MASKED, stored in digest
+       6 | if p == 0 { h0(); }                                  # comes out of h0 in digest
+       9 | fn main() { while true { handle(); log(digest); } }  # comes out of handle in digest, written to log
+
+    release 2: hash on line 4 releases s to log on line 9
+       4 | fn h1() { digest = hash(digest + s); }               # s is read, passed to hash as x
+       2 | var digest = 0; mask fn hash(x) { return x % 97; }   # returned
+       4 | fn h1() { digest = hash(digest + s); }               # comes back from hash, MASKED, stored in digest
+       7 | if p == 1 { h1(); }                                  # comes out of h1 in digest
+       9 | fn main() { while true { handle(); log(digest); } }  # comes out of handle in digest, written to log
+
+    Found no leaks and 2 approved releases.
+    `
+  expect_report(source, 0, expected)
+}
+
 test "an allow that names the wrong kind of thing is a mistake" with scenarios {
   to_public = `
     private input pin;
