@@ -181,3 +181,34 @@ test "a mask in a shared helper releases each input only to where that call's re
   lines = [`fn hide(x) { return m(x); }`, `fn main() { vault(hide(s));`, `log(hide(t)); }`]
   expect releases_in(lines) == ["s 1 []", "t 1 [3]"]
 }
+
+const handler_lines: List<Text> = [
+  "g = m(g + s);",
+  "h = m(g);",
+  "g = g + h;",
+  "if h \{ g = m(s); }",
+  "h = m(m(h) + s);",
+  "log(g);",
+]
+
+// All that's kept in tracing `s` through so many handlers, which main calls in a loop.
+fn kept_for(body: Str, count: Int) -> Int {
+  var source = "{header} var h = 0; mask fn m(x) \{ return x; }", calls = ""
+  for n in 0..count {
+    source.add("fn h{n}() \{ {body} }")
+    calls.add("if p \{ h{n}(); }")
+  }
+
+  source.add("fn handle() \{ {calls} } fn main() \{ g = s; while p \{ handle(); } }")
+  checked = analysis.analyze(source)
+  entries = checked.graph.signatures[checked.names.main].entries
+  entry = entries.first_where(each => checked.graph.slot(each) == :input("s", :private))
+  found = search(checked, stops_by_entry(checked), entry else panic("main reads it"))
+  checked.summaries.facts.size + found.places.values().sum(ways => ways.size)
+}
+
+// The square would be 4 times, and the cube 8.
+test "however they mask a value, twice the handlers keep under 5 times as much" (picks: [u8; 3]) {
+  body = picks.map(pick => handler_lines[Int(pick) % handler_lines.size]).join(" ")
+  expect kept_for(body, 24) < 5 * kept_for(body, 12)
+}
