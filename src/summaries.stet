@@ -5,6 +5,7 @@ part summaries_spec, summaries_lemmas
 
 import ./dependencies { Edge, Graph, Role }
 import ./flows { Flow, NodeId, Trust }
+import ./listings { Listing }
 
 // A position in the list of facts.
 pub type FactId = Size
@@ -23,7 +24,7 @@ pub type Summaries {
   pub readonly facts: List<Fact>,
   pub readonly reasons: List<Reason>,  // One for each fact.
   arguments: Index,
-  exits: Index,
+  exits: Listing,
 }
 
 // Covers the entries in `starts`, and any that something is passed to from there.
@@ -41,7 +42,7 @@ pub fn summarize(graph: Graph, trust: Trust, starts: [NodeId]) -> Summaries {
   claim lists_arguments(graph, result.facts, result.facts.size, result.arguments)
   claim lists_exits(graph, result.facts, result.facts.size, result.exits)
 
-  var table = Table {}, arguments = Index(), exits = Index()
+  var table = Table {}, ends = Ends {}
   for entry in starts { table.start(graph, trust, entry) }
 
   // The list is its own queue, so the path that's kept for a fact is among the short ones.
@@ -50,13 +51,19 @@ pub fn summarize(graph: Graph, trust: Trust, starts: [NodeId]) -> Summaries {
     // All that follows from the facts before `next` is in the list, so at its end nothing is
     // missing.
     invariant has_edges(graph, trust, table.facts, next), has_calls(graph, table.facts, next)
-    invariant has_callees(graph, table.facts, next)
+    invariant has_callees(graph, table.facts, next), lists_ends(graph, table.facts, next, ends)
 
-    table.follow(graph, trust, next, edit arguments, edit exits)
+    table.follow(graph, trust, next, edit ends)
     next += 1
   }
 
-  Summaries { trust, facts: table.facts, reasons: table.reasons, arguments, exits }
+  Summaries {
+    trust,
+    facts: table.facts,
+    reasons: table.reasons,
+    arguments: ends.arguments,
+    exits: ends.exits,
+  }
 }
 
 type Table { facts: List<Fact> = [], reasons: List<Reason> = [], known: Set<Fact> = Set() }
@@ -82,38 +89,39 @@ fn Table.start(edit self, graph: Graph, trust: Trust, entry: NodeId) {
   @add(graph, trust, Fact { entry, node: entry, flow: :copied }, :start)
 }
 
-// An argument and an exit are joined when the later of the two is followed.
-fn Table.follow(
-  edit self,
-  graph: Graph,
-  trust: Trust,
-  id: FactId,
-  edit arguments: Index,
-  edit exits: Index,
-) {
+// The facts about arguments and exits that have been followed.
+data Ends {
+  arguments: Index = Map(),
+  unreleased: Index = Map(),  // Those of the arguments whose flows name no release.
+  exits: Listing = Listing(),
+}
+
+// An argument and an exit are joined when the later of the two is followed. A released argument is
+// only joined with the first fact about each exit, since the others would add nothing.
+fn Table.follow(edit self, graph: Graph, trust: Trust, id: FactId, edit ends: Ends) {
   proved require id < @facts.size and are_justified(graph, trust, @facts, @reasons)
   proved require has_edges(graph, trust, @facts, id) and has_calls(graph, @facts, id)
   proved require has_callees(graph, @facts, id)
-  proved require lists_arguments(graph, @facts, id, arguments)
-  proved require lists_exits(graph, @facts, id, exits)
+  proved require lists_ends(graph, @facts, id, ends)
   claim (old @facts).is_prefix_of(@facts) and are_justified(graph, trust, @facts, @reasons)
   claim has_edges(graph, trust, @facts, id + 1)
   claim has_calls(graph, @facts, id + 1)
   claim has_callees(graph, @facts, id + 1)
-  claim lists_arguments(graph, @facts, id + 1, arguments)
-  claim lists_exits(graph, @facts, id + 1, exits)
+  claim lists_ends(graph, @facts, id + 1, ends)
 
   @follow_edges(graph, trust, id)
   fact = @facts[id]
   match graph.nodes[fact.node].role {
     :argument(entry, _) => {
       @start(graph, trust, entry)
-      arguments.get_or_insert(entry, []).push(id)
-      @cross_calls(graph, trust, [id], listed(exits, entry))
+      ends.arguments.get_or_insert(entry, []).push(id)
+      if fact.flow is not :released(_) { ends.unreleased.get_or_insert(entry, []).push(id) }
+      @cross_calls(graph, trust, [id], ends.exits.ways_on(@facts, entry, fact.flow))
     }
     :exit(_, _, _) => {
-      exits.get_or_insert(fact.entry, []).push(id)
-      @cross_calls(graph, trust, listed(arguments, fact.entry), [id])
+      is_first = ends.exits.add(@facts, id)
+      arguments = listed(if is_first { ends.arguments } else { ends.unreleased }, fact.entry)
+      @cross_calls(graph, trust, arguments, [id])
     }
     else => {}
   }
@@ -177,4 +185,4 @@ fn listed(index: Index, entry: NodeId) -> [FactId] { index.get(entry) else [] }
 pub fn Summaries.arguments_for(self, entry: NodeId) -> [FactId] { listed(@arguments, entry) }
 
 // The facts about the exits that depend on this entry.
-pub fn Summaries.exits_from(self, entry: NodeId) -> [FactId] { listed(@exits, entry) }
+pub fn Summaries.exits_from(self, entry: NodeId) -> [FactId] { @exits.from(entry) }

@@ -116,12 +116,30 @@ spec fn lists_arguments(graph: Graph, facts: [Fact], count: Int, index: Index) -
   }
 }
 
-spec fn lists_exits(graph: Graph, facts: [Fact], count: Int, index: Index) -> Bool {
+spec fn lists_exits(graph: Graph, facts: [Fact], count: Int, exits: Listing) -> Bool {
   count <= facts.size and every entry: NodeId {
     every id: FactId {
-      listed(index, entry).has(id) == (id < count and is_exit_from(graph, facts[id], entry))
+      exits.from(entry).has(id) == (id < count and is_exit_from(graph, facts[id], entry))
     }
   }
+}
+
+spec fn lists_unreleased(graph: Graph, facts: [Fact], count: Int, index: Index) -> Bool {
+  count <= facts.size and every entry: NodeId {
+    every id: FactId {
+      listed(index, entry).has(id)
+        == (id < count
+          and is_argument_for(graph, facts[id], entry)
+          and facts[id].flow is not :released(_))
+    }
+  }
+}
+
+spec fn lists_ends(graph: Graph, facts: [Fact], count: Int, ends: Ends) -> Bool {
+  lists_arguments(graph, facts, count, ends.arguments)
+    and lists_unreleased(graph, facts, count, ends.unreleased)
+    and lists_exits(graph, facts, count, ends.exits)
+    and ends.exits.has_firsts(facts)
 }
 
 // If the node is an entry, the table has the paths from it.

@@ -7,6 +7,7 @@ import ./analysis { Analysis }
 import ./chains { Chains, Step }
 import ./dependencies { Role }
 import ./flows { Flow, NodeId, Trust }
+import ./listings { Listing }
 import ./policy { Grant }
 import ./summaries { Fact, FactId }
 
@@ -128,9 +129,7 @@ pub fn find(analysis: Analysis) -> Findings {
 }
 
 // The facts that matter to the search, which are few of them, by their entries.
-type Stops = Map<NodeId, List<FactId>>
-
-fn stops_from(stops: Stops, entry: NodeId) -> [FactId] { stops.get(entry) else [] }
+type Stops = Listing
 
 fn stops_by_entry(analysis: Analysis) -> Stops {
   claim has_stops(analysis, result, analysis.summaries.facts.size)
@@ -143,7 +142,7 @@ fn stops_by_entry(analysis: Analysis) -> Stops {
     if role is :argument(_, _) | :write(_, :public)
         or (role is :write(_, :private) and not analysis.policy.rules.is_empty())
         or fact.flow == :released(fact.node) {
-      stops.get_or_insert(fact.entry, []).push(id)
+      stops.add(analysis.summaries.facts, id)
     }
   }
 
@@ -157,6 +156,7 @@ data Place { node: NodeId, flow: Flow }
 data Way { origin: Size, fact: FactId }
 
 // All the places that one input reaches, nearest first. The first is main's entry for the input.
+// An exposed place has every way to it, for a leak's other calls, and any other has just the first.
 type Search { places: Map<Place, List<Way>> = Map() }
 
 fn search(analysis: Analysis, stops: Stops, start: NodeId) -> Search {
@@ -189,7 +189,7 @@ fn Search.follow(edit self, analysis: Analysis, stops: Stops, origin: Size) {
   claim is_followed(analysis, self, origin + 1)
 
   here = @places.key_at(origin)
-  ids = stops_from(stops, here.node)
+  ids = stops.ways_on(analysis.summaries.facts, here.node, here.flow)
   for at, id in ids {
     invariant extends(analysis, self, old self), is_justified(analysis, self)
     invariant every done in ids[..at] { has_way(analysis, self, Way { origin, fact: done }) }
@@ -208,7 +208,8 @@ fn Search.add(edit self, analysis: Analysis, place: Place, way: Way) {
   claim is_justified(analysis, self)
   claim has_way(analysis, self, way)
 
-  @places.get_or_insert(place, []).push(way)
+  edit ways = @places.get_or_insert(place, [])
+  if ways.is_empty() or place.flow.is_exposed() { ways.push(way) }
 }
 
 fn Search.route_to(self, analysis: Analysis, place: Place) -> Route {

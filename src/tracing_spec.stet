@@ -42,18 +42,18 @@ spec fn reaches(analysis: Analysis, from: Place, to: Place) -> Bool {
 }
 
 spec fn has_stops(analysis: Analysis, stops: Stops, count: Int) -> Bool {
-  every entry: NodeId {
+  stops.has_firsts(analysis.summaries.facts) and every entry: NodeId {
     every id: FactId {
-      stops_from(stops, entry).has(id) == (id < count and is_stop_from(analysis, entry, id))
+      stops.from(entry).has(id) == (id < count and is_stop_from(analysis, entry, id))
     }
   }
 }
 
-// Whether the search has the place that this way leads to, and lists the way there.
+// Whether the search has the place that this way leads to, and lists the way if it's exposed.
 spec fn has_way(analysis: Analysis, found: Search, way: Way) -> Bool {
   way.origin < found.places.size
     and if step(analysis, found.places.key_at(way.origin), way.fact) is some(to) {
-      found.places.get(to) is some(ways) and ways.has(way)
+      found.places.get(to) is some(ways) and if to.flow.is_exposed() { ways.has(way) }
     }
 }
 
