@@ -16,7 +16,7 @@ pub fn entries_from(graph: Graph, starts: [NodeId]) -> List<NodeId> {
   // For each function, those calls, each by the first node that it gets back.
   var calls = Map<Size, Set<NodeId>>()
   while pending.pop() is some(id) {
-    invariant every start in starts { is_reached[start] }
+    invariant every start in starts { start < is_reached.size and is_reached[start] }
 
     for edge in graph.nodes[id].edges { visit(edge.to, edit is_reached, edit pending) }
     match graph.nodes[id].role {

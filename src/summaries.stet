@@ -117,11 +117,15 @@ fn Table.follow(edit self, graph: Graph, trust: Trust, id: FactId, edit ends: En
       ends.arguments.get_or_insert(entry, []).push(id)
       if fact.flow is not :released(_) { ends.unreleased.get_or_insert(entry, []).push(id) }
       @cross_calls(graph, trust, [id], ends.exits.ways_on(@facts, entry, fact.flow))
+      prove every s in ends.exits.from(entry) { @facts.has(across(graph, fact, @facts[s])) }
     }
     :exit(_, _, _) => {
       is_first = ends.exits.add(@facts, id)
       arguments = listed(if is_first { ends.arguments } else { ends.unreleased }, fact.entry)
       @cross_calls(graph, trust, arguments, [id])
+      prove every a in listed(ends.arguments, fact.entry) {
+        @facts.has(across(graph, @facts[a], fact))
+      }
     }
     else => {}
   }

@@ -154,7 +154,10 @@ proof fn start_is_seen(
     are_retraced(analysis, found, seen, lines)
   require found.places.has(from)
   claim if end_of(analysis, from, route) is some(end) {
-    found.places.has(end) and if is_among(found, seen, end) { is_among(found, seen, from) }
+    found.places.has(end)
+      and if end.flow.is_exposed() and is_among(found, seen, end) {
+        from.flow.is_exposed() and is_among(found, seen, from)
+      }
   }
 
   fact = route.last() else return
@@ -175,7 +178,7 @@ proof fn call_is_listed(
 ) {
   require is_followed(analysis, found, found.places.size),
     are_retraced(analysis, found, seen, lines)
-  require is_among(found, seen, end)
+  require end.flow.is_exposed(), is_among(found, seen, end)
   claim if found.places.has(from)
       and step(analysis, from, fact) is some(to)
       and reaches(analysis, to, end) {
@@ -186,7 +189,9 @@ proof fn call_is_listed(
   to = step(analysis, from, fact) else return
   prove has_way(analysis, found, Way { origin, fact })
   prove every route: AnyRoute {
-    if end_of(analysis, to, route.facts) == end { is_among(found, seen, to) }
+    if end_of(analysis, to, route.facts) == end {
+      to.flow.is_exposed() and is_among(found, seen, to)
+    }
   } by {
     start_is_seen(analysis, found, seen, lines, to, route.facts)
   }
