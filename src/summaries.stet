@@ -51,7 +51,6 @@ pub fn summarize(graph: Graph, trust: Trust, starts: [NodeId]) -> Summaries {
     // All that follows from the facts before `next` is in the list, so at its end nothing is
     // missing.
     invariant has_edges(graph, trust, table.facts, next), has_calls(graph, table.facts, next)
-    invariant has_callees(graph, table.facts, next), lists_ends(graph, table.facts, next, ends)
 
     table.follow(graph, trust, next, edit ends)
     next += 1

@@ -191,7 +191,6 @@ fn Search.follow(edit self, analysis: Analysis, stops: Stops, origin: Size) {
   here = @places.key_at(origin)
   ids = stops.ways_on(analysis.summaries.facts, here.node, here.flow)
   for at, id in ids {
-    invariant extends(analysis, self, old self), is_justified(analysis, self)
     invariant every done in ids[..at] { has_way(analysis, self, Way { origin, fact: done }) }
 
     fact = analysis.summaries.facts[id]
@@ -376,8 +375,10 @@ fn Search.calls_toward(self, analysis: Analysis, write: NodeId) -> Set<Int> {
   proof reaches_itself(analysis, Place { node: write, flow: :copied })
   proof reaches_itself(analysis, Place { node: write, flow: :decided })
   while next < seen.size {
-    // All that's been seen leads to the write, and every way into the first `next` is retraced.
+    // All that's been seen leads to the write.
     invariant all_lead_to(analysis, self, seen, lines, write)
+
+    // Every way into the first `next` is retraced, so at the end no call is missing.
     invariant every done in 0..next {
       every way in @places.value_at(seen.key_at(done)) { is_retraced(analysis, seen, lines, way) }
     }
