@@ -1,11 +1,7 @@
 # Notes
 
 ## Open questions about the spec
-- **Should a switch that the program turns on still be skipped?** The ticket on debug code calls
-  every global that's declared as `false` a switch. But in `debug = true; if debug { log(secret); }`
-  the branch runs, and skipping it would break rules 1 and 8. So the branches of a switch that may
-  be turned on are traced like any others, and the remark doesn't name them. That goes for all its
-  branches, even one that only runs before the assignment.
+None.
 
 ## Rules that must always hold
 1. If a private input can change what a public output gets, and no mask is on the way, I'm told.
@@ -49,6 +45,8 @@
 - A switch stays off unless a run can get to an assignment that gives it anything but `false`, with
   any brackets. So `debug = 0;` counts as turning it on. An assignment doesn't count in code that
   isn't traced, after recursion that has no way out, or where only turning that switch on leads.
+- All the branches of a switch that may be turned on are traced, even one that only runs before the
+  assignment, and the remark doesn't name them.
 - A switched-off branch is checked for names, and then counts as not written. So what it assigns or
   returns isn't in its function's summary, and the remark on masks leaves out its calls.
 - The remark on switched-off branches includes those in code that isn't traced anyway, such as
@@ -86,5 +84,8 @@
 - Leaks are in the order of their writes, and releases in the order of their calls.
 - A quoted line is cut at 100 columns, and its control characters are replaced.
 - The source has to be UTF-8, and may begin with a byte-order mark. A line ends at LF, CR LF or CR.
+- U+000B, U+000C, U+0085, U+2028 and U+2029 end no line. They may only be in a string. In a comment,
+  the first gets the message that it would get outside one, with its own line and column.
+- `--summaries` changes nothing in the report below the summaries, not even a chain.
 - Blocks may nest 1,000 deep, and so may expressions, which keeps the checker within its stack.
 - Only one mistake in a program is reported, not always the topmost, and then nothing is checked.

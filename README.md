@@ -146,13 +146,43 @@ that's never used. No remark changes the exit code.
 
 ## Large programs
 There's no limit on size. A program of 100,000 functions or lines takes a few seconds at most, if it
-has two inputs and no globals. But work grows with the square of the size if many inputs, globals or
-calls of masks flow into the same code.
+has two inputs and no globals, however many locals it has. The exceptions are in this section. Times
+are for four cores.
+
+Work grows with the **square** of the size if many inputs, parameters, globals or calls of masks flow
+into the same code. It also grows with the locals times the depth of the blocks that assign them,
+and with the leaks times the calls that lead to them.
 
 | Program | With 1,000 | With 3,000 |
 |-|-|-|
-| Handlers that each add a masked value to one global | 1.5 s, 0.4 GB | 14 s, 3.5 GB |
-| Calls in a row like `require(m(secret));`, where `m` is a mask | 0.4 s, 0.2 GB | 3 s, 1.3 GB |
+| Handlers that each add a masked value to one global | 0.6 s, 0.2 GB | 5 s, 1.9 GB |
+| Handlers that each do `digest = hash(digest + secret);` | 1 s, 0.4 GB | 11 s, 3.7 GB |
+| Calls in a row like `require(m(secret));`, where `m` is a mask | 0.3 s, 0.2 GB | 3 s, 1.3 GB |
+| Parameters that are all given a secret, and added up in turn | 0.1 s, 0.05 GB | 0.7 s, 0.4 GB |
+| Locals that are declared first, and assigned 999 blocks deep | 0.4 s, 0.2 GB | 0.9 s, 0.7 GB |
+| Functions that each log a secret and call the next | 0.04 s, 0.02 GB | 0.2 s, 0.05 GB |
+
+Many leaks along one chain make **the report itself** grow with the square, since each repeats the
+chain so far, and so do many releases. After `let x = secret;`, 1,000 lines of `x = x + 1; log(x);`
+print 43 MB, and 3,000 print 383 MB.
+
+Work grows **faster than the square** where several of those things grow at once. These are the
+shapes that are known to. In the first three, each handler adds to its own global counter and calls
+one helper that may reset them all, and main picks handlers in a loop.
+
+| Program | Size | Takes | Twice the size takes |
+|-|-|-|-|
+| Counters, one of which gets a secret | 100 | 0.4 s, 0.3 GB | 4 s, 2 GB |
+| The same, if a function that main calls picks the handler | 100 | 3 s, 0.6 GB | 48 s, 4.5 GB |
+| Counters with `--summaries`, even if none gets a secret | 100 | 4 s, 0.6 GB | 56 s, 4.7 GB |
+| Handlers that mask one global into another | 800, with 20 globals | 2.5 s, 0.6 GB | 19 s, 4.3 GB |
+| A tree of calls that do that, in a loop | 400, with 50 globals | 1.2 s, 0.3 GB | 10 s, 1.7 GB |
+| Many secrets in a digest that handlers mask again | 200 of each | 2 s, 0.04 GB | 20 s, 0.15 GB |
+| Many secrets, and many leaks along one chain | 200 of each | 1 s, prints 0.2 GB | 10 s, prints 1.4 GB |
+
+Without `--summaries`, globals that no private input gets to only cost the square, so 300 of those
+counters take 0.1 s, and 1,000 take 1 s and 1 GB. Where an input gets to is estimated first, and
+globals that are wrongly counted in cost as much as if it did.
 
 A restricted input is traced again for each set of masks that's approved for an output which it
 reaches with no mask, or by one that isn't approved. With 10,000 lines, 20 restricted inputs and 10
@@ -166,8 +196,8 @@ Finding the paths is proved. Building the graph and printing the report are only
 report isn't a proof that the source has no leak.
 
 **Proved,** of the graph that was built, in any run that finishes:
-- No path is missed, even through recursion, and none is invented. A path that comes out of a
-  function does so by the call that it went in by.
+- No path from a private input is missed, even through recursion, and none is invented. A path that
+  comes out of a function does so by the call that it went in by.
 - Every private input that the graph gives to main is traced, and no other input is.
 - An input needs a mask for every public output. It needs one for a private output just when it's
   restricted and isn't allowed there without one.
@@ -184,8 +214,8 @@ report isn't a proof that the source has no leak.
   writes that the input goes on to reach and needs a mask for, split by whether that mask is approved.
 - The outputs that a restricted input reaches, and the masks that it reaches them by, are found
   exactly. These are what an allow is judged by, to see if it's used.
-- What each function's inputs affect is found exactly: its result, its globals and the outputs that
-  it or its callees write. This is what `--summaries` prints from.
+- With `--summaries`, what each function's inputs affect is found exactly: its result, its globals
+  and the outputs that it or its callees write. This is what the summaries are printed from.
 - Once the command line is accepted, the exit code is 0 only if the program was checked and no leak
   was found. It's 1 only if a leak was found. A program with a mistake that the checker finds gets 2,
   and one that's checked gets 0, 1 or 3.
@@ -203,6 +233,7 @@ report isn't a proof that the source has no leak.
 - That a mistaken command line gets exit code 2, as does a file that can't be opened or isn't UTF-8,
   and that 3 means a lost report.
 - That a valid program is accepted, and that a run finishes without a panic.
+- That `--summaries` changes nothing in the rest of the report, and all that's said about speed.
 
 Besides examples, the tests draw random programs. They have recursion, endless loops, public and
 private outputs, every kind of statement, and unbracketed mixes of `and`, `or`, `not` and `+`. Each
@@ -229,4 +260,5 @@ has four functions.
 
 The built command is also tried on programs of 100,000 functions or lines, on the deepest nesting,
 on 10,000 lines with 200 different sets of approved masks, and on 50,000 switches that turn each
-other on.
+other on. It's tried on 100,000 locals with each kind of jump, on 300 counters, and on drawn programs
+that mask values again. Each has 20 s. The other figures above, and all memory, were measured by hand.
