@@ -1,6 +1,6 @@
 #!/bin/sh
 # Runs the built program, $PROGRAM, on large programs of the shapes that could overflow its stack or
-# take quadratic time. Each takes about a second.
+# take far too long. Each takes a few seconds at most.
 set -eu
 . "$(dirname "$0")/helpers.sh"
 
