@@ -75,6 +75,24 @@ test "a program that can't be read or understood is never called clean" with sce
   })
 }
 
+test "a byte-order mark and mixed line endings don't change a leak's lines" with scenarios {
+  source = "\u{feff}private input s;\r\npublic output log;\rfn info(x) \{ log(x); }\n"
+    + "fn main() \{\r\n  info(s);\r  info(1);\n  info(s + 1);\n  if s \{ info(0); }\n}\n"
+  expected = `
+    LEAKS
+
+    leak 1: s reaches log on line 3, as data
+       5 | info(s);                # s is read, passed to info as x
+       3 | fn info(x) { log(x); }  # written to log
+      It also gets there through the calls on lines 7, 8.
+
+    Found 1 leak and no approved releases.
+    `
+  with_tool(() => {
+    expect run_command("-", input: source) == CommandResult { exit_code: 1, stdout: "{expected}\n" }
+  })
+}
+
 fn run_with_main(body: Str) -> CommandResult {
   run_command("-", input: "private input s;\npublic output log;\nfn main() \{\n  {body}\n}\n")
 }
@@ -131,6 +149,19 @@ test "brackets around the `true` of a loop make no difference" with scenarios {
     Found 1 leak and no approved releases.
     `
   expect_report(source, 1, expected)
+}
+
+test "the number of an endless loop may be in more brackets than an expression may" with scenarios {
+  source = """
+    private input s;
+    public output log;
+    var debug = false;
+    fn main() \{
+    while {"(".repeat(1502)}1{")".repeat(1502)} \{ }
+    log(s);
+    }
+    """
+  expect_report(source, 0, "Found no leaks and no approved releases.")
 }
 
 test "`while 1` is an endless loop too" with scenarios {
@@ -392,6 +423,45 @@ test "a value that's masked again and again gets a release for each call" with s
   expect_report(source, 0, expected)
 }
 
+test "the summaries tell a mask's result from what it stores and decides" with scenarios {
+  source = `
+    public input p;
+    public output log;
+    var last = 0;
+    mask fn ok(x) { last = x; return x > 0; }
+    fn check(x) { if ok(x) { while true { } } }
+    fn one() { return 1; }
+    fn idle() { }
+    fn main() { idle(); check(p); log(one()); }
+    `
+  expected = `
+    SUMMARIES
+
+    mask fn ok(x), line 4
+      its result, before it's cleared <- x (data)
+      last <- being called (decision), x (data)
+
+    fn check(x), line 5
+      whether it returns <- x (masked)
+      last <- being called (decision), x (data)
+
+    fn one(), line 6
+      its result <- no input
+
+    fn idle(), line 7
+      has no result and no effect
+
+    fn main(), line 8
+      whether it returns <- p (masked)
+      last <- being called (decision), p (data)
+      log <- being called (decision), p (masked)
+
+    Masks that release nothing private: ok on line 5.
+    Found no leaks and no approved releases.
+    `
+  expect_report(source, 0, expected, options: "--summaries")
+}
+
 test "an allow that names the wrong kind of thing is a mistake" with scenarios {
   to_public = `
     private input pin;
@@ -594,6 +664,42 @@ test "a mask that isn't approved passes a decision on as any function would" wit
   expect_report(source, 1, expected)
 }
 
+test "restricted and other inputs each get their own chain to one write" with scenarios {
+  source = `
+    private input pin, name;
+    public output log;
+    private output db;
+    allow pin to db;
+    mask fn tail(n) { return n % 10; }
+    fn info(x) { log(x); }
+    fn main() {
+      db(pin);
+      let a = tail(pin);
+      info(tail(a));
+      info(name);
+    }
+    `
+  expected = `
+    LEAKS
+
+    leak 1: pin reaches log on line 6, as data
+       9 | let a = tail(pin);                  # pin is read, passed to tail as n
+       5 | mask fn tail(n) { return n % 10; }  # returned
+       9 | let a = tail(pin);                  # comes back from tail, NOT APPROVED, stored in a
+      10 | info(tail(a));                      # goes through tail again, as above, NOT APPROVED, passed to info as x
+       6 | fn info(x) { log(x); }              # written to log
+
+    leak 2: name reaches log on line 6, as data
+      11 | info(name);             # name is read, passed to info as x
+       6 | fn info(x) { log(x); }  # written to log
+
+    tail on line 9 isn't approved to release pin to log on line 6.
+    tail on line 10 isn't approved to release pin to log on line 6.
+    Found 2 leaks and no approved releases.
+    `
+  expect_report(source, 1, expected)
+}
+
 test "a mask can be approved for every output, and an unused allow gets a remark" with scenarios {
   source = `
     private input pin;
@@ -759,6 +865,43 @@ test "a call in a switched-off branch doesn't count, and uses no allow" with sce
   expect_report(source, 0, expected)
 }
 
+test "a report with every kind of remark has them in order" with scenarios {
+  source = `
+    private input s;
+    public output log;
+    private output db;
+    allow s through hash to log;
+    allow s to db;
+    var debug = false;
+    mask fn hash(x) { return x % 97; }
+    mask fn tail(x) { return x % 10; }
+    fn spare() { }
+    fn main() {
+      if debug { spare(); }
+      log(tail(1));
+      log(hash(tail(s)));
+    }
+    `
+  expected = `
+    APPROVED RELEASES
+
+    release 1: hash on line 13 releases s to log on line 13
+      13 | log(hash(tail(s)));                 # s is read, passed to tail as x
+       8 | mask fn tail(x) { return x % 10; }  # returned
+      13 | log(hash(tail(s)));                 # comes back from tail, MASKED, passed to hash as x
+       7 | mask fn hash(x) { return x % 97; }  # returned
+      13 | log(hash(tail(s)));                 # comes back from hash, MASKED, written to log
+
+    tail on line 13 isn't approved to release s to log on line 13.
+    Never used: the allow on line 5.
+    Masks that release nothing private: tail on line 12.
+    Never called from main, so not traced: spare.
+    Switched off, so not traced: debug on line 11.
+    Found no leaks and 1 approved release.
+    `
+  expect_report(source, 0, expected)
+}
+
 test "a `break` in a switched-off branch leaves no loop" with scenarios {
   source = `
     private input s;
@@ -860,6 +1003,53 @@ test "a switch that the program turns on hides no leak" with scenarios {
     Found 2 leaks and no approved releases.
     `
   expect_report(source, 1, expected)
+}
+
+test "one switch can turn on another, but not itself, nor after endless recursion" with scenarios {
+  source = `
+    private input s;
+    public input p;
+    public output log;
+    var on = false;
+    var chained = false;
+    var itself = false;
+    var late = false;
+    fn spin() { spin(); }
+    fn main() {
+      if p { on = true; }
+      if on { chained = true; }
+      if itself { itself = true; }
+      if p { spin(); late = true; }
+      if chained { log(s); }
+      if itself { log(s); }
+      if late { log(s); }
+    }
+    `
+  expected = `
+    LEAKS
+
+    leak 1: s reaches log on line 14, as data
+      14 | if chained { log(s); }  # s is read, written to log
+
+    Switched off, so not traced: itself on line 12, itself on line 15, late on line 16.
+    Found 1 leak and no approved releases.
+    `
+  expect_report(source, 1, expected)
+}
+
+test "a switch in more brackets than an expression may have is a mistake" with scenarios {
+  source = """
+    private input s;
+    public output log;
+    var debug = false;
+    fn main() \{
+    if {"(".repeat(1502)}debug{")".repeat(1502)} \{ }
+    log(s);
+    }
+    """
+  with_tool(() => {
+    expect run_command("-", input: source) == refusal("-:5:1004: this is nested over 1000 deep")
+  })
 }
 
 fn numbered(count: Int, separator: Str, item: fn(Int) -> Text) -> Text {
