@@ -3,6 +3,7 @@ import ./printed
 import ./replay
 import ./samples
 import ./tokens
+import ./tracing
 import ./trails { Trails }
 
 // The steps of the program's only leak.
@@ -11,7 +12,7 @@ fn chain_in(lines: [Str]) -> List<Text> {
   checked = analysis.analyze(source)
   findings = tracing.find(checked)
   [leak] = findings.leaks else panic("expected one leak")
-  steps = Chains(checked).steps(checked, leak.route)
+  steps = findings.steps(checked, leak.chain)
   List.filled_by(steps.size, index => "{steps[index].line} {describe(checked, steps, index)}")
 }
 
@@ -148,6 +149,19 @@ test "a chain doesn't double in length with each level of calls" {
 
   chain = chain_in(lines)
   expect chain.size == 405 and chain.has("3 goes through f1 again, as above")
+}
+
+// The links that are kept for so many leaks, each of which is one step beyond the one before.
+fn links_for(count: Int, allows: Str) -> Int {
+  source = """
+    private input s; public output log; private output db; {allows}
+    fn main() \{ let x = s; {"x = x + 1; log(x); ".repeat(count)} let unused = x; }
+    """
+  tracing.find(analysis.analyze(source)).excerpts.values().sum(excerpt => excerpt.links.size)
+}
+
+test "chains that begin alike share their steps, and no other step is kept" {
+  expect links_for(100, allows: each("", "allow s to db;")) == 202
 }
 
 fn ends_at_write(steps: [printed.Step], output: Str, line: Int) -> Bool {

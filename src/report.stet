@@ -2,7 +2,7 @@
 import printf
 import unicode
 import ./analysis { Analysis }
-import ./chains { Chains, Step }
+import ./chains { Chain }
 import ./flows { NodeId }
 import ./tokens
 import ./tracing { Findings, Leak, Release }
@@ -12,14 +12,10 @@ import ./tracing { Findings, Leak, Release }
 const quoted_width = 100
 const aligned_width = 60
 
-type Report { analysis: read Analysis, chains: Chains, quotes: List<Text> }
+type Report { analysis: read Analysis, findings: read Findings, quotes: List<Text> }
 
 pub fn write<E>(analysis: Analysis, findings: Findings, source: Str, print: fn(Str) fails E) {
-  report = Report {
-    analysis,
-    chains: Chains(analysis),
-    quotes: tokens.lines(source).map(line => quote(line)),
-  }
+  report = Report { analysis, findings, quotes: tokens.lines(source).map(line => quote(line)) }
 
   if not findings.leaks.is_empty() { print("LEAKS\n") }
   for index, leak in findings.leaks { print(report.leak(index + 1, leak)) }
@@ -58,7 +54,7 @@ fn Report.destinations(self, writes: [NodeId]) -> Text {
 fn Report.leak(self, number: Int, leak: Leak) -> Text {
   how = if leak.is_copied { "as data" } else { "through a decision" }
   var text = "leak {number}: {leak.input} reaches {@destination(leak.write)}, {how}\n"
-  text.add(@chain(leak.steps else @chains.steps(@analysis, leak.route)))
+  text.add(@chain(leak.chain))
   if not leak.other_calls.is_empty() {
     calls = if leak.other_calls.size == 1 { "call on line" } else { "calls on lines" }
     lines = leak.other_calls.map(line => "{line}").join(", ")
@@ -81,7 +77,7 @@ fn Report.release(self, number: Int, release: Release) -> Text {
   }
 
   heading = "{@mask_call(release.call)} releases {release.input} to {destinations}"
-  "release {number}: {heading}\n{@chain(@chains.steps(@analysis, release.route))}"
+  "release {number}: {heading}\n{@chain(release.chain)}"
 }
 
 // Accounts for the calls of masks, allows, functions and branches that are in no chain.
@@ -128,7 +124,8 @@ fn Report.remarks(self, findings: Findings) -> List<Text> {
 // Steps that follow each other on one line of source share a row.
 data Row { line: Int, notes: List<Text> }
 
-fn Report.chain(self, steps: [Step]) -> Text {
+fn Report.chain(self, chain: Chain) -> Text {
+  steps = @findings.steps(@analysis, chain)
   var rows = List<Row>(), width = 0
   for index, step in steps {
     if rows.last()?.line != step.line {

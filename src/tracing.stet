@@ -4,16 +4,12 @@ part tracing_restricted, tracing_spec, tracing_lemmas, tracing_view_lemmas
 
 import parallel
 import ./analysis { Analysis }
-import ./chains { Chains, Step }
+import ./chains { Chain, Excerpt, Route, Step }
 import ./dependencies { Role }
 import ./flows { Flow, NodeId, Trust }
 import ./listings { Listing }
 import ./policy { Grant }
 import ./summaries { Fact, FactId }
-
-// A path from one of main's entries. Each fact but the last ends at an argument, and the next
-// starts at the entry that it's passed to.
-pub type Route = List<FactId>
 
 // A write that a private input reaches with no approved mask on the way, though it needs one.
 pub data Leak {
@@ -21,11 +17,8 @@ pub data Leak {
   entry: NodeId,  // Main's entry for the input.
   write: NodeId,
   is_copied: Bool,  // Otherwise every path passes through a condition.
-  route: Route,
-  other_calls: List<Int>,  // The lines of the calls off this route that also pass it on to there.
-
-  // A restricted input's route is in a table that isn't kept, so it's spelled out at once.
-  steps: List<Step>? = none,
+  chain: Chain,
+  other_calls: List<Int>,  // The lines of the calls off this chain that also pass it on to there.
 }
 
 // A call of a mask whose result a private input affects, even if it's been masked before.
@@ -39,7 +32,7 @@ pub data Release {
   unapproved: List<NodeId>,
 
   // Through the call to the first of `writes`, or just to the call if there are none.
-  route: Route,
+  chain: Chain,
 }
 
 // A call that reaches only writes which it isn't approved for gets a remark and nothing more.
@@ -49,6 +42,12 @@ pub data Findings {
   leaks: List<Leak> = [],
   releases: List<Release> = [],
   uses: Set<Grant> = Set(),  // Where each restricted input gets to, at all and by way of each mask.
+  excerpts: Map<Trust, Excerpt> = Map(),  // What the chains need of each table.
+}
+
+// Spells out the chain of one of these leaks or releases.
+pub fn Findings.steps(self, analysis: Analysis, chain: Chain) -> List<Step> {
+  @excerpts[chain.trust].steps(analysis, chain)
 }
 
 // The leaks are in the order of their writes, and the releases in the order of their calls.
@@ -86,6 +85,7 @@ pub fn find(analysis: Analysis) -> Findings {
       }
     }
 
+    invariant not retraces.has(:every_mask)
     invariant every grant: Grant {
       findings.uses.has(grant) == any done in entries[..at] { makes_use_of(analysis, done, grant) }
     }
@@ -108,7 +108,8 @@ pub fn find(analysis: Analysis) -> Findings {
     findings.releases.append(found.releases(analysis, input))
   }
 
-  findings.leaks.append(retraced_leaks(analysis, retraces))
+  findings.excerpts[:every_mask] = excerpt_for(analysis, findings.leaks, findings.releases)
+  findings.leaks.append(retraced_leaks(analysis, retraces, edit findings.excerpts))
   prove every entry in entries {
     every trust: Trust { has_leaks_past(analysis, trust, entry, findings.leaks) }
   }
@@ -126,6 +127,12 @@ pub fn find(analysis: Analysis) -> Findings {
   }
 
   findings
+}
+
+// The findings have to come from this analysis's table.
+fn excerpt_for(analysis: Analysis, leaks: [Leak], releases: [Release]) -> Excerpt {
+  routes = leaks.map(leak => leak.chain.route[..]) + releases.map(each => each.chain.route[..])
+  Excerpt(analysis, routes)
 }
 
 // The facts that matter to the search, which are few of them, by their entries.
@@ -260,7 +267,6 @@ fn Search.leaks(self, analysis: Analysis, input: Str) -> List<Leak> {
   claim every leak in result {
     leak.input == input
       and leak.entry == @places.key_at(0).node
-      and leak.steps is none
       and is_real_leak(analysis, @places.key_at(0), leak)
   }
 
@@ -283,7 +289,8 @@ fn Search.leaks(self, analysis: Analysis, input: Str) -> List<Leak> {
     route = @route_to(analysis, place)
     other_calls = @other_calls(analysis, place.node, route)
     entry = @places.key_at(0).node
-    leaks.push(Leak { input, entry, write: place.node, is_copied, route, other_calls })
+    chain = Chain { trust: analysis.summaries.trust, route }
+    leaks.push(Leak { input, entry, write: place.node, is_copied, chain, other_calls })
   }
 
   leaks
@@ -330,7 +337,8 @@ fn Search.release(
   writes = in_order.filter(write => is_approved(analysis, input, call, write))
   unapproved = in_order.filter(write => not is_approved(analysis, input, call, write))
   route = @route_to(analysis, Place { node: writes.first() else call, flow: :released(call) })
-  Release { input, call, writes, unapproved, route }
+  chain = Chain { trust: analysis.summaries.trust, route }
+  Release { input, call, writes, unapproved, chain }
 }
 
 fn Search.writes_by_call(self, analysis: Analysis, input: Str) -> Map<NodeId, List<NodeId>> {

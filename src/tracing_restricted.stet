@@ -14,6 +14,7 @@ fn Search.plan_retraces(self, analysis: Analysis, input: Str, edit retraces: Ret
   proved require analysis.is_traceable() and is_finished(analysis, self)
   proved require @places.key_at(0).flow == :copied
   proved require is_private_entry(analysis, @places.key_at(0).node)
+  proved require analysis.policy.restricts(input) and not retraces.has(:every_mask)
   spec start = @places.key_at(0).node
 
   // No set of masks is left out if the input can get past it.
@@ -23,7 +24,7 @@ fn Search.plan_retraces(self, analysis: Analysis, input: Str, edit retraces: Ret
     }
   }
 
-  claim only_adds(retraces, old retraces, start)
+  claim only_adds(retraces, old retraces, start) and not retraces.has(:every_mask)
 
   nodes = Set.of(@places.keys().map(place => place.node))
   entries = nodes.filter(node => analysis.graph.nodes[node].role is :entry(_, _))
@@ -70,7 +71,13 @@ fn Search.outputs_at_risk(self, analysis: Analysis, input: Str) -> Set<Text> {
   outputs
 }
 
-fn retraced_leaks(analysis: Analysis, retraces: Retraces) -> List<Leak> {
+// Also adds an excerpt of each table that it makes.
+fn retraced_leaks(
+  analysis: Analysis,
+  retraces: Retraces,
+  edit excerpts: Map<Trust, Excerpt>,
+) -> List<Leak> {
+  proved require not retraces.has(analysis.summaries.trust)
   proved require every _, retrace in retraces {
     every start in retrace.starts { is_private_entry(analysis, start) }
   }
@@ -83,27 +90,33 @@ fn retraced_leaks(analysis: Analysis, retraces: Retraces) -> List<Leak> {
 
   trusts = retraces.keys()
   var leaks = List<Leak>()
-  for at, found in parallel.map(trusts, trust => retraces[trust].leaks(analysis, trust)) {
+  for at, found in take parallel.map(trusts, trust => retraces[trust].run(analysis, trust)) {
     invariant every trust in trusts[..at] {
       every start in retraces[trust].starts { has_leaks_past(analysis, trust, start, leaks) }
     }
 
-    leaks.extend(found)
+    leaks.extend(found.leaks)
+    excerpts[trusts[at]] = found.excerpt
   }
 
   leaks
 }
 
-fn Retrace.leaks(self, analysis: Analysis, trust: Trust) -> List<Leak> {
+// All that's kept of a retrace, whose table is dropped as soon as it's done.
+data Retraced { leaks: List<Leak>, excerpt: Excerpt }
+
+fn Retrace.run(self, analysis: Analysis, trust: Trust) -> Retraced {
+  proved require trust != analysis.summaries.trust
   proved require every start in @starts { is_private_entry(analysis, start) }
-  claim every start in @starts { has_leaks_past(analysis, trust, start, result) }
-  claim every leak in result { is_private_leak(analysis, leak) }
+  claim every start in @starts { has_leaks_past(analysis, trust, start, result.leaks) }
+  claim every leak in result.leaks { is_private_leak(analysis, leak) }
 
   // With the entries in the graph's own order, a chain is the one that it would be if the other
   // masks were written as plain functions.
-  view = analysis.trusting(trust, @entries.union(@starts).keys().sorted())
+  entries = @entries.union(@starts).keys().sorted()
+  prove every start in @starts { entries.has(start) }
+  view = analysis.trusting(trust, entries)
   stops = stops_by_entry(view)
-  speller = Chains(view)
   var leaks = List<Leak>()
   for start in @starts {
     invariant every done in @starts {
@@ -116,10 +129,12 @@ fn Retrace.leaks(self, analysis: Analysis, trust: Trust) -> List<Leak> {
     found = search(view, stops, start)
     own = found.leaks(view, input)
     proof table_has_leaks(analysis, view, found, start, own)
-    leaks.append(own.map(leak => Leak { ..leak, steps: speller.steps(view, leak.route) }))
+    prove every leak in own { is_real_in_a_view(analysis, leak) }
+    leaks.append(own)
   }
 
-  leaks
+  excerpt = excerpt_for(view, leaks, [])
+  Retraced { leaks, excerpt }
 }
 
 // The grants that the input makes use of, whether or not an allow gives them.

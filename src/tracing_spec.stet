@@ -214,8 +214,9 @@ spec fn are_other_calls(
 spec fn is_real_leak(analysis: Analysis, start: Place, leak: Leak) -> Bool {
   flow: Flow = if leak.is_copied { :copied } else { :decided }
   is_cleared_by(analysis, leak.input, leak.write, analysis.summaries.trust)
-    and end_of(analysis, start, leak.route) == Place { node: leak.write, flow }
-    and are_other_calls(analysis, start, leak.write, leak.route, leak.other_calls)
+    and leak.chain.trust == analysis.summaries.trust
+    and end_of(analysis, start, leak.chain.route) == Place { node: leak.write, flow }
+    and are_other_calls(analysis, start, leak.write, leak.chain.route, leak.other_calls)
 }
 
 // The release is of the mask that the place was reached through, and lists it if it's a write.
@@ -231,7 +232,8 @@ spec fn inventories(analysis: Analysis, release: Release, input: Str, place: Pla
 // mask, and are on the right side of whether this one is approved.
 spec fn is_real_release(analysis: Analysis, start: Place, release: Release) -> Bool {
   flow = Flow.released(release.call)
-  end_of(analysis, start, release.route)
+  release.chain.trust == analysis.summaries.trust
+    and end_of(analysis, start, release.chain.route)
       == Place { node: release.writes.first() else release.call, flow }
     and every node in release.writes {
       is_protected(analysis, release.input, node)
@@ -288,7 +290,7 @@ spec fn has_all_releases(analysis: Analysis, entry: NodeId, releases: [Release])
 spec fn is_private_leak(analysis: Analysis, leak: Leak) -> Bool {
   main_entries(analysis).has(leak.entry)
     and private_input(analysis, leak.entry) == leak.input
-    and if leak.steps is none {
+    and if leak.chain.trust == analysis.summaries.trust {
       is_real_leak(analysis, start_at(leak.entry), leak)
     } else {
       is_real_in_a_view(analysis, leak)
