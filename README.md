@@ -226,8 +226,8 @@ report isn't a proof that the source has no leak.
 - That the graph has the source's real dependencies, with all the inputs that main can read, and the
   right inputs and outputs marked as private. That includes which calls can lead to an endless loop,
   and what they decide or leave dead.
-- That the graph marks each mask's result, and nothing else, in just the form that the search expects.
-  A wrong mark could let a mask that isn't approved clear a value, or leave a mask off the inventory.
+- That each mask's result is marked as that in the graph, and nothing else is. A wrong mark could
+  clear a value that no mask returned, or leave a mask off the inventory.
 - All that's printed: the steps of a chain, the order of the findings, that none is listed twice,
   which calls are shown as releases, and which allows as unused.
 - That a mistaken command line gets exit code 2, as does a file that can't be opened or isn't UTF-8,

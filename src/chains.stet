@@ -102,7 +102,8 @@ fn action_at(analysis: Analysis, node: NodeId) -> Action? {
     :condition => :tests
     :release(_) => :masks
     :write(output, _) => :writes(output)
-    :junction | :entry(_, _) | :exit(_, _, _) | :argument(_, _) | :returned(_) => none
+    :junction | :entry(_, _) | :exit(_, _, _) | :argument(_, _) | :returned(_) | :mask_result(_) =>
+      none
   }
 }
 

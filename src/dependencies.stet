@@ -21,28 +21,59 @@ pub type Role =
   // What a call passes to an entry. What it gets from an exit is at `first_returned + index`.
   | argument(entry: NodeId, first_returned: NodeId)
   | returned(exit: NodeId)
+  | mask_result(release: NodeId)  // What a call of a mask returns, before it's cleared.
   | input_read(Text)
   | assignment(Text)
   | return_value
   | condition
   | write(output: Text, Visibility)
-  | release(mask: Size)  // The result of one call of a mask.
+  | release(mask: Size)  // The result of one call of a mask, once it's cleared.
 
 pub data Edge { to: NodeId, flow: Flow }
-pub data Node { role: Role, line: Int, edges: List<Edge> = [] }
+
+pub type Node {
+  pub readonly role: Role,
+  pub readonly line: Int,
+  pub readonly edges: List<Edge> = [],
+}
+  // A mask's result goes to its release and nowhere else, so `edges_from` can leave that out.
+  claim if @role is :mask_result(release) {
+    @edges == [Edge { to: release, flow: :masked }, Edge { to: release, flow: :released(release) }]
+  }
+
 pub data Signature { entries: List<NodeId>, exits: List<NodeId>, never_returns: Bool }
 
 // `signatures` has one for each of the program's functions.
 pub data Graph { nodes: List<Node> = [], signatures: List<Signature> = [] }
 
 pub fn Graph.add(edit self, take role: Role, line: Int) -> NodeId {
+  require role is not :mask_result(_)
+
   @nodes.push(Node { role, line })
   @nodes.size - 1
 }
 
 pub fn Graph.add_junction(edit self) -> NodeId { @add(:junction, 0) }
 
+// Adds the release for a call of a mask, and marks what the call returns, if anything, as that
+// mask's result. These are the only edges that clear a value.
+pub fn Graph.add_release(edit self, mask: Size, line: Int, returned: NodeId?) -> NodeId {
+  release = @add(:release(mask), line)
+  if returned is some(node) {
+    if not @nodes[node].edges.is_empty() { panic("nothing uses a result before it's cleared") }
+    edges: List<Edge> = [
+      Edge { to: release, flow: :masked },
+      Edge { to: release, flow: :released(release) },
+    ]
+    @nodes[node] = Node { role: :mask_result(release), line, edges }
+  }
+
+  release
+}
+
 pub fn Graph.link(edit self, from: NodeId, to: NodeId, flow: Flow) {
+  require flow.is_exposed() and @nodes[from].role is not :mask_result(_)
+
   edge = Edge { to, flow }
   edit edges = @nodes[from].edges
   if edges.last() != edge { edges.push(edge) }  // A repeat would be harmless, but they're common.
@@ -66,8 +97,8 @@ pub fn Graph.entries(self) -> List<NodeId> {
 pub fn Graph.edges_from(self, node: NodeId, trust: Trust) -> [Edge] {
   edges = @nodes[node].edges
   :only(masks) = trust else return edges
-  [Edge { flow: :masked, .. }, Edge { to, flow: :released(call) }] = edges else return edges
-  if masks.has(@mask_of(call)) { [] } else { @nodes[to].edges }
+  :mask_result(release) = @nodes[node].role else return edges
+  if masks.has(@mask_of(release)) { [] } else { @nodes[release].edges }
 }
 
 pub fn Graph.mask_of(self, call: NodeId) -> Size {

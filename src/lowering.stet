@@ -326,14 +326,5 @@ fn Builder.call(edit self, call: Call) -> NodeId? {
   }
 
   if signature.never_returns { @stuck.append(@end_block()) }
-  if not @program.functions[callee].is_mask { return value }
-
-  // These are the only edges that clear a value, and only the mask's result passes along them.
-  release = @graph.add(:release(callee), line)
-  if value is some(returned) {
-    @graph.link(returned, release, :masked)
-    @graph.link(returned, release, :released(release))
-  }
-
-  release
+  if @program.functions[callee].is_mask { @graph.add_release(callee, line, value) } else { value }
 }

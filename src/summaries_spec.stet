@@ -9,14 +9,14 @@ spec fn edges_at(graph: Graph, node: NodeId) -> [Edge] {
   if node < graph.nodes.size { graph.nodes[node].edges } else { [] }
 }
 
-// A node's own edges, unless they're the two that lead to the result of a mask which may not be
-// trusted. Then there are none if it is, and otherwise those that lead on from that result.
+// A node's own edges, unless it's the result of a mask which may not be trusted. Then there are
+// none if it is, and otherwise those that lead on from its release.
 spec fn edges_of(graph: Graph, trust: Trust, fact: Fact) -> [Edge] {
   own = edges_at(graph, fact.node)
   :only(masks) = trust else return own
-  [Edge { flow: :masked, .. }, Edge { to, flow: :released(call) }] = own else return own
+  :mask_result(call) = role_of(graph, fact) else return own
   if graph.nodes.get(call)?.role is some(:release(mask)) and not masks.has(mask) {
-    edges_at(graph, to)
+    edges_at(graph, call)
   } else {
     []
   }
