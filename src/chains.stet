@@ -3,7 +3,8 @@
 import ./analysis { Analysis }
 import ./dependencies { Slot }
 import ./flows { NodeId, Trust }
-import ./summaries { FactId, Reason }
+import ./listings { FactId }
+import ./summaries { Reason }
 
 // A path from one of main's entries. Each fact but the last ends at an argument, and the next
 // starts at the entry that it's passed to.

@@ -5,26 +5,17 @@ part summaries_spec, summaries_lemmas
 
 import ./dependencies { Edge, Graph, Role }
 import ./flows { Flow, NodeId, Trust }
-import ./listings { Listing }
-
-// A position in the list of facts.
-pub type FactId = Size
-
-// `node` depends on `entry`, in the same run of their function.
-pub data Fact { entry: NodeId, node: NodeId, flow: Flow }
+import ./joins { Ends }
+import ./listings { Fact, FactId, Listing }
 
 // The last step of the path that shows a fact. It names only earlier facts.
 pub type Reason = start | edge(previous: FactId) | call(argument: FactId, summary: FactId)
-
-// Lists of facts, each under the entry of a function.
-type Index = Map<NodeId, List<FactId>>
 
 pub type Summaries {
   pub readonly trust: Trust,
   pub readonly facts: List<Fact>,
   pub readonly reasons: List<Reason>,  // One for each fact.
-  arguments: Index,
-  exits: Listing,
+  arguments: Listing,
 }
 
 // Covers the entries in `starts`, and any that something is passed to from there.
@@ -40,9 +31,8 @@ pub fn summarize(graph: Graph, trust: Trust, starts: [NodeId]) -> Summaries {
   // None is invented: each fact is one real step beyond earlier ones.
   claim are_justified(graph, trust, result.facts, result.reasons)
   claim lists_arguments(graph, result.facts, result.facts.size, result.arguments)
-  claim lists_exits(graph, result.facts, result.facts.size, result.exits)
 
-  var table = Table {}, ends = Ends {}
+  var table = Table {}, ends = Ends()
   for entry in starts { table.start(graph, trust, entry) }
 
   // The list is its own queue, so the path that's kept for a fact is among the short ones.
@@ -56,13 +46,7 @@ pub fn summarize(graph: Graph, trust: Trust, starts: [NodeId]) -> Summaries {
     next += 1
   }
 
-  Summaries {
-    trust,
-    facts: table.facts,
-    reasons: table.reasons,
-    arguments: ends.arguments,
-    exits: ends.exits,
-  }
+  Summaries { trust, facts: table.facts, reasons: table.reasons, arguments: ends.arguments }
 }
 
 type Table { facts: List<Fact> = [], reasons: List<Reason> = [], known: Set<Fact> = Set() }
@@ -88,15 +72,8 @@ fn Table.start(edit self, graph: Graph, trust: Trust, entry: NodeId) {
   @add(graph, trust, Fact { entry, node: entry, flow: :copied }, :start)
 }
 
-// The facts about arguments and exits that have been followed.
-data Ends {
-  arguments: Index = Map(),
-  unreleased: Index = Map(),  // Those of the arguments whose flows name no release.
-  exits: Listing = Listing(),
-}
-
-// An argument and an exit are joined when the later of the two is followed. A released argument is
-// only joined with the first fact about each exit, since the others would add nothing.
+// `ends` has the facts about arguments and exits that have been followed. An argument and an exit
+// are joined when the later of the two is.
 fn Table.follow(edit self, graph: Graph, trust: Trust, id: FactId, edit ends: Ends) {
   proved require id < @facts.size and are_justified(graph, trust, @facts, @reasons)
   proved require has_edges(graph, trust, @facts, id) and has_calls(graph, @facts, id)
@@ -113,16 +90,14 @@ fn Table.follow(edit self, graph: Graph, trust: Trust, id: FactId, edit ends: En
   match graph.nodes[fact.node].role {
     :argument(entry, _) => {
       @start(graph, trust, entry)
-      ends.arguments.get_or_insert(entry, []).push(id)
-      if fact.flow is not :released(_) { ends.unreleased.get_or_insert(entry, []).push(id) }
+      ends.add_argument(@facts, entry, id)
       @cross_calls(graph, trust, [id], ends.exits.ways_on(@facts, entry, fact.flow))
-      prove every s in ends.exits.from(entry) { @facts.has(across(graph, fact, @facts[s])) }
+      prove every s in ends.exits.all.under(entry) { @facts.has(across(graph, fact, @facts[s])) }
     }
     :exit(_, _, _) => {
-      is_first = ends.exits.add(@facts, id)
-      arguments = listed(if is_first { ends.arguments } else { ends.unreleased }, fact.entry)
-      @cross_calls(graph, trust, arguments, [id])
-      prove every a in listed(ends.arguments, fact.entry) {
+      ends.add_exit(@facts, id)
+      @cross_calls(graph, trust, ends.ways_to(@facts, id), [id])
+      prove every a in ends.arguments.under(fact.entry) {
         @facts.has(across(graph, @facts[a], fact))
       }
     }
@@ -182,10 +157,5 @@ fn Table.cross_calls(
   }
 }
 
-fn listed(index: Index, entry: NodeId) -> [FactId] { index.get(entry) else [] }
-
 // The facts, in any function, about an argument that's passed to this entry.
-pub fn Summaries.arguments_for(self, entry: NodeId) -> [FactId] { listed(@arguments, entry) }
-
-// The facts about the exits that depend on this entry.
-pub fn Summaries.exits_from(self, entry: NodeId) -> [FactId] { @exits.from(entry) }
+pub fn Summaries.arguments_for(self, entry: NodeId) -> [FactId] { @arguments.under(entry) }

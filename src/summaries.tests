@@ -10,7 +10,10 @@ fn result_flows(functions: Str, trust: Trust = :every_mask) -> List<Text> {
   parameters = graph.signatures[0].entries[1..]
   table = summarize(graph, trust, parameters)
   parameters.map(entry => {
-    flows = table.exits_from(entry).map(id => match table.facts[id].flow {
+    exits = table.facts.filter(
+      fact => fact.entry == entry and graph.nodes[fact.node].role is :exit(_, _, _)
+    )
+    flows = exits.map(fact => match fact.flow {
       :released(_) => "released"
       :masked => "masked"
       :decided => "decided"

@@ -107,11 +107,11 @@ spec fn are_justified(graph: Graph, trust: Trust, facts: [Fact], reasons: [Reaso
     and every id in 0..facts.size { justifies(graph, trust, facts, id, reasons[id], facts[id]) }
 }
 
-// These say that an index has all of the first `count` facts that belong in it, and no others.
-spec fn lists_arguments(graph: Graph, facts: [Fact], count: Int, index: Index) -> Bool {
+// These say that a listing has all of the first `count` facts that belong in it, and no others.
+spec fn lists_arguments(graph: Graph, facts: [Fact], count: Int, arguments: Listing) -> Bool {
   count <= facts.size and every entry: NodeId {
     every id: FactId {
-      listed(index, entry).has(id) == (id < count and is_argument_for(graph, facts[id], entry))
+      arguments.under(entry).has(id) == (id < count and is_argument_for(graph, facts[id], entry))
     }
   }
 }
@@ -119,27 +119,15 @@ spec fn lists_arguments(graph: Graph, facts: [Fact], count: Int, index: Index) -
 spec fn lists_exits(graph: Graph, facts: [Fact], count: Int, exits: Listing) -> Bool {
   count <= facts.size and every entry: NodeId {
     every id: FactId {
-      exits.from(entry).has(id) == (id < count and is_exit_from(graph, facts[id], entry))
-    }
-  }
-}
-
-spec fn lists_unreleased(graph: Graph, facts: [Fact], count: Int, index: Index) -> Bool {
-  count <= facts.size and every entry: NodeId {
-    every id: FactId {
-      listed(index, entry).has(id)
-        == (id < count
-          and is_argument_for(graph, facts[id], entry)
-          and facts[id].flow is not :released(_))
+      exits.under(entry).has(id) == (id < count and is_exit_from(graph, facts[id], entry))
     }
   }
 }
 
 spec fn lists_ends(graph: Graph, facts: [Fact], count: Int, ends: Ends) -> Bool {
   lists_arguments(graph, facts, count, ends.arguments)
-    and lists_unreleased(graph, facts, count, ends.unreleased)
-    and lists_exits(graph, facts, count, ends.exits)
-    and ends.exits.has_firsts(facts)
+    and lists_exits(graph, facts, count, ends.exits.all)
+    and ends.has_shortlists(facts)
 }
 
 // If the node is an entry, the table has the paths from it.
@@ -156,5 +144,4 @@ pub spec fn Summaries.is_table_of(self, graph: Graph) -> Bool {
     and has_calls(graph, @facts, @facts.size)
     and are_justified(graph, @trust, @facts, @reasons)
     and lists_arguments(graph, @facts, @facts.size, @arguments)
-    and lists_exits(graph, @facts, @facts.size, @exits)
 }

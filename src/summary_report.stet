@@ -4,7 +4,7 @@ part summary_report_spec
 import ./analysis { Analysis }
 import ./dependencies { Slot }
 import ./flows { Flow, NodeId }
-import ./summaries { Fact }
+import ./listings { Fact }
 
 // Something that a function's entry affects: whether and what it returns, a global or an output.
 data Effect { entry: NodeId, target: Text, flow: Flow }

@@ -7,9 +7,10 @@ import ./analysis { Analysis }
 import ./chains { Chain, Excerpt, Route, Step }
 import ./dependencies { Role }
 import ./flows { Flow, NodeId, Trust }
-import ./listings { Listing }
+import ./joins { Onward }
+import ./listings { Fact, FactId }
 import ./policy { Grant }
-import ./summaries { Fact, FactId }
+import ./summaries
 
 // A write that a private input reaches with no approved mask on the way, though it needs one.
 pub data Leak {
@@ -135,13 +136,11 @@ fn excerpt_for(analysis: Analysis, leaks: [Leak], releases: [Release]) -> Excerp
   Excerpt(analysis, routes)
 }
 
-// The facts that matter to the search, which are few of them, by their entries.
-type Stops = Listing
-
-fn stops_by_entry(analysis: Analysis) -> Stops {
+// The facts that matter to the search, which are few of them.
+fn stops_by_entry(analysis: Analysis) -> Onward {
   claim has_stops(analysis, result, analysis.summaries.facts.size)
 
-  var stops = Stops()
+  var stops = Onward()
   for id, fact in analysis.summaries.facts {
     invariant has_stops(analysis, stops, id)
 
@@ -166,7 +165,7 @@ data Way { origin: Size, fact: FactId }
 // An exposed place has every way to it, for a leak's other calls, and any other has just the first.
 type Search { places: Map<Place, List<Way>> = Map() }
 
-fn search(analysis: Analysis, stops: Stops, start: NodeId) -> Search {
+fn search(analysis: Analysis, stops: Onward, start: NodeId) -> Search {
   proved require has_stops(analysis, stops, analysis.summaries.facts.size)
 
   // The input is followed into every call, and to every write and release, that it reaches, and to
@@ -188,7 +187,7 @@ fn search(analysis: Analysis, stops: Stops, start: NodeId) -> Search {
   found
 }
 
-fn Search.follow(edit self, analysis: Analysis, stops: Stops, origin: Size) {
+fn Search.follow(edit self, analysis: Analysis, stops: Onward, origin: Size) {
   proved require origin < @places.size and has_stops(analysis, stops, analysis.summaries.facts.size)
   proved require is_justified(analysis, self) and is_followed(analysis, self, origin)
   claim extends(analysis, self, old self)

@@ -41,10 +41,10 @@ spec fn reaches(analysis: Analysis, from: Place, to: Place) -> Bool {
   any route: AnyRoute { end_of(analysis, from, route.facts) == to }
 }
 
-spec fn has_stops(analysis: Analysis, stops: Stops, count: Int) -> Bool {
+spec fn has_stops(analysis: Analysis, stops: Onward, count: Int) -> Bool {
   stops.has_firsts(analysis.summaries.facts) and every entry: NodeId {
     every id: FactId {
-      stops.from(entry).has(id) == (id < count and is_stop_from(analysis, entry, id))
+      stops.all.under(entry).has(id) == (id < count and is_stop_from(analysis, entry, id))
     }
   }
 }
