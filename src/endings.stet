@@ -25,11 +25,7 @@ pub fn Endings.can_finish(self, expression: Expression) -> Bool {
 pub fn find(program: Program, names: Names) -> Endings {
   count = program.functions.size
   layout = points.lay_out(program, names)
-
-  // A point is dead once it has lost all its ways in, and each link from a dead point takes one
-  // away. So nothing is dead merely because it waits on itself, as the end of a recursive function
-  // does.
-  is_dead = points.count_down(layout.ways_in, layout.links)
+  is_dead = layout.network.dead(layout.starts)
 
   var is_stuck = copy is_dead[..count]
   for each in layout.loops {

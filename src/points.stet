@@ -8,50 +8,97 @@ import ./tokens { Position }
 // Point n is where function n returns.
 pub type Point = Size
 
+// Whether a run gets to a point by way of any one of the points that link to it, or needs them all.
+type Needs = any_link | every_link
+
+pub type Network { needs: List<Needs> = [], links: List<(Int, Int)> = [] }
+
+pub fn Network.after_any(edit self, sources: [Point]) -> Point { @add(:any_link, sources) }
+pub fn Network.after_all(edit self, sources: [Point]) -> Point { @add(:every_link, sources) }
+
+fn Network.add(edit self, needs: Needs, sources: [Point]) -> Point {
+  point = @needs.size
+  @needs.push(needs)
+  for source in sources { @link(source, point) }
+  point
+}
+
+pub fn Network.link(edit self, from: Point, to: Point) { @links.push((from, to)) }
+
+// The points that a run from `start` is shown to get to. One that only waits on itself isn't.
+pub fn Network.reached(self, start: Point) -> List<Bool> {
+  var missing = @link_counts()  // How many more of each point's links have to be reached.
+  for point, needs in @needs {
+    if needs == :any_link { missing[point] = 1 }
+  }
+
+  missing[start] = 0
+  @count_down(missing)
+}
+
+// The points that no run from any of `starts` can get to. Nothing is dead merely because it waits
+// on itself, as the end of a recursive function does, so this isn't just the opposite of `reached`.
+pub fn Network.dead(self, starts: [Point]) -> List<Bool> {
+  var spare = @link_counts()  // How many more of each point's links have to be dead.
+  for point, needs in @needs {
+    if needs == :every_link { spare[point] = 1 }
+  }
+
+  for start in starts { spare[start] = @links.size + 1 }  // That's more than it can lose.
+  @count_down(spare)
+}
+
+// How many links lead to each point.
+fn Network.link_counts(self) -> List<Int> {
+  var counts: List<Int> = List.filled(@needs.size, 0)
+  for (_, to) in @links { counts[to] += 1 }
+  counts
+}
+
+// Each point whose count is at 0 takes one from those that it links to. Returns which get to 0.
+fn Network.count_down(self, take counts: List<Int>) -> List<Bool> {
+  order = graph.Graph.from_edges(counts.size, @links) else panic("links join points")
+  var pending = List<Point>()
+  for point, count in counts {
+    if count == 0 { pending.push(point) }
+  }
+
+  while pending.pop() is some(point) {
+    for next in order.successors(point) {
+      counts[next] -= 1
+      if counts[next] == 0 { pending.push(next) }
+    }
+  }
+
+  counts.map(count => count <= 0)
+}
+
 // `before` comes after the arguments.
 pub data CallSite { at: Position, caller: Int, callee: Int, before: Point, after: Point }
 
 // A `while true`. Each of its `break`s and `return`s leads to `way_out`.
 pub data Loop { function: Size, head: Point, way_out: Point }
 
-// The switch is given by its position in the program's list of globals.
+// The switch is given by its position in the program's list of globals. A branch's point needs all
+// of its links, so that it can be made to wait for the switch too.
 pub data SwitchUse { global: Size, point: Point }
 
 pub data Layout {
-  ways_in: List<Int>,  // One for each point.
-  links: List<(Int, Int)> = [],
+  network: Network,
   calls: List<CallSite> = [],
   loops: List<Loop> = [],
-  starts: List<Point> = [],                 // Where each function begins.
+  starts: List<Point> = [],                 // Where each function begins. No call is linked to it.
   switched_branches: List<SwitchUse> = [],  // Where each block under a lone switch begins.
   switch_settings: List<SwitchUse> = [],    // Where a switch is assigned anything but `false`.
 }
 
 pub fn lay_out(program: Program, names: Names) -> Layout {
-  count = program.functions.size
-  layout = Layout { ways_in: List.filled(count + 1, 1) }
-  var walk = Walk { program, names, layout, nowhere: count }
-  walk.layout.ways_in[walk.nowhere] = 0
+  var network = Network {}
+  for _ in program.functions { _ = network.after_any([]) }
+  nowhere = network.after_any([])
+  var walk = Walk { program, names, layout: Layout { network }, nowhere }
   for index, function in program.functions { walk.function_body(index, function.body) }
   walk.layout
-}
-
-// Each point whose count is at 0 takes one from those that it links to. Returns which get to 0.
-pub fn count_down(take counts: List<Int>, links: [(Int, Int)]) -> List<Bool> {
-  order = graph.Graph.from_edges(counts.size, links) else panic("links join points")
-  var left = counts, pending = List<Point>()
-  for point, count in left {
-    if count == 0 { pending.push(point) }
-  }
-
-  while pending.pop() is some(point) {
-    for next in order.successors(point) {
-      left[next] -= 1
-      if left[next] == 0 { pending.push(next) }
-    }
-  }
-
-  left.map(count => count <= 0)
 }
 
 type Walk {
@@ -65,23 +112,16 @@ type Walk {
   returns: List<Point> = [],
 }
 
-fn Walk.add(edit self, ways_in: Int, sources: [Point]) -> Point {
-  point = @layout.ways_in.size
-  @layout.ways_in.push(ways_in)
-  for source in sources { @layout.links.push((source, point)) }
-  point
-}
-
-fn Walk.after_any(edit self, points: [Point]) -> Point { @add(points.size, points) }
-fn Walk.after_all(edit self, points: [Point]) -> Point { @add(1, points) }
+fn Walk.after_any(edit self, points: [Point]) -> Point { @layout.network.after_any(points) }
+fn Walk.after_all(edit self, points: [Point]) -> Point { @layout.network.after_all(points) }
 
 fn Walk.function_body(edit self, function: Size, body: [Statement]) {
   @function = function
-  @here = @after_all([])
+  @here = @after_any([])
   @layout.starts.push(@here)
   @block(body)
   end = @after_any(@returns.split_off(0) + [@here])
-  @layout.links.push((end, function))
+  @layout.network.link(end, function)
 }
 
 fn Walk.block(edit self, statements: [Statement]) {

@@ -42,28 +42,19 @@ fn switched_off_by(branch: Branch, off: Set<Text>) -> Name? {
 fn staying_off(program: Program, names: Names) -> Set<Text> {
   if not program.globals.any(global => global.is_switch) { return Set() }
   var layout = points.lay_out(program, names)
-  var links = take layout.links
+  var network = take layout.network
+  for call in layout.calls { network.link(call.before, layout.starts[call.callee]) }
 
-  // A point is reached by any one of its links, unless it's told below to wait for two. There's one
-  // more point for each global, which stands for its being turned on.
-  turned_on = layout.ways_in.size
-  var waits = List.filled(turned_on + program.globals.size, 1)
-  waits[layout.starts[names.main]] = 0
-  for call in layout.calls {
-    links.push((call.before, layout.starts[call.callee]))
-    waits[call.after] = 2  // The call is made, and the callee returns.
-  }
+  // There's one more point for each global, which stands for its being turned on. Any setting leads
+  // there, and each of its branches needs that as well as to be tested.
+  turned_on = program.globals.map(_ => network.after_any([]))
+  for setting in layout.switch_settings { network.link(setting.point, turned_on[setting.global]) }
+  for branch in layout.switched_branches { network.link(turned_on[branch.global], branch.point) }
 
-  for branch in layout.switched_branches {
-    links.push((turned_on + branch.global, branch.point))
-    waits[branch.point] = 2  // The switch is tested, and it's on.
-  }
-
-  for setting in layout.switch_settings { links.push((setting.point, turned_on + setting.global)) }
-  is_reached = points.count_down(waits, links)
+  is_reached = network.reached(layout.starts[names.main])
   var off = Set<Text>()
   for index, global in program.globals {
-    if global.is_switch and not is_reached[turned_on + index] { off.add(global.name.text) }
+    if global.is_switch and not is_reached[turned_on[index]] { off.add(global.name.text) }
   }
 
   off
