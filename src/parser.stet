@@ -137,48 +137,49 @@ fn Parser.block(edit self, is_in_loop: Bool) -> List<Statement> {
 fn Parser.statement(edit self, is_in_loop: Bool) -> Statement {
   line = @peek().at.line
   if @eat("if") { return @choice(line, is_in_loop) }
-  if @eat("while") {
-    if @eat_lone_true() { return :repeat_forever(@block(is_in_loop: true)) }
-    return :repeat_while(@branch(line, is_in_loop: true))
-  }
-
+  if @eat("while") { return @while_loop(line) }
   statement = @simple_statement(is_in_loop)
   @need(";")
   statement
 }
 
-// Eats a condition that's nothing but `true` or a number other than zero, in any brackets.
-fn Parser.eat_lone_true(edit self) -> Bool {
-  start = @next
-  var open = 0
-  while @eat("(") { open += 1 }
-  token = @peek()
-  if token.text == "true" or (token.kind == :number and token.text.bytes.any(c => c != '0')) {
-    @next += 1
-    while @eat(")") { open -= 1 }
-    if open == 0 and @peek().text == "\{" { return true }
+// An expression that's one token in any brackets, and the position of the token that follows it.
+data Lone { token: Token, end: Size }
+
+// Looks ahead for such an expression, with `closer` just after it. This has no limit on brackets,
+// so it's up to the caller whether they count as nesting.
+fn Parser.lone_token_before(self, closer: Str) -> Lone? {
+  var inner = @next
+  while @tokens[inner].text == "(" { inner += 1 }
+  end = inner + 1 + (inner - @next)
+  if (try @tokens.get(end)).text != closer { return none }
+  if not @tokens[inner + 1..end].all(token => token.text == ")") { return none }
+  Lone { token: @tokens[inner], end }
+}
+
+// Whether it's `true` or a number other than zero.
+fn counts_as_true(token: Token) -> Bool {
+  token.text == "true" or (token.kind == :number and token.text.bytes.any(c => c != '0'))
+}
+
+fn Parser.while_loop(edit self, line: Int) -> Statement {
+  // This condition is skipped, and not parsed, so it alone may be in over `max_nesting` brackets.
+  if @lone_token_before("\{") is some(lone) and counts_as_true(lone.token) {
+    @next = lone.end
+    return :repeat_forever(@block(is_in_loop: true))
   }
 
-  @next = start
-  false
+  :repeat_while(@branch(line, is_in_loop: true))
 }
 
 fn Parser.branch(edit self, line: Int, is_in_loop: Bool) -> Branch {
-  start = @next
-  condition = @expression()
-  lone_name: Name? = match @lone_token_since(start) {
+  lone_name: Name? = match @lone_token_before("\{")?.token {
     some(Token { kind: :name, text, at }) => Name { text, at }
     else => none
   }
 
+  condition = @expression()
   Branch { line, condition, lone_name, body: @block(is_in_loop) }
-}
-
-// If the expression that was just read is one token in any number of brackets, returns that token.
-fn Parser.lone_token_since(self, start: Size) -> Token? {
-  var open = 0
-  while @tokens[start + open].text == "(" { open += 1 }
-  if @next - start == 2 * open + 1 { @tokens[start + open] } else { none }
 }
 
 fn Parser.choice(edit self, line: Int, is_in_loop: Bool) -> Statement {
@@ -212,9 +213,8 @@ fn Parser.simple_statement(edit self, is_in_loop: Bool) -> Statement {
 
   name = @name("a statement")
   if @eat("=") {
-    start = @next
-    value = @expression()
-    return :assign(name, value, @lone_token_since(start)?.text == "false")
+    is_false = @lone_token_before(";")?.token.text == "false"
+    return :assign(name, @expression(), is_false)
   }
 
   if not @eat("(") { fail @expected("`=` or `(`") }

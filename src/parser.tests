@@ -100,12 +100,21 @@ test "an operator, a constant or a call keeps it from being one" {
 fn assigns_false(value: Str) -> Bool {
   source = "fn f() \{ x = {value}; }"
   program = parse(source)
-  program.functions[0].body is [:assign(_, _, true)]
+  program.functions[0].body is [:assign(_, _, is_false)] and is_false
 }
 
 test "an assignment notes whether its value is `false` itself, in any brackets" {
   expect assigns_false("false") and assigns_false("((false))")
   expect not assigns_false(each("not false", "false or a", "(false) + 1", `"false"`, "0", "true"))
+}
+
+test "the brackets around a lone name or a lone `false` count as nesting" {
+  (open, close) = ("(".repeat(999), ")".repeat(999))
+  expect lone_name_in("{open}a{close}") == "a" and assigns_false("{open}false{close}")
+  expect mistake_in("fn f() \{ if ({open}a{close}) \{} }")
+    == "1:1013: this is nested over 1000 deep"
+  expect mistake_in("fn f() \{ x = ({open}false{close}); }")
+    == "1:1014: this is nested over 1000 deep"
 }
 
 fn mistake_in(source: Str) -> Text {
@@ -128,6 +137,7 @@ expect mistake_in(`fn f() { a "b"; }`) == "1:12: expected `=` or `(`, but found 
 expect mistake_in(`fn f() { if a { break; } }`) == "1:17: `break` isn't inside a loop"
 expect mistake_in(`fn f() { while ((true) {} }`) == "1:24: expected `)`, but found `\{`"
 expect mistake_in(`fn f() { while (true)) {} }`) == "1:22: expected `\{`, but found `)`"
+expect mistake_in(`fn f() { while ((1`) == "1:19: expected `)`, but found the end of the file"
 expect mistake_in(`fn f() {`) == "1:9: expected a statement, but found the end of the file"
 
 test "deep nesting is refused, but a long chain isn't nesting" {

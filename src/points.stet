@@ -130,11 +130,12 @@ fn Walk.block(edit self, statements: [Statement]) {
 
 fn Walk.statement(edit self, statement: Statement) {
   match statement {
-    :declare(_, value) | :assign(_, value, true) => @expression(value)
-    :assign(name, value, false) => {
+    :declare(_, value) => @expression(value)
+    :assign(name, value, is_false) => {
       @expression(value)
-      global = @switch_named(name) else return
-      @layout.switch_settings.push(SwitchUse { global, point: @here })
+      if not is_false and @switch_named(name) is some(global) {
+        @layout.switch_settings.push(SwitchUse { global, point: @here })
+      }
     }
     :call(call) => @call(call)
     :choose(branches, otherwise) => {
