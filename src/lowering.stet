@@ -149,12 +149,6 @@ fn Builder.guard_effect(edit self, node: NodeId) {
   @graph.link(@graph.signatures[@function].entries[0], node, :decided)
 }
 
-// Returns none for a local variable or a function.
-fn Builder.kind_of(self, name: Name) -> syntax.Kind? {
-  some(:global(index)) = @names.declared.get(name.text) else return none
-  @program.globals[index].kind
-}
-
 fn Builder.statements(edit self, statements: [Statement]) {
   for statement in statements {
     if @current is none { return }
@@ -171,10 +165,10 @@ fn Builder.statement(edit self, statement: Statement) {
     }
     :assign(name, value, _) => {
       node = @evaluate(value, :assignment(name.text), name.at.line) else return
-      if @kind_of(name) is none { @guard(node) } else { @guard_effect(node) }
+      if @names.kind_of(@program, name) is none { @guard(node) } else { @guard_effect(node) }
       @set(name.text, node)
     }
-    :call(call) => if @kind_of(call.callee) is some(:output(visibility)) {
+    :call(call) => if @names.kind_of(@program, call.callee) is some(:output(visibility)) {
       if @abandon(call) { return }
       write = @graph.add(:write(call.callee.text, visibility), call.callee.at.line)
       for argument in call.arguments { @expression(argument, write) }
@@ -265,7 +259,7 @@ fn Builder.expression(edit self, expression: Expression, user: NodeId) {
   for term in expression.terms {
     if @current is none { return }
     match term {
-      :variable(name) => if @kind_of(name) is some(:input(_)) {
+      :variable(name) => if @names.kind_of(@program, name) is some(:input(_)) {
         reader = @graph.add(:input_read(name.text), name.at.line)
         @get(name.text, reader)
         @graph.link(reader, user, :copied)
@@ -295,7 +289,7 @@ fn Builder.short_circuit(edit self, tested: [Operand], last: Expression, user: N
 
 // Returns the node for the call's value, unless the callee returns none.
 fn Builder.call(edit self, call: Call) -> NodeId? {
-  some(:function(callee)) = @names.declared.get(call.callee.text) else panic("names were checked")
+  callee = @names.function_named(call.callee) else panic("names were checked")
   if @abandon(call) { return none }
   signature = copy @graph.signatures[callee]
   line = call.callee.at.line

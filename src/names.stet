@@ -22,6 +22,20 @@ pub data Names {
   main: Size,
 }
 
+// Returns its position in the program's list of globals, or none for any other name.
+pub fn Names.global_named(self, name: Name) -> Size? {
+  if @declared.get(name.text) is some(:global(index)) { index } else { none }
+}
+
+pub fn Names.function_named(self, name: Name) -> Size? {
+  if @declared.get(name.text) is some(:function(index)) { index } else { none }
+}
+
+// Returns none unless the name is a global's.
+pub fn Names.kind_of(self, program: Program, name: Name) -> syntax.Kind? {
+  program.globals[try @global_named(name)].kind
+}
+
 pub fn resolve(program: Program) -> Names {
   declared = declarations(program)
   var usages = List<Usage>(), callees = List<List<Int>>()

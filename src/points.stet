@@ -179,7 +179,7 @@ fn Walk.statement(edit self, statement: Statement) {
 }
 
 fn Walk.switch_named(self, name: Name) -> Size? {
-  some(:global(index)) = @names.declared.get(name.text) else return none
+  index = try @names.global_named(name)
   if @program.globals[index].is_switch { index } else { none }
 }
 
@@ -208,7 +208,7 @@ fn Walk.expression(edit self, expression: Expression) {
 
 fn Walk.call(edit self, call: Call) {
   for argument in call.arguments { @expression(argument) }
-  some(:function(callee)) = @names.declared.get(call.callee.text) else return
+  callee = @names.function_named(call.callee) else return
   before = @here
   @here = @after_all([before, callee])
   @layout.calls.push(CallSite {

@@ -2,6 +2,7 @@
 import ./flows { Trust }
 import ./names { Names, mistake }
 import ./syntax { Allow, Name, Program, Visibility }
+import ./tokens { Mistake }
 
 // One thing that an allow permits. With no mask, the input may reach the output in any way. With no
 // output, the mask is approved for every one.
@@ -83,15 +84,15 @@ pub fn Policy.trust(self, input: Str, output: Str) -> Trust {
 
 fn rule_of(program: Program, names: Names, allow: Allow) -> Rule {
   for input in allow.inputs {
-    if kind_of(program, names, input) != :input(:private) {
-      fail mistake(input, "isn't a private input")
+    if names.kind_of(program, input) != :input(:private) {
+      fail misused(names, input, "isn't a private input")
     }
   }
 
   mask = allow.mask.map(name => mask_named(program, names, name))
   for output in allow.outputs {
     some(:output(visibility)) =
-      kind_of(program, names, output) else fail mistake(output, "isn't an output")
+      names.kind_of(program, output) else fail misused(names, output, "isn't an output")
 
     if visibility == :public and mask is none {
       fail mistake(output, "is a public output, so it can only be allowed through a mask")
@@ -109,19 +110,12 @@ fn rule_of(program: Program, names: Names, allow: Allow) -> Rule {
   Rule { line: allow.line, grants }
 }
 
-fn meaning_of(names: Names, name: Name) -> names.Declared {
-  names.declared.get(name.text) else fail mistake(name, "isn't declared")
-}
-
-// Returns none for a function.
-fn kind_of(program: Program, names: Names, name: Name) -> syntax.Kind? {
-  :global(index) = meaning_of(names, name) else return none
-  program.globals[index].kind
-}
-
 fn mask_named(program: Program, names: Names, name: Name) -> Size {
-  match meaning_of(names, name) {
-    :function(index) if program.functions[index].is_mask => index
-    else => fail mistake(name, "isn't a mask")
-  }
+  if names.function_named(name) is some(index) and program.functions[index].is_mask { return index }
+  fail misused(names, name, "isn't a mask")
+}
+
+// The mistake for a name that isn't of the kind that its place needs.
+fn misused(names: Names, name: Name, complaint: Str) -> Mistake {
+  mistake(name, if names.declared.has(name.text) { complaint } else { "isn't declared" })
 }
