@@ -22,7 +22,7 @@ pub fn write<E>(analysis: Analysis, findings: Findings, source: Str, print: fn(S
   releases = findings.releases.filter(release => release.is_approved())
   if not releases.is_empty() { print("APPROVED RELEASES\n") }
   for index, release in releases { print(report.release(index + 1, release)) }
-  for remark in report.remarks(findings) { print(remark) }
+  for remark in report.remarks() { print(remark) }
 
   leaks = count(findings.leaks.size, "leak", "leaks")
   print("Found {leaks} and {count(releases.size, "approved release", "approved releases")}.")
@@ -81,44 +81,56 @@ fn Report.release(self, number: Int, release: Release) -> Text {
 }
 
 // Accounts for the calls of masks, allows, functions and branches that are in no chain.
-fn Report.remarks(self, findings: Findings) -> List<Text> {
-  releasing = Set.of(findings.releases.map(release => release.call))
-  var idle = List<Text>(), unused = List<Str>(), remarks = List<Text>()
+fn Report.remarks(self) -> List<Text> {
+  @on_unapproved_masks()
+    + @on_unused_allows()
+    + remark_listing("Masks that release nothing private", @idle_masks())
+    + remark_listing("Never called from main, so not traced", @uncalled_functions())
+    + remark_listing("Switched off, so not traced", @switched_off_branches())
+}
+
+// Returns one remark, or none if there's nothing to list.
+fn remark_listing(opening: Str, items: [Text]) -> List<Text> {
+  if items.is_empty() { [] } else { ["{opening}: {items.join(", ")}."] }
+}
+
+fn Report.on_unapproved_masks(self) -> List<Text> {
+  @findings.releases.filter_map(release => {
+    if release.unapproved.is_empty() { return none }
+    what = "{release.input} to {@destinations(release.unapproved)}"
+    "{@mask_call(release.call)} isn't approved to release {what}."
+  })
+}
+
+fn Report.on_unused_allows(self) -> List<Text> {
+  @analysis.policy.rules.filter_map(rule => {
+    if rule.grants.any(grant => @findings.uses.has(grant)) { return none }
+    "Never used: the allow on line {rule.line}."
+  })
+}
+
+fn Report.idle_masks(self) -> List<Text> {
+  releasing = Set.of(@findings.releases.map(release => release.call))
+  var idle = List<Text>()
   for id, node in @analysis.graph.nodes {
     if node.role is :release(_) and not releasing.has(id) { idle.push(@mask_call(id)) }
   }
 
+  idle
+}
+
+fn Report.uncalled_functions(self) -> List<Text> {
   traced = @analysis.graph.functions_run_by(@analysis.names.main)
+  var uncalled = List<Text>()
   for index, function in @analysis.program.functions {
-    if not traced.has(index) { unused.push(function.name.text) }
+    if not traced.has(index) { uncalled.push(function.name.text) }
   }
 
-  for release in findings.releases {
-    if release.unapproved.is_empty() { continue }
-    what = "{release.input} to {@destinations(release.unapproved)}"
-    remarks.push("{@mask_call(release.call)} isn't approved to release {what}.")
-  }
+  uncalled
+}
 
-  for rule in @analysis.policy.rules {
-    if not rule.grants.any(grant => findings.uses.has(grant)) {
-      remarks.push("Never used: the allow on line {rule.line}.")
-    }
-  }
-
-  if not idle.is_empty() {
-    remarks.push("Masks that release nothing private: {idle.join(", ")}.")
-  }
-
-  if not unused.is_empty() {
-    remarks.push("Never called from main, so not traced: {unused.join(", ")}.")
-  }
-
-  skipped = @analysis.switched_off.map(name => "{name.text} on line {name.at.line}")
-  if not skipped.is_empty() {
-    remarks.push("Switched off, so not traced: {skipped.join(", ")}.")
-  }
-
-  remarks
+fn Report.switched_off_branches(self) -> List<Text> {
+  @analysis.switched_off.map(name => "{name.text} on line {name.at.line}")
 }
 
 // Steps that follow each other on one line of source share a row.
