@@ -2,59 +2,96 @@
 part summary_report_spec
 
 import ./analysis { Analysis }
-import ./dependencies { Slot }
+import ./dependencies { Graph, Signature, Slot }
 import ./flows { Flow, NodeId }
 import ./listings { Fact }
+import ./syntax { Function }
 
-// Something that a function's entry affects: whether and what it returns, a global or an output.
-data Effect { entry: NodeId, target: Text, flow: Flow }
+// One of a function's own exits, for whether it returns, what it returns or a global, or an output.
+type Target = exit(NodeId) | output(Text)
 
-const flow_words: List<(Flow, Text)> = [
-  (:copied, "data"),
-  (:decided, "decision"),
-  (:masked, "masked"),
-]
+// Something that a function's entry affects.
+data Effect { entry: NodeId, target: Target, flow: Flow }
+
+table Way | flow: Flow | word: Str {
+  copied  | :copied    | "data"
+  decided | :decided   | "decision"
+  masked  | :masked    | "masked"
+}
+
+data Cause { entry: NodeId, ways: List<Way> }
+
+// What affects each of one function's results, in the order in which they're printed.
+type Summary = Map<Target, List<Cause>>
 
 pub fn write<E>(analysis: Analysis, print: fn(Str) fails E) {
   proved require analysis.is_whole()
 
   effects = all_effects(analysis)
-  targets_of = effects.keys().group_by(effect => effect.entry)
+  by_entry = effects.keys().group_by(effect => effect.entry)
   print("SUMMARIES")
   for index, function in analysis.program.functions {
     signature = analysis.graph.signatures[index]
-    keyword = if function.is_mask { "mask fn" } else { "fn" }
-    parameters = function.parameters.map(name => name.text).join(", ")
+    summary = summary_of(analysis.graph, signature, effects, by_entry)
     print("")
-    print("{keyword} {function.name.text}({parameters}), line {function.name.at.line}")
-
-    var causes = Map<Text, List<Text>>()
-    for exit in signature.exits { causes[label(analysis.graph.slot(exit))] = [] }
-    for entry in signature.entries {
-      for target in Set.of((targets_of.get(entry) else continue).map(effect => effect.target)) {
-        // A function has to be called in order to return, so that goes without saying.
-        if target == label(:returning) and analysis.graph.slot(entry) is :call { continue }
-        ways = flow_words.filter(((flow, _)) => effects.has(Effect { entry, target, flow }))
-        words = ways.map(((_, word)) => word).join(", ")
-        causes.get_or_insert(target, []).push("{label(analysis.graph.slot(entry))} ({words})")
-      }
-    }
-
-    causes.retain((target, inputs) => target != label(:returning) or not inputs.is_empty())
+    print(heading(function))
     if signature.never_returns {
       print("  never returns")
-    } else if causes.is_empty() {
+    } else if summary.is_empty() {
       print("  has no result and no effect")
     }
 
-    for target, inputs in causes {
-      note = if function.is_mask and target == label(:value) { ", before it's cleared" } else { "" }
-      print("  {target}{note} <- {if inputs.is_empty() { "no input" } else { inputs.join(", ") }}")
-    }
+    for target, causes in summary { print(row(analysis.graph, function, target, causes)) }
   }
 }
 
-// The labels that aren't names have a space in them, so that no name can be the same.
+fn summary_of(
+  graph: Graph,
+  signature: Signature,
+  effects: Set<Effect>,
+  by_entry: Map<NodeId, List<Effect>>,
+) -> Summary {
+  var summary = Summary()
+  for exit in signature.exits { summary[:exit(exit)] = [] }
+  for entry in signature.entries {
+    for target in Set.of((by_entry.get(entry) else continue).map(effect => effect.target)) {
+      // A function has to be called in order to return, so that goes without saying.
+      if graph.slot(entry) is :call and is_returning(graph, target) { continue }
+      ways = Way.all.filter(way => effects.has(Effect { entry, target, flow: way.flow }))
+      summary.get_or_insert(target, []).push(Cause { entry, ways })
+    }
+  }
+
+  summary.retain((target, causes) => not causes.is_empty() or not is_returning(graph, target))
+  summary
+}
+
+fn is_returning(graph: Graph, target: Target) -> Bool {
+  target is :exit(exit) and graph.slot(exit) is :returning
+}
+
+fn heading(function: Function) -> Text {
+  keyword = if function.is_mask { "mask fn" } else { "fn" }
+  parameters = function.parameters.map(name => name.text).join(", ")
+  "{keyword} {function.name.text}({parameters}), line {function.name.at.line}"
+}
+
+fn row(graph: Graph, function: Function, target: Target, causes: [Cause]) -> Text {
+  result: Str = match target {
+    :exit(exit) if function.is_mask and graph.slot(exit) is :value =>
+      "its result, before it's cleared"
+    :exit(exit) => label(graph.slot(exit))
+    :output(output) => output
+  }
+
+  inputs = causes.map(cause => {
+    "{label(graph.slot(cause.entry))} ({cause.ways.map(way => way.word).join(", ")})"
+  })
+
+  "  {result} <- {if inputs.is_empty() { "no input" } else { inputs.join(", ") }}"
+}
+
+// The labels that aren't names have a space in them, so that a reader can't take one for a name.
 fn label(slot: Slot) -> Str {
   match slot {
     :call => "being called"
@@ -75,8 +112,8 @@ fn all_effects(analysis: Analysis) -> Set<Effect> {
   facts = analysis.summaries.facts
   var effects = effects_on_outputs(analysis)
   for fact in facts {
-    if fact.flow is not :released(_) and analysis.graph.nodes[fact.node].role is :exit(_, slot, _) {
-      effects.add(Effect { entry: fact.entry, target: label(slot), flow: fact.flow })
+    if fact.flow is not :released(_) and analysis.graph.nodes[fact.node].role is :exit(_, _, _) {
+      effects.add(Effect { entry: fact.entry, target: :exit(fact.node), flow: fact.flow })
     }
   }
 
@@ -95,7 +132,7 @@ fn effects_on_outputs(analysis: Analysis) -> Set<Effect> {
     invariant has_writes(analysis, effects, facts[..at]), are_justified(analysis, effects)
 
     if fact.flow is not :released(_) and analysis.graph.nodes[fact.node].role is :write(output, _) {
-      effects.add(Effect { entry: fact.entry, target: output, flow: fact.flow })
+      effects.add(Effect { entry: fact.entry, target: :output(output), flow: fact.flow })
     }
   }
 

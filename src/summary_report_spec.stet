@@ -11,12 +11,14 @@ spec fn agrees(fact: Fact, effect: Effect) -> Bool {
 
 spec fn is_exit(analysis: Analysis, fact: Fact, effect: Effect) -> Bool {
   agrees(fact, effect)
-    and role_of(analysis, fact) is :exit(_, slot, _)
-    and effect.target == label(slot)
+    and role_of(analysis, fact) is :exit(_, _, _)
+    and effect.target == :exit(fact.node)
 }
 
 spec fn is_write(analysis: Analysis, fact: Fact, effect: Effect) -> Bool {
-  agrees(fact, effect) and role_of(analysis, fact) is :write(output, _) and effect.target == output
+  agrees(fact, effect)
+    and role_of(analysis, fact) is :write(output, _)
+    and effect.target == :output(output)
 }
 
 spec fn has_writes(analysis: Analysis, effects: Set<Effect>, facts: [Fact]) -> Bool {
