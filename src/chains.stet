@@ -51,6 +51,7 @@ pub fn Excerpt.new(analysis: Analysis, routes: [[FactId]]) -> Excerpt {
 
   var links = List<Link>(), legs = Map<FactId, Leg>()
   var last_links: List<LinkId?> = List.filled(facts.size, none)
+  legs.reserve(is_leg.count(each => each))
   for id, is_needed in with_earlier_facts(reasons, is_leg) {
     if not is_needed { continue }
     node = facts[id].node

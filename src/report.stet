@@ -12,11 +12,17 @@ import ./tracing { Findings, Leak, Release }
 const quoted_width = 100
 const aligned_width = 60
 
-type Report { analysis: read Analysis, findings: read Findings, quotes: List<Text> }
+type Report {
+  analysis: read Analysis,
+  findings: read Findings,
+  quotes: List<Text>,
+  number_width: Size,
+}
 
 pub fn write<E>(analysis: Analysis, findings: Findings, source: Str, print: fn(Str) fails E) {
-  report = Report { analysis, findings, quotes: tokens.lines(source).map(line => quote(line)) }
-
+  quotes = tokens.lines(source).map(line => quote(line))
+  number_width = "{quotes.size}".size
+  report = Report { analysis, findings, quotes, number_width }
   if not findings.leaks.is_empty() { print("LEAKS\n") }
   for index, leak in findings.leaks { print(report.leak(index + 1, leak)) }
   releases = findings.releases.filter(release => release.is_approved())
@@ -134,26 +140,26 @@ fn Report.switched_off_branches(self) -> List<Text> {
 }
 
 // Steps that follow each other on one line of source share a row.
-data Row { line: Int, notes: List<Text> }
+data Row { line: Int, notes: Text }
 
 fn Report.chain(self, chain: Chain) -> Text {
   steps = @findings.steps(@analysis, chain)
   var rows = List<Row>(), width = 0
   for index, step in steps {
-    if rows.last()?.line != step.line {
-      rows.push(Row { line: step.line, notes: [] })
+    note = chains.describe(@analysis, steps, index)
+    if rows.last()?.line == step.line {
+      rows[rows.size - 1].notes.add(", {note}")
+    } else {
+      rows.push(Row { line: step.line, notes: note })
       quote_width = unicode.display_width(@quotes[step.line - 1])
       if quote_width <= aligned_width { width = max(width, quote_width) }
     }
-
-    rows[rows.size - 1].notes.push(chains.describe(@analysis, steps, index))
   }
 
-  number_width = "{@quotes.size}".size
   var text = ""
   for row in rows {
     code = unicode.pad_end(@quotes[row.line - 1], width)
-    text.add("  {"{row.line}".pad_start(number_width)} | {code}  # {row.notes.join(", ")}\n")
+    text.add("  {"{row.line}".pad_start(@number_width)} | {code}  # {row.notes}\n")
   }
 
   text
