@@ -1,11 +1,7 @@
+import ./mistakes { mistake_in }
 import ./parser
 
 const header = "private input s; public output log; var g = 0; fn f(x) \{}\n"
-
-fn mistake_in(source: Str) -> Text {
-  _ = resolve(parser.parse(source)) catch e { return "{e.at.line}:{e.at.column}: {e.message}" }
-  "none"
-}
 
 fn mistake_in_main(body: Str) -> Text { mistake_in("{header}fn main() \{\n{body} }") }
 

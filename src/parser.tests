@@ -1,3 +1,5 @@
+import ./mistakes { mistake_in }
+
 fn outline(expression: Expression) -> Text {
   expression.terms
     .map(term => match term {
@@ -117,11 +119,6 @@ test "the brackets around a lone name or a lone `false` count as nesting" {
     == "1:1014: this is nested over 1000 deep"
 }
 
-fn mistake_in(source: Str) -> Text {
-  _ = parse(source) catch e { return "{e.at.line}:{e.at.column}: {e.message}" }
-  "none"
-}
-
 expect mistake_in("input a;")
   == "1:1: expected `allow`, `private`, `public`, `var`, `mask` or `fn`, but found `input`"
 
@@ -143,6 +140,6 @@ expect mistake_in(`fn f() {`) == "1:9: expected a statement, but found the end o
 test "deep nesting is refused, but a long chain isn't nesting" {
   expect mistake_in("fn f() \{ a = {"(".repeat(5000)}").ends_with("nested over 1000 deep")
   expect mistake_in("fn f() \{ {"if a \{".repeat(5000)}").ends_with("nested over 1000 deep")
-  expect mistake_in("fn f() \{ a = {"b + b or ".repeat(2000)} b; }") == "none"
-  expect mistake_in("fn f() \{ {"if a \{} else ".repeat(2000)} \{} }") == "none"
+  expect parse("fn f() \{ a = {"b + b or ".repeat(2000)} b; }") succeeds
+  expect parse("fn f() \{ {"if a \{} else ".repeat(2000)} \{} }") succeeds
 }

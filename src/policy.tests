@@ -1,36 +1,37 @@
+import ./mistakes { mistake_in }
 import ./parser
 
+const declarations = `
+  private input s, t; public input p; public output log; private output db; var g = 0;
+  mask fn m(x) { return x; } mask fn n(x) { return x; } fn main() {}
+  `
+
 // The allows come before the names that they use.
+fn program_with(allows: Str) -> Text { "{allows}\n{declarations}" }
+
 fn policy_of(allows: Str) -> Policy {
-  declarations = `
-    private input s, t; public input p; public output log; private output db; var g = 0;
-    mask fn m(x) { return x; } mask fn n(x) { return x; } fn main() {}
-    `
-  source = "{allows}\n{declarations}"
+  source = program_with(allows)
   program = parser.parse(source)
   resolve(program, names.resolve(program))
 }
 
-fn mistake_in(allows: Str) -> Text {
-  _ = policy_of(allows) catch e { return "{e.at.line}:{e.at.column}: {e.message}" }
-  "none"
-}
+fn mistake_with(allows: Str) -> Text { mistake_in(program_with(allows)) }
 
-expect mistake_in("allow s, s to db, db; allow s to db; allow t through m to log, db;") == "none"
-expect mistake_in("allow s, x to db;") == "1:10: `x` isn't declared"
-expect mistake_in("allow s through x;") == "1:17: `x` isn't declared"
-expect mistake_in("allow s to db, x;") == "1:16: `x` isn't declared"
+expect mistake_with("allow s, s to db, db; allow s to db; allow t through m to log, db;") == "none"
+expect mistake_with("allow s, x to db;") == "1:10: `x` isn't declared"
+expect mistake_with("allow s through x;") == "1:17: `x` isn't declared"
+expect mistake_with("allow s to db, x;") == "1:16: `x` isn't declared"
 
-expect mistake_in("allow s to db, log;")
+expect mistake_with("allow s to db, log;")
   == "1:16: `log` is a public output, so it can only be allowed through a mask"
 
 test "each name has to be of the kind that its place needs" {
   name = each("s", "p", "log", "db", "g", "m", "main")
-  expect mistake_in("allow {name} through m;")
+  expect mistake_with("allow {name} through m;")
     == if name == "s" { "none" } else { "1:7: `{name}` isn't a private input" }
-  expect mistake_in("allow s through {name};")
+  expect mistake_with("allow s through {name};")
     == if name == "m" { "none" } else { "1:17: `{name}` isn't a mask" }
-  expect mistake_in("allow s through m to {name};")
+  expect mistake_with("allow s through m to {name};")
     == if name is "log" | "db" { "none" } else { "1:22: `{name}` isn't an output" }
 }
 

@@ -1,7 +1,22 @@
-// Reads a report back from its text, so that tests can judge what a reviewer is really told.
+// Prints a report as text and reads it back, so that tests can judge what a reviewer is really
+// told.
 import ./analysis
 import ./report
+import ./summary_report
 import ./tracing
+
+pub fn report_text(source: Str, scope: analysis.Scope = :private_inputs) -> Text {
+  checked = analysis.analyze(source, scope)
+  var lines = List<Text>()
+  report.write(checked, tracing.find(checked), source, line => lines.push(line))
+  lines.join("\n")
+}
+
+pub fn summaries_text(source: Str) -> Text {
+  var lines = List<Text>()
+  summary_report.write(analysis.analyze(source, :every_entry), line => lines.push(line))
+  lines.join("\n")
+}
 
 pub data Step { line: Int, note: Text }
 
@@ -16,9 +31,8 @@ pub data Report {
 
 // Also checks that the findings are numbered in turn, and that each row quotes the line it names.
 pub fn report_on(source: Str) -> Report {
-  checked = analysis.analyze(source)
-  var text = "", found = Report {}
-  report.write(checked, tracing.find(checked), source, line => text.add("{line}\n"))
+  text = report_text(source)
+  var found = Report {}
   source_lines = source.lines()
   for paragraph in text.split_text("\n\n") {
     if paragraph.strip_prefix("leak {found.leaks.size + 1}: ") is some(rest) {

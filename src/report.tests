@@ -1,16 +1,9 @@
 import random
 import ./expected as should
-import ./printed
+import ./printed { report_text }
 import ./samples
 import ./trails { Trails }
 import ./unswitched
-
-fn report_of(source: Str, scope: analysis.Scope = :private_inputs) -> Text {
-  checked = analysis.analyze(source, scope)
-  var lines = List<Text>()
-  write(checked, tracing.find(checked), source, line => lines.push(line))
-  lines.join("\n")
-}
 
 test "each leak is a chain of source lines" {
   source = `
@@ -45,7 +38,7 @@ test "each leak is a chain of source lines" {
     Never called from main, so not traced: debug.
     Found 2 leaks and no approved releases.
     `
-  expect report_of(source) == expected
+  expect report_text(source) == expected
 }
 
 test "every call of a mask is accounted for" {
@@ -77,7 +70,7 @@ test "every call of a mask is accounted for" {
     Masks that release nothing private: last_four on line 7.
     Found no leaks and 2 approved releases.
     `
-  expect report_of(source) == expected
+  expect report_text(source) == expected
 }
 
 test "an allow is used if one of its inputs gets to one of its outputs, by way of any mask it has" {
@@ -141,7 +134,7 @@ test "a function that's called only from code that can never run is named as not
     Never called from main, so not traced: dump, emit.
     Found no leaks and no approved releases.
     `
-  expect report_of(source) == expected
+  expect report_text(source) == expected
 }
 
 test "each switched-off branch is named by its switch's line, even where nothing is traced" {
@@ -186,7 +179,7 @@ test "a line that ends in a lone CR is counted and quoted like any other" {
 
     Found 1 leak and no approved releases.
     `
-  expect report_of(source) == expected
+  expect report_text(source) == expected
 }
 
 fn with_mixed_endings(lines: [Str], seed: u64) -> Text {
@@ -206,7 +199,7 @@ test "how its lines end changes nothing that's said about a program" (seed: u64)
   sample = samples.generate(seed, may_recurse: true)
   lines = sample.source.lines().map(line => line.trim_suffix("\r"))
   mixed = with_mixed_endings(lines, seed)
-  expect report_of(mixed) == report_of(lines.join("\n") + "\n")
+  expect report_text(mixed) == report_text(lines.join("\n") + "\n")
 
   _ = analysis.analyze("{mixed} ?") catch e {
     expect (e.at.line, e.at.column) == (lines.size + 1, 2)
@@ -218,7 +211,7 @@ test "how its lines end changes nothing that's said about a program" (seed: u64)
 
 test "the report is the same from a table of every entry, chains and all" (seed: u64) {
   source = samples.generate_with_switches(seed).source
-  expect report_of(source) == report_of(source, :every_entry)
+  expect report_text(source) == report_text(source, :every_entry)
 }
 
 // Puts the condition of an `if` or a `while` in so many brackets.
@@ -331,7 +324,7 @@ test "the same, for a fixed series of programs, in which plenty goes through suc
   expect total > 100
 }
 
-expect report_of(`fn main() {}`) == "Found no leaks and no approved releases."
+expect report_text(`fn main() {}`) == "Found no leaks and no approved releases."
 
 test "a quoted line is safe to show, and short" {
   expect quote("\t log(s);\t// \u{1b}[2J\u{202e}\r") == "log(s); // \u{fffd}[2J\u{fffd}"
@@ -436,10 +429,10 @@ test "if no branch is switched off, it makes no difference that a global is a sw
   var compared = 0
   for seed in 0..300 {
     source = samples.generate_with_switches(u64(seed)).source
-    shown = report_of(source)
+    shown = report_text(source)
     if shown.contains("Switched off") { continue }
     ordinary = source.replace("var g = false; var h = false;", "var g = 0; var h = 0;")
-    expect ordinary != source and report_of(ordinary) == shown
+    expect ordinary != source and report_text(ordinary) == shown
     compared += 1
   }
 

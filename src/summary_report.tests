@@ -1,4 +1,5 @@
 import ./model
+import ./printed { summaries_text }
 import ./samples { Sample }
 import ./trails { Trail, Trails }
 import ./unswitched
@@ -37,9 +38,7 @@ test "each result is listed with the inputs that affect it, and how" {
       vault <- being called (decision), s (data, decision)
       log <- being called (decision), s (masked), p (decision)
     `
-  var lines = List<Text>()
-  write(analysis.analyze(source, :every_entry), line => lines.push(line))
-  expect lines.join("\n") == expected
+  expect summaries_text(source) == expected
 }
 
 test "the first line says whether a function returns, if anything decides that" {
@@ -75,9 +74,7 @@ test "the first line says whether a function returns, if anything decides that" 
     fn main(), line 7
       has no result and no effect
     `
-  var lines = List<Text>()
-  write(analysis.analyze(source, :every_entry), line => lines.push(line))
-  expect lines.join("\n") == expected
+  expect summaries_text(source) == expected
 }
 
 test "allows don't change the summaries" (seed: u64) {
@@ -92,10 +89,9 @@ test "nor does a number other than zero for the `true` of a loop" (seed: u64) {
 
 // A line for each input of each result of each function, in no particular order.
 fn printed_causes(source: Str) -> List<Text> {
-  var lines = List<Text>(), causes = List<Text>()
-  write(analysis.analyze(source, :every_entry), line => lines.push(line))
-  text = lines[2..].join("\n")
-  for paragraph in text.split_text("\n\n") {
+  text = summaries_text(source)
+  var causes = List<Text>()
+  for paragraph in text.trim_prefix("SUMMARIES\n\n").split_text("\n\n") {
     rows = paragraph.lines()
     expect not rows[2..].any(row => row.contains(" returns"))
     for row in rows[1..] {

@@ -1,3 +1,5 @@
+import ./mistakes { outcome }
+
 fn texts(source: Str) -> Text { split(source).map(token => token.text).join(" ").trim() }
 
 expect texts("a<=b==-12;") == "a <= b == - 12 ;"
@@ -24,19 +26,15 @@ expect split(`"\q"`) fails Mistake { at: Position { line: 1, column: 1 }, .. }
 // Unicode's mandatory line breaks: the classes BK, CR, LF and NL of UAX #14.
 const line_breaks: List<Int> = [0xa, 0xb, 0xc, 0xd, 0x85, 0x2028, 0x2029]
 
-// The tokens' texts, or the mistake.
-fn outcome(source: Str) -> Text {
-  texts(source) catch e { "{e.at.line}:{e.at.column}: {e.message}" }
-}
-
 // What follows a line break is read just as it would be with blanks in place of the comment.
 fn check_comment(before: [Char], character: Char) {
   note = before.filter(each => not line_breaks.has(Int(each))).map(each => "{each}").join("")
   blanked = "a   {" ".repeat(note.char_count())}{character}b"
+  found = outcome(() => texts("a //{note}{character}b"))
   if line_breaks.has(Int(character)) {
-    expect outcome("a //{note}{character}b") == outcome(blanked)
+    expect found == outcome(() => texts(blanked))
   } else {
-    expect outcome("a //{note}{character}b") == "a"
+    expect found == "a"
   }
 }
 
