@@ -1,5 +1,6 @@
 // Runs random programs with different secrets, to see that whatever differs in their logs was
 // reported. This knows nothing of how dependencies are found.
+import ./printed { report_text }
 import ./samples { Line, Sample, Value }
 import ./tracing
 
@@ -216,4 +217,9 @@ test "code that no private input gets to adds nothing to the table" (seed: u64) 
     .replace("fn main() \{", "private input z; fn main() \{ log(z);")
   alone = `private input z; public output log; fn main() { log(z); }`
   expect analyze(source).summaries.facts.size == analyze(alone).summaries.facts.size
+}
+
+test "the report is the same from a table of every entry, chains and all" (seed: u64) {
+  source = samples.generate_with_switches(seed).source
+  expect report_text(source) == report_text(source, :every_entry)
 }

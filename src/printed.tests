@@ -48,6 +48,8 @@ pub fn report_on(source: Str) -> Report {
   found
 }
 
+pub fn Report.headings(self) -> List<Text> { (@leaks + @releases).map(finding => finding.heading) }
+
 fn read_finding(rows: [Str], source_lines: [Str]) -> Finding {
   var finding = Finding { heading: rows[0] }
   for row in rows[1..] {
