@@ -49,7 +49,7 @@ test "the report says exactly what the plain model finds" (seed: u64, may_recurs
   compare_with_model(samples.generate(seed, may_recurse), edit tally)
 }
 
-test "the same, for a fixed series of programs, which have plenty to find" {
+test "reports match the plain model on fixed programs, which have plenty to find" {
   set_time_limit(5m)
   may_recurse = each(false, true)
   var tally = Tally {}
@@ -60,12 +60,15 @@ test "the same, for a fixed series of programs, which have plenty to find" {
   expect tally.findings > 2000 and tally.other_calls > 500
 }
 
-test "so it does for a program with allows" (seed: u64, may_recurse: Bool) {
+test "with allows, the report says exactly what the plain model finds" (
+  seed: u64,
+  may_recurse: Bool,
+) {
   var tally = Tally {}
   compare_with_model(samples.generate_with_allows(seed, may_recurse), edit tally)
 }
 
-test "the same, for a fixed series of programs with allows, which get plenty of remarks" {
+test "reports match the plain model on fixed programs with allows, which get plenty of remarks" {
   set_time_limit(5m)
   var tally = Tally {}
   for seed in 0..300 {
@@ -86,12 +89,12 @@ fn compare_without_branches(seed: u64, edit tally: Tally) -> Int {
   plain.branches.size
 }
 
-test "with switches, it says what the model finds without the branches that it names" (seed: u64) {
+test "with switches, the report is the model's without the branches that it names" (seed: u64) {
   var tally = Tally {}
   _ = compare_without_branches(seed, edit tally)
 }
 
-test "the same, for a fixed series of programs, in which plenty is switched off" {
+test "reports match the plain model on fixed programs in which plenty is switched off" {
   set_time_limit(5m)
   var tally = Tally {}, skipped = 0
   for seed in 0..300 { skipped += compare_without_branches(u64(seed), edit tally) }

@@ -52,7 +52,7 @@ test "whatever a secret changes in the log is a reported leak or release" (seed:
   _ = check_public_outputs(seed)
 }
 
-test "the same, for a fixed series of programs, in many of which the secret shows" {
+test "every change in the log is reported in fixed programs, many of which show the secret" {
   set_time_limit(120s)
   var shown = 0
   for seed in 0..1500 { shown += Int(check_public_outputs(u64(seed))) }
@@ -82,7 +82,7 @@ test "whatever a secret changes in a way that no allow permits is a reported lea
   _ = check_each_output(samples.generate_with_allows(seed, may_recurse: true))
 }
 
-test "the same, for a fixed series of programs with allows" {
+test "every change that no allow permits is reported in fixed programs with allows" {
   set_time_limit(120s)
   var shown = 0
   for seed in 0..1000 {
@@ -97,7 +97,7 @@ test "switches hide nothing that a secret changes, even if they're assigned" (se
   _ = check_each_output(samples.generate_with_switches(seed))
 }
 
-test "the same, for a fixed series of programs with switches" {
+test "switches hide nothing that a secret changes in fixed programs that have them" {
   set_time_limit(120s)
   var shown = 0
   for seed in 0..1000 {

@@ -219,7 +219,7 @@ test "every printed chain is a path in the plain model" (seed: u64, may_recurse:
   _ = check_chains(seed, may_recurse)
 }
 
-test "the same, for a fixed series of programs, which have plenty of steps" {
+test "every chain is a path in the plain model in fixed programs, which have plenty of steps" {
   set_time_limit(5m)
   may_recurse = each(false, true)
   var total = 0
@@ -288,7 +288,7 @@ test "however a program is laid out, each step is on the line of what it's about
   _ = check_lines(seed)
 }
 
-test "the same, for a fixed series of programs, in which `and` and `or` decide plenty" {
+test "each step is on the right line in fixed programs, in which `and` and `or` decide plenty" {
   set_time_limit(120s)
   var total = 0
   for seed in 0..400 { total += check_lines(u64(seed)) }

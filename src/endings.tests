@@ -26,7 +26,7 @@ test "a function never returns if every way through it meets an endless loop" {
   expect ending_of(body) == :never_returns
 }
 
-test "it may return if only some ways do" {
+test "a function may return if only some ways through it meet an endless loop" {
   body = each(
     `if a { return; } halt();`,
     `while a { halt(); }`,
@@ -37,7 +37,7 @@ test "it may return if only some ways do" {
   expect ending_of(body) == :may_return
 }
 
-test "other loops, recursion and dead code don't keep it from returning" {
+test "other loops, recursion and dead code don't keep a function from returning" {
   body = each(
     `while not false {}`,
     `while true { while true { if a { return; } } }`,

@@ -40,7 +40,7 @@ test "the clinic example gives the report that's kept beside it" with scenarios 
   })
 }
 
-test "so does the checkout example" with scenarios {
+test "the checkout example gives the report that's kept beside it" with scenarios {
   with_tool(() => {
     write_file("checkout.flow", checkout)
     expect run_command("checkout.flow")
@@ -150,7 +150,8 @@ test "a comment that some editors show as two lines is refused" with scenarios {
   })
 }
 
-test "other characters may be in a comment, and those may be in a string" with scenarios {
+test "a comment may hold other odd characters, and a string may hold a line separator"
+    with scenarios {
   with_tool(() => {
     expect run_with_main("// café\tlog(s);\u{a0}\u{2027}\n  log(\"a // b\u{2028}c\");")
       == CommandResult { stdout: "Found no leaks and no approved releases.\n" }

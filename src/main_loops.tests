@@ -39,7 +39,7 @@ test "the number of an endless loop may be in more brackets than an expression m
   expect_report(source, 0, "Found no leaks and no approved releases.")
 }
 
-test "`while 1` is an endless loop too" with scenarios {
+test "`while 1` is an endless loop, as `while true` is" with scenarios {
   source = `
     private input s;
     public output log;
@@ -210,7 +210,7 @@ test "whether a call returns is judged by its own arguments" with scenarios {
   expect_report(source, 0, expected)
 }
 
-test "any other loop, and recursion, is taken to end" with scenarios {
+test "a loop that isn't endless is taken to end, and so is recursion" with scenarios {
   source = `
     private input secret;
     public output log;

@@ -50,7 +50,7 @@ test "an `else` that's left alone always runs" with scenarios {
   expect_report(source, 1, expected)
 }
 
-test "no other condition is switched off" with scenarios {
+test "a condition that isn't a lone switch is never switched off" with scenarios {
   source = `
     private input s;
     public input ready;

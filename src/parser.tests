@@ -22,7 +22,7 @@ expect terms_of(`-a * (b + 2) <= f(c, "d", true)`) == "a b f(c, , )"
 expect terms_of("a or not b and c + d or e") == "[a | [b | c d] | e]"
 expect terms_of("(a or b) and c") == "[[a | b] | c]"
 
-test "every kind of declaration" {
+test "every kind of declaration is parsed" {
   program = parse("private input a.b, c; public output log; var n = -1; mask fn m(x, y) \{}")
   expect program.globals.map(global => global.kind)
     == [:input(:private), :input(:private), :output(:public), :variable]
@@ -43,7 +43,7 @@ test "`allow`, `through` and `to` are names too" {
   expect shapes == [(2, "", 2), (1, "through", 1), (1, "to", 0)]
 }
 
-test "every kind of statement" {
+test "every kind of statement is parsed" {
   source = `
     fn f() {
       let x = 1;
@@ -73,7 +73,7 @@ test "`true` or a number other than zero, in any number of brackets, makes a loo
   expect is_forever("{"(".repeat(count)}{constant}{")".repeat(count)}")
 }
 
-test "nothing else does" {
+test "zero, or a constant with an operator, doesn't make a loop run forever" {
   expect not is_forever(each("(true) and x", "(true or x)", "((true) + 1)", "not (true)"))
   expect not is_forever(each("0", "(00)", "-1", "not false", "1 + 1", "(1) or x", `"1"`, "x1"))
 }
@@ -94,7 +94,7 @@ test "a condition is a lone name only if it has nothing else but brackets" {
   expect lone_name_in(each("a", "(a)", "(((a)))")) == "a"
 }
 
-test "an operator, a constant or a call keeps it from being one" {
+test "a condition with an operator, a constant or a call isn't a lone name" {
   condition = each("not a", "-a", "(not a)", "a == false", "(a) + 1", "(a) or (a)", "a()", "false")
   expect lone_name_in(condition) is none
 }

@@ -21,7 +21,7 @@ test "a value comes out of the calls that are given it, and not of others" {
   expect functions_reached(source) == ["main", "same", "a", "c"]
 }
 
-test "it comes out only by the exits that it gets to" {
+test "a value comes out of a call only by the exits that it gets to" {
   source = `
     fn main() { a(keep(s)); b(g); }
     fn keep(x) { g = x; return 1; } fn a(x) {} fn b(x) {}

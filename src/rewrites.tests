@@ -81,7 +81,7 @@ test "moving endless loops into helpers changes no leak and no release" (seed: u
   check_moved_loops(seed)
 }
 
-test "the same, for a fixed series of programs" {
+test "moving endless loops into helpers changes no leak or release in fixed programs" {
   set_time_limit(120s)
   for seed in 0..600 { check_moved_loops(u64(seed)) }
 }
@@ -130,7 +130,7 @@ test "leaks are as if the masks that aren't approved were functions, and allows 
   _ = check_ordinary_masks(seed)
 }
 
-test "the same, for a fixed series of programs, in which plenty goes through such masks" {
+test "unapproved masks act as functions in fixed programs, where plenty goes through them" {
   set_time_limit(120s)
   var total = 0
   for seed in 0..400 { total += check_ordinary_masks(u64(seed)) }

@@ -82,7 +82,7 @@ test "allows don't change the summaries" (seed: u64) {
     == printed_causes(samples.generate(seed, may_recurse: true).source)
 }
 
-test "nor does a number other than zero for the `true` of a loop" (seed: u64) {
+test "a number other than zero for the `true` of a loop doesn't change the summaries" (seed: u64) {
   sample = samples.generate(seed, may_recurse: true)
   expect printed_causes(sample.with_numbered_loops(seed).source) == printed_causes(sample.source)
 }
@@ -186,7 +186,7 @@ test "the printed summaries are exactly the plain model's" (seed: u64, may_recur
   _ = compare_with_model(samples.generate(seed, may_recurse))
 }
 
-test "the same, for a fixed series of programs, in which plenty is masked" {
+test "summaries match the plain model on fixed programs, in which plenty is masked" {
   set_time_limit(5m)
   may_recurse = each(false, true)
   var total = 0
@@ -197,6 +197,6 @@ test "the same, for a fixed series of programs, in which plenty is masked" {
   expect total > 1000
 }
 
-test "with switches, they're the model's without the branches that are switched off" (seed: u64) {
+test "with switches, the summaries are the model's without the switched-off branches" (seed: u64) {
   _ = compare_with_model(unswitched.take_out(samples.generate_with_switches(seed)).sample)
 }

@@ -35,7 +35,7 @@ test "a switch may be turned on if a run can get to an assignment of anything bu
   expect not stays_off(body)
 }
 
-test "otherwise it stays off" {
+test "a switch stays off if no run can get to an assignment of anything but `false`" {
   body = each(
     `log(debug);`,
     `verbose = true;`,

@@ -48,6 +48,6 @@ test "a comment hides nothing that could be shown on another line" (
   }
 }
 
-test "the same, for each character up to U+FFFF" {
+test "no character up to U+FFFF lets a comment hide a line" {
   for code in 0..=0xffff { check_comment(['é'], Char.of(u32(code)) else continue) }
 }

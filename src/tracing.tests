@@ -75,7 +75,7 @@ test "a call that may not return decides all that follows it, even in the same s
   expect leaks_in([`fn main() { while p { log(1); require(s); } }`, halting]) == ["s decision 1"]
 }
 
-test "so does any condition that it's under" {
+test "a condition around a call that may not return decides all that follows the call" {
   expect leaks_in([`fn main() { if s { require(p); } log(1); }`, halting]) == ["s decision 1"]
   expect leaks_in([`fn main() { let x = s or require(p); log(1); }`, halting]) == ["s decision 1"]
 }
