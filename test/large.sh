@@ -1,6 +1,7 @@
 #!/bin/sh
 # Runs the built program, $PROGRAM, on large programs of the shapes that could overflow its stack or
-# take far too long. Each takes a few seconds at most.
+# take far too long. Each takes a few seconds at most. locals.sh has those with many locals, and
+# masks.sh those that mask values again.
 set -eu
 . "$(dirname "$0")/helpers.sh"
 
@@ -117,57 +118,7 @@ halting='fn halt() { while true {} } fn require(ok) { if not ok { halt(); } }'
   echo 'd0 = p; } }'
 } | expect_found 'a long chain of switches' '1 leak and no approved releases'
 
-{
-  echo 'fn main() {'
-  repeat 100000 'let v\1 = p; if v\1 { return; }'
-  echo 'log(s); }'
-} | expect_found 'many locals and returns' '1 leak and no approved releases'
-
-{
-  echo 'fn main() { while p {'
-  repeat 100000 'let v\1 = p; if v\1 { continue; }'
-  echo '} log(s); }'
-} | expect_found 'many locals and continues' '1 leak and no approved releases'
-
-{
-  echo 'fn main() { while p {'
-  repeat 100000 'if p == \1 { let v\1 = p; log(v\1); } else'
-  echo '{} } log(s); }'
-} | expect_found 'a local in each of many branches' '1 leak and no approved releases'
-
-{
-  echo 'var digest = 0;'
-  repeat 1000 'fn h\1() { digest = m(digest + s); }'
-  echo 'fn handle() {'
-  repeat 1000 'if p == \1 { h\1(); }'
-  echo '} fn main() { while true { handle(); log(digest); } }'
-} | expect_found 'a digest that many handlers mask again' 'no leaks and 1,000 approved releases'
-
-{
-  repeat 20 'var g\1 = 0;'
-  seq 0 799 | awk '{
-    print "fn h" $1 "(x) { let y = x + g" $1 * 7 % 20 ";"
-    print "g" $1 * $1 % 797 % 20 " = " ($1 % 3 ? "y + 1" : "m(s + y)") "; log(y); }"
-  }'
-  echo 'fn handle() {'
-  repeat 800 'if p == \1 { h\1(p); }'
-  echo '} fn main() { while true { handle(); } }'
-} | expect_found 'twenty globals that are masked again' 'no leaks and 267 approved releases'
-
-{
-  repeat 50 'var g\1 = 0;'
-  seq 400 | awk '{
-    print "fn f" $1 "(a, b) { let c = a + g" $1 * 7 % 50 ";"
-    print "if b > 1 { g" $1 * $1 % 397 % 50 " = m(c); } return c"
-    for (child = 2 * $1; child <= 2 * $1 + 1 && child <= 400; child++) print "+ f" child "(c, b)"
-    print "; }"
-  }'
-  echo 'fn main() { log(f1(s, p)); }'
-} | expect_found 'a tree of calls that mask globals again' '1 leak and 400 approved releases'
-
-# The rest may take longer with --summaries, which has to say what every global affects.
-options=
-
+# These would take far longer with --summaries, which has to say what every global affects.
 for count in 200 300; do
   {
     repeat $count 'var g\1 = 0;'
@@ -180,5 +131,5 @@ for count in 200 300; do
     echo 'fn main() { while true {'
     repeat $count 'if p == \1 { h\1(); }'
     echo 'log(s); } }'
-  } | expect_found "$count counters that one helper resets" '1 leak and no approved releases'
+  } | expect_last_line "$count counters that one helper resets" '1 leak and no approved releases'
 done

@@ -43,3 +43,22 @@ do
     echo 'log(x + s); }'
   } | expect_found "in the deepest loop, $declaring" "$found"
 done
+
+# In these, no local is given the private input.
+{
+  echo 'fn main() {'
+  repeat 100000 'let v\1 = p; if v\1 { return; }'
+  echo 'log(s); }'
+} | expect_found 'many locals and returns' "$found"
+
+{
+  echo 'fn main() { while p {'
+  repeat 100000 'let v\1 = p; if v\1 { continue; }'
+  echo '} log(s); }'
+} | expect_found 'many locals and continues' "$found"
+
+{
+  echo 'fn main() { while p {'
+  repeat 100000 'if p == \1 { let v\1 = p; log(v\1); } else'
+  echo '{} } log(s); }'
+} | expect_found 'a local in each of many branches' "$found"
