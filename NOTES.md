@@ -49,7 +49,8 @@ None.
   including their callers'. A `return` and an assignment to a local depend only on those in their own
   function, and a `let` or an argument on none, since whatever uses them is under the same ones. So
   `if a { log(m(b)); }` leaks a, and releases only b.
-- The value of `a and b` or `a or b` counts as data from both sides. `a` also decides any call in `b`.
+- The value of `a and b` or `a or b` counts as data from both sides. `a` also decides any call in
+  `b`.
 
 ### Endless loops and recursion
 - The number that stands for a loop's `true` may be of any length. `while 007` counts, and `while 00`
@@ -91,6 +92,5 @@ None.
 - A quoted line is cut at 100 columns, and its control characters are replaced.
 
 ### Summaries
-- `--summaries` only adds the summaries. The report below them is the same, down to its chains.
 - `whether it returns` leaves out `being called`, and isn't printed if nothing else decides it.
 - A function that never returns still has its other lines, such as `its result <- no input`.

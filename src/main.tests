@@ -3,6 +3,8 @@
 import server/scenarios { CommandResult, run_command, start_command, write_file }
 
 const clean = `private input s; public output log; fn main() { log(1); }`
+const readme: [u8] = embed "../README.md"
+const signup: [u8] = embed "../examples/signup.flow"
 const clinic: [u8] = embed "../examples/clinic.flow"
 const clinic_report: [u8] = embed "../examples/clinic.report"
 const checkout: [u8] = embed "../examples/checkout.flow"
@@ -29,6 +31,23 @@ test "a program is read from a file or from standard input" with scenarios {
     expect from_file == CommandResult { stdout: "Found no leaks and no approved releases.\n" }
     expect run_command("-", input: clean) == from_file
     expect run_command("-", input: "\u{feff}{clean}") == from_file
+  })
+}
+
+// Whether README.md has the whole of this text as one of its indented blocks.
+fn is_in_readme(text: Str) -> Bool {
+  block = text.lines().map(line => if line.is_empty() { "" } else { "    {line}" }).join("\n")
+  readme.contains("\n\n{block}\n\n")
+}
+
+test "the example in README.md gives the report and the summary that are shown" with scenarios {
+  with_tool(() => {
+    write_file("signup.flow", signup)
+    checked = run_command("signup.flow")
+    expect is_in_readme(signup.utf8_lossy())
+    expect checked.exit_code == 1 and is_in_readme(checked.stdout)
+    with_summaries = run_command("--summaries signup.flow").stdout
+    expect is_in_readme(with_summaries.split_text("\n\n").get(2) else panic("main has a summary"))
   })
 }
 

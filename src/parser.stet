@@ -1,4 +1,4 @@
-// Turns a program's text into its tree. README.md has the grammar.
+// Turns a program's text into its tree. README.md describes the language.
 import ./syntax {
   Allow, Branch, Call, Expression, Function, Global, Name, Operand, Program, Statement, Term,
 }
